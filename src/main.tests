@@ -1,0 +1,83 @@
+// These tests run the real server on a simulated network, disk and clock.
+import server/access_test { Customer }
+import server/request_search
+import server/scenarios { Reply, TestClient, anonymous, as_user, day, kill, start, wait }
+
+fn with_server(scenario: fn()) {
+  scenarios.run(
+    main,
+    settings: ["ADMIN_NAME=supplier", "ADMIN_PASSWORD=supplier password"],
+    scenario,
+  )
+}
+
+fn sign_up(name: Str) -> TestClient {
+  as_user(name).with_login(anonymous().post("/join", "name={name}&password={name}+password", :form))
+}
+
+fn log_in(name: Str) -> TestClient {
+  as_user(name)
+    .with_login(anonymous().post("/login", "name={name}&password={name}+password", :form))
+}
+
+fn enter(staff: TestClient, code: Str, oxides: Str) -> Reply {
+  staff.put("/materials/{code}", "\{\"name\":\"Bag of {code}\",\"oxides\":{oxides}}")
+}
+
+test "staff enter and correct a material, which survives a crash" with scenarios {
+  with_server(() => {
+    (supplier, ann) = (log_in("supplier"), sign_up("ann"))
+    expect enter(supplier, "whiting", `{"CaO":65.1}`).status() == 201
+    expect enter(supplier, "whiting", `{"CaO":56.1}`).status() == 200
+    expect enter(ann, "whiting", `{"PbO":99}`).status() == 403
+
+    kill()
+    start([])
+    expect ann.get("/materials").json_at("materials")
+      == `[{"code":"whiting","name":"Bag of whiting","oxides":{"CaO":56.10}}]`
+  })
+}
+
+test "an impossible makeup is refused" with scenarios {
+  with_server(() => {
+    supplier = log_in("supplier")
+    for oxides in [`{"Si02":100}`, `{"CaO":-1}`, `{"CaO":0.001}`, `{"CaO":50,"SiO2":50.01}`] {
+      expect enter(supplier, "odd", oxides).status() == 400
+    }
+
+    expect enter(supplier, "Silica", `{"SiO2":100}`).status() == 404
+    expect supplier.get("/materials").int_at("materials.size") == 0
+  })
+}
+
+test "an old session needs the password to delete the account" with scenarios {
+  with_server(() => {
+    ann = sign_up("ann")
+    wait(day)
+    expect ann.delete("/me").status() == 403
+    expect ann.call("DELETE", "/me", `{"password":"ann password"}`).status() == 204
+  })
+}
+
+// Creates one potter for the tests below, which find each route by themselves. If one of them
+// can't make a request work, send that route one here.
+fn set_up_customer(name: Str) -> Customer {
+  (potter, spare, supplier) = (sign_up(name), log_in(name), log_in("supplier"))
+  _ = enter(supplier, "silica", `{"SiO2":99.5,"Al2O3":0.2}`)
+  Customer {
+    people: [potter],
+    leavers: [(spare, spare.new_request("POST", "/logout", ""))],
+    staff: [supplier],
+    staff_only: ["PUT /materials/:code"],
+  }
+}
+
+test "each route keeps customers apart" with scenarios {
+  set_time_limit(5m)
+  access_test.run(with_server, set_up_customer, [:shared("GET /materials")])
+}
+
+// This fails if a generated request breaks a rule in state.stet, causes a panic or gets a 500.
+test "no sequence of requests breaks a rule" (seed: request_search.Seed) with scenarios {
+  request_search.run(with_server, seed, set_up_customer)
+}

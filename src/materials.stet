@@ -1,0 +1,39 @@
+// The routes for the supplier's catalog of materials.
+import error
+import json { Json }
+import server/http { Request, Response, SignedIn, Staff }
+import server/verbs { Verbs }
+import ./chemistry { Code, Makeup }
+import ./state { Analysis, database, Name }
+
+pub fn add_routes(edit router: http.Router<Text>) {
+  router.read("GET /materials", list)
+  router.write("PUT /materials/:code", enter)
+}
+
+data MaterialView is Json { code: Text, name: Text, oxides: Makeup }
+data CatalogView is Json { materials: List<MaterialView>, known_oxides: List<Text> }
+
+fn view(code: Str, analysis: Analysis) -> MaterialView {
+  MaterialView { code, name: analysis.name, oxides: analysis.oxides }
+}
+
+fn list(_: SignedIn<Text>, request: Request) -> CatalogView {
+  database.read(request, state => CatalogView {
+    materials: state.materials.all().map(row => view(row.key(), row.value())),
+    known_oxides: chemistry.formulas,
+  })
+}
+
+data NewAnalysis is Json { name: Name, oxides: Makeup }
+
+// Adds a material, or corrects one.
+fn enter(caller: Staff<Text>, request: Request, code: Code, new: NewAnalysis) -> Response {
+  error.check(chemistry.is_possible(new.oxides), "the oxides add up to more than 100%")
+  database.write(request, caller, (state, _) => {
+    status: u16 = if state.materials.has(code) { 200 } else { 201 }
+    analysis = Analysis { name: new.name, oxides: new.oxides }
+    state.materials.put(code, analysis)
+    http.json_of(status, view(code, analysis))
+  })
+}

@@ -1,0 +1,45 @@
+// The stored data, and the rules that every change to it has to pass.
+import server/saved_state { Tx }
+import server/store
+import ./chemistry { Code, Makeup }
+
+pub const staff_role = 1
+pub const admin_role = 2
+
+pub const max_materials = 1_000
+
+pub type Name = Text
+  where not it.is_blank() and it.size <= 200, "must be 1 to 200 bytes, and not blank"
+
+pub data Analysis { name: Name, oxides: Makeup }
+
+pub type State { pub materials: store.Table<Text, Analysis> = store.Table() }
+pub State is store.Tables
+
+pub const database = saved_state.Database<State>.new()
+
+// Deletes a removed member's rows. The library calls it as that member.
+pub fn State.remove_member(edit self, edit _tx: Tx, _member_id: Str) {
+  State { materials: _ } = self  // A new table won't compile until it's listed here.
+}
+
+pub State is saved_state.Stored {
+  keeps_members = true
+
+  fn rules(before: State, after: State, edit tx: Tx) {
+    State { materials } = after  // A new table won't compile until it's listed here.
+
+    by_staff = materials.all_changes(before.materials, (_, _, _) => tx.role >= staff_role)
+    tx.guard_rule("only staff change materials", by_staff)
+
+    // Shelves and recipes refer to materials by their codes.
+    none_removed = materials.all_changes(before.materials, (_, _, now) => now is not none)
+    tx.guard_rule("a material is never removed", none_removed)
+
+    tx.guard_rule(
+      "the catalog has at most 1,000 materials",
+      materials.size() <= max_materials,
+      message: "The catalog is full.",
+    )
+  }
+}
