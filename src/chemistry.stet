@@ -1,4 +1,5 @@
-// Oxides, and the materials that supply them.
+// Oxides, the materials that supply them, and how far apart two blends are. All of the arithmetic
+// here is exact.
 
 // The oxides that an analysis may list. The list is closed, so that a typo such as "Si02" can't
 // pass for another oxide. Analyses report fluorine beside the oxides, so it counts as one. Makeups
@@ -9,6 +10,9 @@ pub const formulas: List<Text> = [
   "CoO", "CuO", "Cu2O", "Cr2O3", "NiO", "V2O5", "CdO", "MoO3", "WO3", "Ag2O", "Y2O3", "La2O3",
   "Pr2O3", "Nd2O3", "Ho2O3", "Er2O3", "U3O8", "SO3", "F",
 ]
+
+// Code that adds oxides up numbers them by their places in `formulas`.
+pub const oxide_count = 44
 
 pub type Formula = Text where formulas.has(it), "isn't a known oxide"
 
@@ -26,3 +30,69 @@ fn is_code(text: Str) -> Bool {
 pub type Makeup = Map<Formula, Percent>
 
 pub fn is_possible(makeup: Makeup) -> Bool { makeup.values().sum(share => share.units) <= 10_000 }
+
+// `shares` has each oxide's share in hundredths of a percent.
+pub data Material { code: Text, name: Text, shares: [u16; oxide_count] }
+
+pub fn Material.new(code: Str, name: Str, makeup: Makeup) -> Material {
+  var shares = [u16(0); oxide_count]
+  for formula, share in makeup {
+    oxide = formulas.find(formula) else panic("a Formula is in the list")
+    shares[oxide] = u16(share.units)
+  }
+
+  Material { code, name, shares }
+}
+
+pub const max_batch_grams = 1_000_000
+pub type Grams = Int where 0 <= it <= max_batch_grams
+
+pub data Ingredient { material: Material, grams: Grams }
+pub type Blend = List<Ingredient>
+
+pub fn weight(blend: [Ingredient]) -> Int { blend.sum(ingredient => Int(ingredient.grams)) }
+
+// How much of an oxide the blend has, in ten-thousandths of a gram.
+pub fn total(blend: [Ingredient], oxide: Int) -> Int {
+  require 0 <= oxide < oxide_count
+
+  blend.sum(ingredient => ingredient.grams * Int(ingredient.material.shares[oxide]))
+}
+
+// How many percentage points of the batch the two differ by in one oxide. It's rounded up, so that
+// a gap never looks as if it's within a tolerance when it isn't.
+pub fn gap(original: [Ingredient], substitute: [Ingredient], oxide: Int) -> Hundredths {
+  require weight(original) > 0, 0 <= oxide < oxide_count
+
+  difference = total(substitute, oxide) - total(original, oxide)
+  Hundredths.units(difference.abs().ceil_div(weight(original)))
+}
+
+pub fn is_close(original: [Ingredient], substitute: [Ingredient], tolerance: Percent) -> Bool {
+  require weight(original) > 0
+  claim result == every_oxide_is_within(original, substitute, tolerance)
+
+  for oxide in 0..oxide_count {
+    if gap(original, substitute, oxide) > tolerance { return false }
+  }
+
+  true
+}
+
+// What "close" means. These share no code with `is_close`, so that one slip can't change both.
+pub spec fn every_oxide_is_within(
+  original: [Ingredient],
+  substitute: [Ingredient],
+  tolerance: Percent,
+) -> Bool {
+  allowed = tolerance.units * original.sum(each => Int(each.grams))
+  every oxide in 0..oxide_count {
+    -allowed <= supplied(substitute, oxide) - supplied(original, oxide) <= allowed
+  }
+}
+
+spec fn supplied(blend: [Ingredient], oxide: Int) -> Int {
+  require 0 <= oxide < oxide_count
+
+  blend.sum(each => each.grams * Int(each.material.shares[oxide]))
+}

@@ -1,0 +1,32 @@
+// Materials and recipes for the tests. The analyses are typical of the real materials.
+import json
+import ./chemistry { Blend, Grams, Ingredient, Makeup, Material }
+
+// In the order of their codes, as the store keeps them.
+pub const analyses: List<(Text, Text)> = [
+  ("alumina", `{"Al2O3":65.4}`),
+  ("ball-clay", `{"SiO2":55.2,"Al2O3":27.9,"K2O":1,"Na2O":0.3,"MgO":0.4,"Fe2O3":1.1,"TiO2":1.2}`),
+  ("cobalt", `{"CoO":63}`),
+  ("custer", `{"SiO2":68.5,"Al2O3":17,"K2O":10,"Na2O":3,"CaO":0.3,"Fe2O3":0.15}`),
+  ("dolomite", `{"CaO":30.4,"MgO":21.9}`),
+  ("frit-3124", `{"SiO2":55.3,"Al2O3":9.9,"B2O3":13.7,"CaO":14.1,"Na2O":6.3,"K2O":0.7}`),
+  ("frit-3134", `{"SiO2":46.5,"B2O3":23.1,"CaO":20.1,"Na2O":10.3}`),
+  ("g200", `{"SiO2":66.3,"Al2O3":18.5,"K2O":10.75,"Na2O":3.04,"CaO":0.81,"Fe2O3":0.08}`),
+  ("kaolin", `{"SiO2":45.7,"Al2O3":37.4,"K2O":0.33,"CaO":0.18,"Fe2O3":0.79,"TiO2":0.37}`),
+  ("silica", `{"SiO2":100}`),
+  ("whiting", `{"CaO":56.1}`),
+  ("wollastonite", `{"SiO2":51.7,"CaO":48.3}`),
+]
+
+pub fn material(code: Str) -> Material {
+  (_, oxides) = analyses.first_where(each => each.0 == code) else panic("no such sample")
+  Material(code, code, json.try_decode<Makeup>(oxides) else panic("a sample is a makeup"))
+}
+
+pub fn blend(lines: [(Str, Grams)]) -> Blend {
+  lines.map(((code, grams)) => Ingredient { material: material(code), grams })
+}
+
+pub fn leach_4321() -> Blend {
+  blend([("custer", 400), ("silica", 300), ("whiting", 200), ("kaolin", 100)])
+}
