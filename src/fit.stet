@@ -25,11 +25,13 @@ pub fn is_useful(material: Material, original: [Ingredient]) -> Bool {
 }
 
 pub data Fit {
-  blend: Blend? = none,  // It's none if no material is useful.
-  steps: Int = 0,        // The work that it took, as `linear` counts it.
+  blend: Blend? = none,         // It's none if no material is useful.
+  was_cut_short: Bool = false,  // The blend isn't close, but one that is wasn't ruled out.
+  steps: Int = 0,               // The work that it took, as `linear` counts it.
 }
 
-pub fn fit(original: [Ingredient], materials: [Material]) -> Fit {
+// Returns a close blend if it finds one, and otherwise the nearest.
+pub fn fit(original: [Ingredient], materials: [Material], tolerance: Percent) -> Fit {
   require 1 <= weight(original) <= chemistry.max_batch_grams
   claim if result.blend is some(blend) { is_mixable(blend, materials, original) }
 
@@ -37,9 +39,59 @@ pub fn fit(original: [Ingredient], materials: [Material]) -> Fit {
   if useful.is_empty() { return Fit {} }
 
   // With no tolerance there's always a solution, and even a stalled attempt rounds to a blend.
-  var model = Model(original, useful), steps = 0
+  var model = Model(original, useful), steps = steps_per_blend
   _ = model.program.solve(edit steps)
-  Fit { blend: weigh_out(model.program, useful, weight(original)), steps }
+  nearest = weigh_out(model.program, useful, weight(original))
+  if chemistry.is_close(original, nearest, tolerance) { return Fit { blend: nearest, steps } }
+
+  model.limit_gaps(F64(tolerance) / 100 * F64(weight(original)))
+  found = search(model.program, original, useful, tolerance)
+  Fit { ..found, blend: found.blend else nearest, steps: steps + found.steps }
+}
+
+// Finding whole weights can take exponential time, so a search stops after about 20 ms of work.
+// That also bounds the memory of the programs that are waiting.
+const max_search_steps = 20_000_000
+
+// About what it takes to weigh out a blend and test it.
+const steps_per_blend = 10_000
+
+// Looks for a close blend by branch and bound. If the weights don't round to one, it takes a weight
+// such as 12.4 g, and tries both at most 12 and at least 13.
+fn search(
+  start: Program,
+  original: [Ingredient],
+  materials: [Material],
+  tolerance: Percent,
+) -> Fit {
+  claim if result.blend is some(blend) { is_mixable(blend, materials, original) }
+
+  var waiting: List<Program> = [start], steps = 0, has_stalled = false
+  while steps < max_search_steps {
+    var program = waiting.pop() else break
+    steps += steps_per_blend
+    outcome = program.solve(edit steps)
+    if outcome is :stalled { has_stalled = true }
+    if outcome is not :solved { continue }
+
+    blend = weigh_out(program, materials, weight(original))
+    if chemistry.is_close(original, blend, tolerance) { return Fit { blend, steps } }
+    waiting.append(branches(program, materials.size))
+  }
+
+  Fit { was_cut_short: has_stalled or not waiting.is_empty(), steps }
+}
+
+// Splits the program at the weight that's furthest from whole. The likelier half comes last.
+fn branches(take program: Program, material_count: Int) -> List<Program> {
+  weights = List.filled_by(material_count, at => program.value(at))
+  at = weights.find_max_by(grams => (grams - grams.round()).abs()) else panic("there's a material")
+  floor = weights[at].floor()
+
+  var less = copy program, more = program
+  _ = less.at_most([(at, 1.0)], floor)
+  _ = more.at_least([(at, 1.0)], floor + 1)
+  if weights[at] - floor < 0.5 { [more, less] } else { [less, more] }
 }
 
 // The numbers of the two constraints that hold a sum from below and from above.
@@ -48,11 +100,18 @@ type Bounds { low: Int, high: Int }
 // `gap` is the variable for how many grams the blend is off by in this oxide.
 type Balance { oxide: Int, gap: Int, bounds: Bounds }
 
-// The program's first variables are the grams of each material.
-type Model { program: Program, batch: Bounds, balances: List<Balance> }
+// The program's variables are the grams of each material, then the gaps, and then `margin_used`.
+type Model { program: Program, batch: Bounds, balances: List<Balance>, margin_used: Int }
 
-// Where the chemistry is a tie, this keeps the materials that the recipe's author used.
-const cost_of_new_material = 1e-4
+// A gram costs too little to outweigh the chemistry, but a tie goes to the author's own materials.
+// No two cost the same, since the simplex method can go round in circles among equals.
+fn cost_of_material(material: Material, position: Int, original: [Ingredient]) -> F64 {
+  is_original = original.any(each => each.material.code == material.code)
+  F64(position + 2).ln() * (if is_original { 1e-6 } else { 1e-4 })
+}
+
+const margin_grams = 0.5
+const cost_of_margin = 10.0
 
 // A gram too many matters more where the original has little: it's lost in 60% of silica, but
 // doubles 0.1% of iron.
@@ -65,16 +124,10 @@ fn Model.new(original: [Ingredient], materials: [Material]) -> Model {
     .filled_by(oxide_count, oxide => Int(oxide))
     .filter(oxide => targets[oxide] > 0 or materials.any(material => material.shares[oxide] > 0))
 
-  material_costs = materials.map(material => {
-    if original.any(each => each.material.code == material.code) {
-      0.0
-    } else {
-      cost_of_new_material
-    }
-  })
-
+  material_costs =
+    List.filled_by(materials.size, at => cost_of_material(materials[at], at, original))
   gap_costs = oxides.map(oxide => cost_of_gap(100 * targets[oxide] / grams))
-  var program = Program(material_costs + gap_costs)
+  var program = Program(material_costs + gap_costs + [cost_of_margin])
 
   everything: List<Term> = List.filled_by(materials.size, at => (Int(at), 1.0))
   batch = Bounds {
@@ -95,7 +148,20 @@ fn Model.new(original: [Ingredient], materials: [Material]) -> Model {
     balances.push(Balance { oxide, gap, bounds })
   }
 
-  Model { program, batch, balances }
+  Model { program, batch, balances, margin_used: materials.size + oxides.size }
+}
+
+// Rounding would often spoil a solution that's just at the limit, so the program pays for coming
+// within a margin of it.
+fn Model.limit_gaps(edit self, grams: F64) {
+  // Totals are whole ten-thousandths of a gram, so half of one lets in no other blend, and keeps
+  // rounding errors from shutting one out.
+  limit = grams + 0.00005
+  margin = min(grams / 2, margin_grams)
+  _ = @program.at_most([(@margin_used, 1.0)], margin)
+  for balance in @balances {
+    _ = @program.at_most([(balance.gap, 1.0), (@margin_used, -1.0)], limit - margin)
+  }
 }
 
 fn fraction(material: Material, oxide: Int) -> F64 { F64(material.shares[oxide]) / 10_000 }

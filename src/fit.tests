@@ -1,24 +1,112 @@
+import random
+import ./chemistry { Hundredths }
 import ./samples { blend, leach_4321, material }
 
 fn shelf(codes: [Str]) -> List<Material> { codes.map(code => material(code)) }
 
 // The 40 g of potash from Custer feldspar take 372 g of G200. Silica makes up the weight.
 test "one feldspar stands in for another" {
-  expect fit(leach_4321(), shelf(["g200", "kaolin", "silica", "whiting"])).blend
+  expect fit(leach_4321(), shelf(["g200", "kaolin", "silica", "whiting"]), 1).blend
     == blend([("g200", 372), ("kaolin", 98), ("silica", 333), ("whiting", 197)])
 }
 
 test "a recipe's own materials are found again among others" {
   all = samples.analyses.map(((code, _)) => material(code))
-  expect fit(leach_4321(), all).blend
+  expect fit(leach_4321(), all, 1).blend
     == blend([("custer", 400), ("kaolin", 100), ("silica", 300), ("whiting", 200)])
 }
 
 test "there's no blend without a useful material" {
-  expect fit(leach_4321(), []).blend is none
-  expect fit(leach_4321(), shelf(["cobalt"])).blend is none
+  expect fit(leach_4321(), [], 1).blend is none
+  expect fit(leach_4321(), shelf(["cobalt"]), 1).blend is none
 }
 
 test "a batch of one gram goes to one material" {
-  expect fit(blend([("custer", 1)]), shelf(["g200", "silica"])).blend == blend([("g200", 1)])
+  expect fit(blend([("custer", 1)]), shelf(["g200", "silica"]), 1).blend == blend([("g200", 1)])
+}
+
+test "a tighter tolerance spreads the gap over more oxides" {
+  found = fit(leach_4321(), shelf(["g200", "kaolin", "silica", "whiting"]), 0.15)
+  expect found.is_close(leach_4321(), 0.15)
+}
+
+// Wollastonite loses nothing in the kiln, so it gives too much of both oxides unless it's padded.
+test "a batch isn't padded with a colorant to make it close" {
+  original = blend([("silica", 390), ("wollastonite", 250), ("whiting", 360)])
+  padded = blend([("silica", 180), ("wollastonite", 760), ("cobalt", 60)])
+  expect chemistry.is_close(original, padded, 6)
+  found = fit(original, shelf(["cobalt", "silica", "wollastonite"]), 6)
+  expect found.blend is some(nearest) and nearest.all(each => each.material.code != "cobalt")
+}
+
+fn Fit.is_close(self, original: [Ingredient], tolerance: Percent) -> Bool {
+  @blend is some(found) and chemistry.is_close(original, found, tolerance)
+}
+
+test "a small batch is close just when trying every blend finds one" {
+  var rng = random.new(1), close_count = 0
+  for _ in 0..300 {
+    materials = samples.random_materials(edit rng, 6, oxides: 3)
+    batch = 1 + rng.below(20)
+    original = samples.random_blend(edit rng, materials[3..], batch)
+    tolerance = Hundredths.units(rng.below(1_500))
+
+    var exists = false
+    for a in 0..=batch {
+      for b in 0..=batch - a {
+        weights = [a, b, batch - a - b]
+        tried = List.filled_by(3, at => Ingredient { material: materials[at], grams: weights[at] })
+        if chemistry.is_close(original, tried, tolerance) { exists = true }
+      }
+    }
+
+    found = fit(original, materials[..3], tolerance)
+    expect found.is_close(original, tolerance) == exists and not found.was_cut_short
+    if exists { close_count += 1 }
+  }
+
+  expect 50 < close_count < 250
+}
+
+test "a blend that's known to exist is found, at any batch size and tolerance" {
+  batch = each(100, 1_000, 1_000_000)
+  tolerance = Hundredths.units(each(0, 5, 100))
+  var rng = random.new(2)
+  for _ in 0..20 {
+    materials = samples.random_materials(edit rng, 20, oxides: 14)
+    original = samples.random_blend(edit rng, materials[..6], batch)
+    renamed = materials.reversed().map(each => Material { ..each, code: "other-{each.code}" })
+    expect fit(original, renamed, tolerance).is_close(original, tolerance)
+  }
+}
+
+// Each tolerance is the least that some blend of the shelf is known to meet.
+test "a close blend of quite different materials is found" {
+  batch = each(100, 1_000, 1_000_000)
+  var rng = random.new(3)
+  for _ in 0..30 {
+    materials = samples.random_materials(edit rng, 30, oxides: 8)
+    original = samples.random_blend(edit rng, materials[..6], batch)
+    nearest = fit(original, materials[6..20], 100).blend else panic("the materials are useful")
+    gaps = List.filled_by(oxide_count, oxide => chemistry.gap(original, nearest, oxide))
+    tolerance = gaps.max() else panic("there are oxides")
+    expect fit(original, materials[6..], tolerance).is_close(original, tolerance)
+  }
+}
+
+// With many more materials than oxides, countless blends tie, and few of them are in whole grams.
+test "on a rich shelf, a blend is only missed at a tiny tolerance, and the search says so" {
+  var rng = random.new(2), missed = 0
+  for _ in 0..50 {
+    materials = samples.random_materials(edit rng, 40, oxides: 14)
+    original = samples.random_blend(edit rng, materials[..6], 1_000_000)
+    renamed = materials.reversed().map(each => Material { ..each, code: "other-{each.code}" })
+    expect fit(original, renamed, 0.01).is_close(original, 0.01)
+
+    perfect = fit(original, renamed, 0)
+    expect perfect.is_close(original, 0) != perfect.was_cut_short
+    if perfect.was_cut_short { missed += 1 }
+  }
+
+  expect missed > 0
 }

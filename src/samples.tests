@@ -1,5 +1,6 @@
 // Materials and recipes for the tests. The analyses are typical of the real materials.
 import json
+import random
 import ./chemistry { Blend, Grams, Ingredient, Makeup, Material }
 
 // In the order of their codes, as the store keeps them.
@@ -29,4 +30,26 @@ pub fn blend(lines: [(Str, Grams)]) -> Blend {
 
 pub fn leach_4321() -> Blend {
   blend([("custer", 400), ("silica", 300), ("whiting", 200), ("kaolin", 100)])
+}
+
+// Each has some of the first few oxides, in very unequal shares, and loses up to 20% in the kiln.
+pub fn random_materials(edit rng: random.Rng, count: Size, oxides: Size) -> List<Material> {
+  List.filled_by(count, number => {
+    parts = List.filled_by(oxides, _ => 1 + rng.below(10).pow(3))
+    fired = 8_000 + rng.below(2_001)
+    var shares = [u16(0); chemistry.oxide_count]
+    for oxide, part in parts { shares[oxide] = u16(fired * part / parts.sum()) }
+    Material { code: "m{number.zero_pad(4)}", name: "Powder", shares }
+  })
+}
+
+pub fn random_blend(edit rng: random.Rng, materials: [Material], batch: Grams) -> Blend {
+  var mixed = Blend(), left = batch
+  for at, each in materials {
+    grams = if at == materials.size - 1 { left } else { rng.below(left / 2 + 1) }
+    if grams > 0 { mixed.push(Ingredient { material: each, grams }) }
+    left -= grams
+  }
+
+  mixed
 }
