@@ -50,6 +50,10 @@ pub type Grams = Int where 0 <= it <= max_batch_grams
 pub data Ingredient { material: Material, grams: Grams }
 pub type Blend = List<Ingredient>
 
+pub fn Material.is_in(self, blend: [Ingredient]) -> Bool {
+  blend.any(ingredient => ingredient.material.code == @code)
+}
+
 pub fn weight(blend: [Ingredient]) -> Int { blend.sum(ingredient => Int(ingredient.grams)) }
 
 // How much of an oxide the blend has, in ten-thousandths of a gram.

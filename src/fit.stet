@@ -11,9 +11,11 @@ pub spec fn is_mixable(blend: [Ingredient], materials: [Material], original: [In
     and every each in blend { materials.has(each.material) }
 }
 
-// Whether most of what the material supplies is oxides that the original has. Any other could only
-// pad the batch, and a clear glaze that's padded with cobalt is blue, whatever the tolerance says.
+// Whether the original uses the material, or has most of what it supplies. Any other could only pad
+// the batch, and a clear glaze that's padded with cobalt is blue, whatever the tolerance says.
 pub fn is_useful(material: Material, original: [Ingredient]) -> Bool {
+  if material.is_in(original) { return true }
+
   var balance = 0
   for oxide, share in material.shares {
     if share == 0 { continue }
@@ -27,6 +29,7 @@ pub fn is_useful(material: Material, original: [Ingredient]) -> Bool {
 pub data Fit {
   blend: Blend? = none,         // It's none if no material is useful.
   was_cut_short: Bool = false,  // The blend isn't close, but one that is wasn't ruled out.
+  obstacle: Obstacle? = none,   // Why none is close, if not even fractions of a gram would do.
   steps: Int = 0,               // The work that it took, as `linear` counts it.
 }
 
@@ -45,6 +48,10 @@ pub fn fit(original: [Ingredient], materials: [Material], tolerance: Percent) ->
   if chemistry.is_close(original, nearest, tolerance) { return Fit { blend: nearest, steps } }
 
   model.limit_gaps(F64(tolerance) / 100 * F64(weight(original)))
+  if model.program.solve(edit steps) is :impossible(weights) {
+    return Fit { blend: nearest, obstacle: model.obstacle(weights), steps }
+  }
+
   found = search(model.program, original, useful, tolerance)
   Fit { ..found, blend: found.blend else nearest, steps: steps + found.steps }
 }
@@ -106,8 +113,7 @@ type Model { program: Program, batch: Bounds, balances: List<Balance>, margin_us
 // A gram costs too little to outweigh the chemistry, but a tie goes to the author's own materials.
 // No two cost the same, since the simplex method can go round in circles among equals.
 fn cost_of_material(material: Material, position: Int, original: [Ingredient]) -> F64 {
-  is_original = original.any(each => each.material.code == material.code)
-  F64(position + 2).ln() * (if is_original { 1e-6 } else { 1e-4 })
+  F64(position + 2).ln() * (if material.is_in(original) { 1e-6 } else { 1e-4 })
 }
 
 const margin_grams = 0.5
@@ -162,6 +168,24 @@ fn Model.limit_gaps(edit self, grams: F64) {
   for balance in @balances {
     _ = @program.at_most([(balance.gap, 1.0), (@margin_used, -1.0)], limit - margin)
   }
+}
+
+// A way to score materials, by which a close blend would score above 0 though none of those tried
+// does. Adding another material that doesn't is no help, which rules out most of a catalog cheaply.
+pub type Obstacle { base_score: F64, oxide_scores: List<(Int, F64)> }
+
+fn Model.obstacle(self, weights: [F64]) -> Obstacle {
+  Obstacle {
+    base_score: @batch.net(weights),
+    oxide_scores: @balances.map(balance => (balance.oxide, balance.bounds.net(weights))),
+  }
+}
+
+fn Bounds.net(self, weights: [F64]) -> F64 { weights[@low] - weights[@high] }
+
+pub fn Obstacle.rules_out(self, material: Material) -> Bool {
+  total = @base_score + @oxide_scores.sum(((oxide, score)) => score * fraction(material, oxide))
+  total < -1e-7  // A score that may be a rounding error gets the benefit of the doubt.
 }
 
 fn fraction(material: Material, oxide: Int) -> F64 { F64(material.shares[oxide]) / 10_000 }

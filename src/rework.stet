@@ -1,6 +1,6 @@
 // Decides where a recipe stands for one reader, and what they could mix in its place.
 import ./chemistry { Blend, every_oxide_is_within, Ingredient, Material, Percent, weight }
-import ./fit { Fit, is_mixable }
+import ./fit { Fit, is_mixable, Obstacle }
 
 // What a reader owns, in the order of the materials' codes, and how close is close to them.
 pub data Shelf { materials: List<Material>, tolerance: Percent }
@@ -9,32 +9,106 @@ pub fn Shelf.has_all(self, original: [Ingredient]) -> Bool {
   original.all(each => @materials.has(each.material))
 }
 
+// The order matters, because a fit may break ties by it. This has to be just the shelf that the
+// reader would have after buying the material.
+fn Shelf.plus(self, material: Material) -> Shelf {
+  var materials = copy @materials
+  materials.insert(@materials.count(each => each.code < material.code), material)
+  Shelf { materials, tolerance: @tolerance }
+}
+
 // These are in the order that a feed shows them.
-pub type Standing = exact | close | out_of_reach
+pub type Standing = exact | close | one_purchase | out_of_reach
+
+pub data Purchase { material: Material, would_be: Standing }
 
 pub data Rework {
   standing: Standing,
-  substitute: Blend? = none,    // Unless it's close, this is the nearest that the shelf comes.
+  substitute: Blend? = none,  // Unless it's close, this is the nearest that the shelf comes.
+  purchase: Purchase? = none,
   was_cut_short: Bool = false,  // A better standing wasn't ruled out.
+  obstacle: Obstacle? = none,
   steps: Int = 0,
 }
 
-pub fn rework(original: [Ingredient], shelf: Shelf) -> Rework {
+// Reworks a recipe without looking for anything to buy.
+pub fn from_shelf(original: [Ingredient], shelf: Shelf) -> Rework {
   require 1 <= weight(original) <= chemistry.max_batch_grams
   claim is_truthful(result, original, shelf)
+  claim result.purchase is none and result.standing is not :one_purchase
 
   if shelf.has_all(original) { return Rework { standing: :exact } }
 
-  Fit { blend, was_cut_short, steps } = fit.fit(original, shelf.materials, shelf.tolerance)
+  Fit { blend, was_cut_short, obstacle, steps } =
+    fit.fit(original, shelf.materials, shelf.tolerance)
   is_close = blend is some(found) and chemistry.is_close(original, found, shelf.tolerance)
   Rework {
     standing: if is_close { :close } else { :out_of_reach },
     substitute: blend,
     was_cut_short,
+    obstacle,
     steps,
   }
 }
 
+// One recipe may take this much work, or about 0.2 s, before the search for a purchase stops.
+const max_shopping_steps = 200_000_000
+
+// About what it takes to see whether a material is useful, or to test it against one obstacle.
+const steps_per_glance = 100
+
+// `for_sale` is the materials that aren't on the shelf.
+pub fn with_shopping(original: [Ingredient], shelf: Shelf, for_sale: [Material]) -> Rework {
+  require 1 <= weight(original) <= chemistry.max_batch_grams
+  claim is_truthful(result, original, shelf)
+  claim (result.standing is :one_purchase) == (result.purchase is not none)
+
+  // Nobody buys a bag of powder for nothing.
+  claim if result.purchase is some(purchase) {
+    purchase.would_be is :exact | :close
+      and from_shelf(original, shelf.plus(purchase.material)).standing == purchase.would_be
+  }
+
+  now = from_shelf(original, shelf)
+  if now.standing is :exact | :close { return now }
+
+  var obstacles = List<Obstacle>(), was_cut_short = now.was_cut_short, steps = now.steps
+  if now.obstacle is some(obstacle) { obstacles.push(obstacle) }
+
+  for at in shopping_order(original, for_sale) {
+    if steps > max_shopping_steps { return Rework { ..now, was_cut_short: true, steps } }
+    material = for_sale[at]
+    steps += steps_per_glance * (1 + obstacles.size)
+    if obstacles.any(obstacle => obstacle.rules_out(material)) { continue }
+    if not fit.is_useful(material, original) { continue }
+
+    then = from_shelf(original, shelf.plus(material))
+    steps += then.steps
+    if then.standing is :exact | :close {
+      purchase = Purchase { material, would_be: then.standing }
+      return Rework { ..now, standing: :one_purchase, purchase, steps }
+    }
+
+    // What stops the larger shelf stops the reader's own too.
+    if then.obstacle is some(obstacle) { obstacles.push(obstacle) }
+    if then.was_cut_short { was_cut_short = true }
+  }
+
+  Rework { ..now, was_cut_short, steps }
+}
+
+// Positions in `for_sale`, beginning with the materials that the recipe's author used.
+fn shopping_order(original: [Ingredient], for_sale: [Material]) -> List<Int> {
+  var used = List<Int>(), others = List<Int>()
+  for at, material in for_sale {
+    if material.is_in(original) { used.push(at) } else { others.push(at) }
+  }
+
+  used + others
+}
+
+// A recipe is exact just when the reader has all of its materials. A substitute can be mixed from
+// their shelf, and is close just when every oxide is within their tolerance.
 pub spec fn is_truthful(reworked: Rework, original: [Ingredient], shelf: Shelf) -> Bool {
   owns_everything = every each in original { shelf.materials.has(each.material) }
   (reworked.standing is :exact) == owns_everything and match reworked.substitute {

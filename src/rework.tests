@@ -1,3 +1,5 @@
+import random
+import ./chemistry { Hundredths }
 import ./samples { blend, leach_4321, material }
 
 fn shelf_of(codes: [Str], tolerance: Percent = 1) -> Shelf {
@@ -5,25 +7,77 @@ fn shelf_of(codes: [Str], tolerance: Percent = 1) -> Shelf {
 }
 
 test "a recipe whose materials are all on the shelf needs no substitute" {
-  reworked = rework(leach_4321(), shelf_of(["custer", "g200", "kaolin", "silica", "whiting"]))
+  reworked = from_shelf(leach_4321(), shelf_of(["custer", "g200", "kaolin", "silica", "whiting"]))
   expect reworked.standing is :exact and reworked.substitute is none
 }
 
 test "the reader's tolerance decides what's close" {
   codes = ["g200", "kaolin", "silica", "whiting"]
-  expect rework(leach_4321(), shelf_of(codes, 0.5)).standing is :close
+  expect from_shelf(leach_4321(), shelf_of(codes, 0.5)).standing is :close
 
-  strict = rework(leach_4321(), shelf_of(codes, 0.01))
+  strict = from_shelf(leach_4321(), shelf_of(codes, 0.01))
   expect strict.standing is :out_of_reach and strict.substitute is not none
 }
 
 test "the same chemistry from another material is still a substitute" {
   flint = Material { ..material("silica"), code: "flint" }
-  reworked = rework(blend([("silica", 100)]), Shelf { materials: [flint], tolerance: 0 })
+  reworked = from_shelf(blend([("silica", 100)]), Shelf { materials: [flint], tolerance: 0 })
   expect reworked.standing is :close
 }
 
 test "an empty shelf makes nothing, whatever the tolerance" {
-  reworked = rework(leach_4321(), shelf_of([], 100))
+  reworked = from_shelf(leach_4321(), shelf_of([], 100))
   expect reworked.standing is :out_of_reach and reworked.substitute is none
+}
+
+fn shop(original: [Ingredient], codes: [Str]) -> Rework {
+  catalog = samples.analyses.map(((code, _)) => material(code))
+  with_shopping(original, shelf_of(codes), catalog.filter(each => not codes.has(each.code)))
+}
+
+test "the one material that's missing is the one to buy, though another would do" {
+  original = blend([("g200", 400), ("silica", 300), ("whiting", 200), ("kaolin", 100)])
+  expect shop(original, ["kaolin", "silica", "whiting"]).purchase
+    == Purchase { material: material("g200"), would_be: :exact }
+}
+
+test "one purchase can stand in for two materials, and needn't be in the recipe" {
+  original = blend([("frit-3134", 500), ("custer", 250), ("kaolin", 150), ("silica", 100)])
+  expect shop(original, ["kaolin", "silica"]).standing is :out_of_reach
+
+  lenient = with_shopping(
+    original,
+    shelf_of(["kaolin", "silica"], 2),
+    ["custer", "frit-3124", "frit-3134"].map(code => material(code)),
+  )
+  expect lenient.purchase == Purchase { material: material("frit-3124"), would_be: :close }
+}
+
+test "a missing material with no oxides can be bought too" {
+  gum = Material("gum", "CMC gum", Map())
+  original = blend([("silica", 90)]) + [Ingredient { material: gum, grams: 10 }]
+  expect with_shopping(original, shelf_of(["silica"]), [gum]).standing is :one_purchase
+}
+
+test "a purchase is found just when trying each material finds one" {
+  var rng = random.new(4), purchases = 0, hopeless = 0
+  for _ in 0..300 {
+    catalog = samples.random_materials(edit rng, 30, oxides: 6)
+    original = samples.random_blend(edit rng, catalog[26..], 1_000)
+    shelf = Shelf {
+      materials: copy catalog[..rng.below(8)],
+      tolerance: Hundredths.units(50 + rng.below(400)),
+    }
+
+    for_sale = catalog[shelf.materials.size..]
+    reworked = with_shopping(original, shelf, for_sale)
+    if reworked.standing is :close { continue }
+
+    exists =
+      for_sale.any(each => from_shelf(original, shelf.plus(each)).standing is not :out_of_reach)
+    expect (reworked.standing is :one_purchase) == exists and not reworked.was_cut_short
+    if exists { purchases += 1 } else { hopeless += 1 }
+  }
+
+  expect purchases > 30 and hopeless > 30
 }
