@@ -3,6 +3,8 @@
 //
 // What must never happen, and what stops it:
 // - A customer changes a material. `State.rules` refuses that, whichever route tries.
+// - Someone reads another member's shelf. The claims below and in access.stet rule that out.
+// - Someone changes another member's shelf. `State.rules` refuses that.
 
 import cores
 import settings
@@ -11,14 +13,22 @@ import server/auth
 import server/config
 import server/http
 import server/members
+import server/private_rows
 import server/saved_state
+import ./access
 import ./accounts
 import ./materials
+import ./shelves
 import ./state { admin_role, database, staff_role }
+
+// A saved shelf can only be read for its owner, once they've signed in or in a change that's made
+// for them.
+claim never uses private_rows.read_as except [access.viewer_for, access.writer_for]
 
 fn add_routes(edit router: http.Router<Text>) {
   accounts.add_routes(edit router)
   materials.add_routes(edit router)
+  shelves.add_routes(edit router)
   router.health("/healthz", () => true)
 }
 

@@ -1,7 +1,10 @@
 // These tests run the real server on a simulated network, disk and clock.
+import tasks
 import server/access_test { Customer }
 import server/request_search
 import server/scenarios { Reply, TestClient, anonymous, as_user, day, kill, start, wait }
+import server/two_worlds
+import ./samples
 
 fn with_server(scenario: fn()) {
   scenarios.run(
@@ -22,6 +25,14 @@ fn log_in(name: Str) -> TestClient {
 
 fn enter(staff: TestClient, code: Str, oxides: Str) -> Reply {
   staff.put("/materials/{code}", "\{\"name\":\"Bag of {code}\",\"oxides\":{oxides}}")
+}
+
+fn with_catalog(scenario: fn()) {
+  with_server(() => {
+    supplier = log_in("supplier")
+    for (code, oxides) in samples.analyses { expect enter(supplier, code, oxides).status() == 201 }
+    scenario()
+  })
 }
 
 test "staff enter and correct a material, which survives a crash" with scenarios {
@@ -50,6 +61,33 @@ test "an impossible makeup is refused" with scenarios {
   })
 }
 
+test "a potter lists what's on their shelf" with scenarios {
+  with_catalog(() => {
+    ann = sign_up("ann")
+    expect ann.get("/shelf").body == `{"materials":[],"tolerance":0.50}`
+    expect ann.patch("/shelf", `{"materials":["whiting","silica","silica"]}`).status() == 200
+    expect ann.patch("/shelf", `{"tolerance":2}`).status() == 200
+    expect ann.put("/shelf/kaolin", "").status() == 200
+    expect ann.delete("/shelf/whiting").status() == 200
+
+    expect ann.delete("/shelf/whiting").status() == 404
+    expect ann.put("/shelf/moon-dust", "").status() == 404
+    expect ann.patch("/shelf", `{"tolerance":-1}`).status() == 400
+    unknown = ann.patch("/shelf", `{"materials":["silica","moon-dust"],"tolerance":9}`)
+    expect unknown.status() == 400 and unknown.text_at("field") == "materials[1]"
+
+    expect ann.get("/shelf").body == `{"materials":["kaolin","silica"],"tolerance":2.00}`
+  })
+}
+
+test "materials that are added at the same time are all kept" with scenarios {
+  with_catalog(() => {
+    (ann, codes) = (sign_up("ann"), ["kaolin", "silica", "whiting"])
+    _ = simulate(only: [], () => tasks.map_index(3, at => ann.put("/shelf/{codes[at]}", "")))
+    expect ann.get("/shelf").json_at("materials") == `["kaolin","silica","whiting"]`
+  })
+}
+
 test "an old session needs the password to delete the account" with scenarios {
   with_server(() => {
     ann = sign_up("ann")
@@ -64,6 +102,10 @@ test "an old session needs the password to delete the account" with scenarios {
 fn set_up_customer(name: Str) -> Customer {
   (potter, spare, supplier) = (sign_up(name), log_in(name), log_in("supplier"))
   _ = enter(supplier, "silica", `{"SiO2":99.5,"Al2O3":0.2}`)
+  _ = enter(supplier, "whiting", `{"CaO":56.1}`)
+  _ = potter.patch("/shelf", `{"materials":["silica","whiting"],"tolerance":1}`)
+  _ = potter.delete("/shelf/whiting")
+  _ = potter.put("/shelf/silica", "")
   Customer {
     people: [potter],
     leavers: [(spare, spare.new_request("POST", "/logout", ""))],
@@ -80,4 +122,16 @@ test "each route keeps customers apart" with scenarios {
 // This fails if a generated request breaks a rule in state.stet, causes a panic or gets a 500.
 test "no sequence of requests breaks a rule" (seed: request_search.Seed) with scenarios {
   request_search.run(with_server, seed, set_up_customer)
+}
+
+// Ann buys whiting in only one of two worlds, and nobody else may be sent anything different.
+test "nobody else can tell what's on Ann's shelf" with scenarios {
+  two_worlds.run(with_server, worlds => {
+    (ann, bo) = (set_up_customer("ann").people[0], set_up_customer("bo").people[0])
+    _ = worlds.secretly(
+      owner: ann,
+      outsiders: [bo, log_in("supplier"), anonymous()],
+      () => ann.put("/shelf/whiting", ""),
+    )
+  })
 }

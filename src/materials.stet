@@ -4,7 +4,7 @@ import json { Json }
 import server/http { Request, Response, SignedIn, Staff }
 import server/verbs { Verbs }
 import ./chemistry { Code, Makeup }
-import ./state { Analysis, database, Name }
+import ./state { Analysis, database, Name, State }
 
 pub fn add_routes(edit router: http.Router<Text>) {
   router.read("GET /materials", list)
@@ -36,4 +36,13 @@ fn enter(caller: Staff<Text>, request: Request, code: Code, new: NewAnalysis) ->
     state.materials.put(code, analysis)
     http.json_of(status, view(code, analysis))
   })
+}
+
+// Refuses a request whose `field` names a material that isn't in the catalog.
+pub fn check_known(state: State, code: Str, field: Str) {
+  if state.materials.has(code) { return }
+  fail error.with_field(
+    error.bad_request("there's no such material", code: "unknown_material"),
+    field,
+  )
 }

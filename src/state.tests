@@ -4,6 +4,7 @@
 fn sample_state() -> State {
   var state = State {}
   add_material(edit state, "silica")
+  state.shelves.put("ann", Private("ann", Stock {}))
   state
 }
 
@@ -30,4 +31,21 @@ test "only staff change materials, and nobody removes one" {
 test "the catalog has at most 1,000 materials" {
   expect is_allowed("staff", state => for i in 1..1_000 { add_material(edit state, "{i}") })
   expect not is_allowed("staff", state => for i in 1..1_001 { add_material(edit state, "{i}") })
+}
+
+test "a member changes only their own shelf" {
+  expect is_allowed("ann", state => state.shelves.remove("ann"))
+  expect not is_allowed("staff", state => state.shelves.remove("ann"))
+  expect not is_allowed("bo", state => state.shelves.put("bo", Private("ann", Stock {})))
+}
+
+test "a removed member's rows are deleted, and nobody else's are" {
+  leaver = each("ann", "cy")
+  var state = sample_state(), tx = saved_state.fake_tx(leaver, Moment.epoch())
+  state.remove_member(edit tx, leaver)
+  saved_state.run_rules(sample_state(), state, edit tx)
+  expect tx.broken_rule is none
+
+  kept = if leaver == "ann" { 0 } else { 1 }
+  expect state.shelves.size() == kept
 }

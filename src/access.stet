@@ -1,0 +1,34 @@
+// Who may do what. Handlers look inside private rows only through these functions, and don't test
+// the caller themselves.
+import server/http
+import server/private_rows { Private, Reader }
+import server/saved_state { Tx }
+import ./state { State, Stock }
+
+// Who is asking. The field is private, so that handlers can't read a row themselves.
+pub check Viewer { reader: Reader }
+
+pub fn viewer_for(caller: http.SignedIn<Text>) -> Viewer {
+  claim result.reader.owner == caller.id
+
+  Viewer { reader: private_rows.read_as(caller.id) }
+}
+
+// Who a change is for, which a handler can't set.
+pub fn writer_for(tx: Tx) -> Viewer {
+  claim result.reader.owner == tx.user_id
+
+  Viewer { reader: private_rows.read_as(tx.user_id) }
+}
+
+// What's on the viewer's shelf. A new member has no row, and an empty shelf.
+pub fn stock(state: State, viewer: Viewer) -> Stock {
+  stored = state.shelves.get(viewer.reader.owner) else return Stock {}
+  read_stock(viewer, stored) else panic("a shelf is stored under its owner")
+}
+
+fn read_stock(viewer: Viewer, stored: Private<Stock>) -> Stock? {
+  claim if result is not none { stored.owner == viewer.reader.owner }
+
+  stored.read(viewer.reader)
+}
