@@ -1,9 +1,10 @@
 // Who may do what. Handlers look inside private rows only through these functions, and don't test
 // the caller themselves.
+import error
 import server/http
 import server/private_rows { Private, Reader }
 import server/saved_state { Tx }
-import ./state { State, Stock }
+import ./state { Recipe, staff_role, State, Stock }
 
 // Who is asking. The field is private, so that handlers can't read a row themselves.
 pub check Viewer { reader: Reader }
@@ -31,4 +32,9 @@ fn read_stock(viewer: Viewer, stored: Private<Stock>) -> Stock? {
   claim if result is not none { stored.owner == viewer.reader.owner }
 
   stored.read(viewer.reader)
+}
+
+// Staff host the board, so they can take down anyone's recipe.
+pub fn permit_removal(tx: Tx, recipe: Recipe) {
+  if recipe.author_id != tx.user_id and tx.role < staff_role { fail error.forbidden() }
 }

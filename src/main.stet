@@ -4,7 +4,7 @@
 // What must never happen, and what stops it:
 // - A customer changes a material. `State.rules` refuses that, whichever route tries.
 // - Someone reads another member's shelf. The claims below and in access.stet rule that out.
-// - Someone changes another member's shelf. `State.rules` refuses that.
+// - Someone changes another member's shelf or recipe. `State.rules` refuses that.
 
 import cores
 import settings
@@ -18,6 +18,7 @@ import server/saved_state
 import ./access
 import ./accounts
 import ./materials
+import ./recipes
 import ./shelves
 import ./state { admin_role, database, staff_role }
 
@@ -28,6 +29,7 @@ claim never uses private_rows.read_as except [access.viewer_for, access.writer_f
 fn add_routes(edit router: http.Router<Text>) {
   accounts.add_routes(edit router)
   materials.add_routes(edit router)
+  recipes.add_routes(edit router)
   shelves.add_routes(edit router)
   router.health("/healthz", () => true)
 }
@@ -43,7 +45,7 @@ fn main() {
   host = settings.host("HOST") else "127.0.0.1"
   port = settings.port("PORT") else 8080
 
-  http_config = http.Config { max_body: 65_536, staff_role, logged_params: ["code"] }
+  http_config = http.Config { max_body: 65_536, staff_role, logged_params: ["code", "id"] }
 
   // Check the settings first, since opening the data may upgrade it, and that can't be undone.
   http_config.validate(host)

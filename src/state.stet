@@ -1,13 +1,15 @@
 // The stored data, and the rules that every change to it has to pass.
+import json { Json }
 import server/private_rows { Private }
 import server/saved_state { Tx }
 import server/store
-import ./chemistry { Code, Makeup, Percent }
+import ./chemistry { Code, Grams, Makeup, Percent }
 
 pub const staff_role = 1
 pub const admin_role = 2
 
-pub const max_materials = 1_000
+const max_materials = 1_000
+const max_recipes_each = 500
 
 pub type Name = Text
   where not it.is_blank() and it.size <= 200, "must be 1 to 200 bytes, and not blank"
@@ -17,9 +19,44 @@ pub data Analysis { name: Name, oxides: Makeup }
 // The codes of the materials on a shelf, and its owner's tolerance in percentage points.
 pub data Stock { materials: Set<Text> = Set(), tolerance: Percent = 0.5 }
 
+pub type Notes = Text where it.size <= 4_000
+
+pub data Line is Json { material: Code, grams: Grams }
+
+pub type Lines = List<Line>
+  where is_batch(it),
+    "must be 1 to 50 different materials, of at least 1 g each and at most 1,000,000 g in all"
+
+fn is_batch(lines: [Line]) -> Bool {
+  1 <= lines.size <= 50
+    and lines.all(
+      line => line.grams > 0 and lines.count(each => each.material == line.material) == 1
+    )
+    and lines.sum(line => Int(line.grams)) <= chemistry.max_batch_grams
+}
+
+// Members can't change their names, so the copy here doesn't go stale.
+pub data Recipe {
+  author_id: Text,
+  author_name: Text,
+  posted_at: Moment,
+  name: Name,
+  notes: Notes,
+  lines: Lines,
+}
+
+pub data RecipeIndexes { author: store.Index<(Text, Moment)> }
+
+pub RecipeIndexes is store.Indexes<Text, Recipe> {
+  fn add_keys(edit self, _id: Text, recipe: Recipe) {
+    @author.add((recipe.author_id, recipe.posted_at))
+  }
+}
+
 pub type State {
   pub materials: store.Table<Text, Analysis> = store.Table(),      // by code
   pub shelves: store.Table<Text, Private<Stock>> = store.Table(),  // by member id
+  pub recipes: store.Table<Text, Recipe, store.InMemory, RecipeIndexes> = store.Table(),
 }
 
 pub State is store.Tables
@@ -28,15 +65,16 @@ pub const database = saved_state.Database<State>.new()
 
 // Deletes a removed member's rows. The library calls it as that member.
 pub fn State.remove_member(edit self, edit tx: Tx, _member_id: Str) {
-  State { materials: _, shelves: _ } = self  // A new table has to be listed here.
+  State { materials: _, shelves: _, recipes: _ } = self  // A new table has to be listed here.
   @shelves.remove(tx.user_id)
+  _ = @recipes.remove_range_by(it => it.author, :under(tx.user_id))
 }
 
 pub State is saved_state.Stored {
   keeps_members = true
 
   fn rules(before: State, after: State, edit tx: Tx) {
-    State { materials, shelves } = after  // A new table has to be listed here.
+    State { materials, shelves, recipes } = after  // A new table has to be listed here.
 
     by_staff = materials.all_changes(before.materials, (_, _, _) => tx.role >= staff_role)
     tx.guard_rule("only staff change materials", by_staff)
@@ -54,5 +92,26 @@ pub State is saved_state.Stored {
     own_shelf = shelves.all_changes(before.shelves, (owner, _, _) => owner == tx.user_id)
       and shelves.all_new_values(before.shelves, row => row.owner, owner => owner == tx.user_id)
     tx.guard_rule("a member changes only their own shelf", own_shelf)
+
+    own_recipes = recipes.all_changes(before.recipes, (_, was, now) => match (was, now) {
+      (none, some(posted)) => posted.author_id == tx.user_id
+      (some(removed), none) => removed.author_id == tx.user_id or tx.role >= staff_role
+      else => was == now
+    })
+
+    tx.guard_rule("a recipe is posted by its author, and only they or staff remove it", own_recipes)
+
+    known_materials = recipes.all_new_values(
+      before.recipes,
+      recipe => recipe.lines,
+      lines => lines.all(line => materials.has(line.material)),
+    )
+    tx.guard_rule("a recipe's materials are in the catalog", known_materials)
+
+    tx.guard_rule(
+      "a member has at most 500 recipes",
+      recipes.all_by(it => it.author).under(tx.user_id).count() <= max_recipes_each,
+      message: "You have too many recipes.",
+    )
   }
 }

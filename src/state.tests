@@ -5,6 +5,7 @@ fn sample_state() -> State {
   var state = State {}
   add_material(edit state, "silica")
   state.shelves.put("ann", Private("ann", Stock {}))
+  add_recipe(edit state, "0", "ann")
   state
 }
 
@@ -20,6 +21,17 @@ fn is_allowed(user_id: Str, make_edit: fn(edit State)) -> Bool {
 
 fn add_material(edit state: State, code: Str) {
   state.materials.put(code, Analysis { name: "Powder", oxides: Map() })
+}
+
+fn add_recipe(edit state: State, id: Str, author: Str, material: Code = "silica") {
+  state.recipes.put(id, Recipe {
+    author_id: author,
+    author_name: author,
+    posted_at: Moment.epoch(),
+    name: "Clear",
+    notes: "",
+    lines: [Line { material, grams: 100 }],
+  })
 }
 
 test "only staff change materials, and nobody removes one" {
@@ -39,6 +51,23 @@ test "a member changes only their own shelf" {
   expect not is_allowed("bo", state => state.shelves.put("bo", Private("ann", Stock {})))
 }
 
+test "a recipe is posted by its author, and only they or staff remove it" {
+  expect not is_allowed("bo", state => add_recipe(edit state, "1", "ann"))
+  expect not is_allowed("bo", state => add_recipe(edit state, "0", "bo"))
+  expect not is_allowed("bo", state => state.recipes.remove("0"))
+  expect is_allowed("ann", state => state.recipes.remove("0"))
+  expect is_allowed("staff", state => state.recipes.remove("0"))
+}
+
+test "a recipe's materials are in the catalog" {
+  expect not is_allowed("ann", state => add_recipe(edit state, "1", "ann", "moon-dust"))
+}
+
+test "a member has at most 500 recipes" {
+  expect is_allowed("ann", state => for i in 1..500 { add_recipe(edit state, "{i}", "ann") })
+  expect not is_allowed("ann", state => for i in 1..501 { add_recipe(edit state, "{i}", "ann") })
+}
+
 test "a removed member's rows are deleted, and nobody else's are" {
   leaver = each("ann", "cy")
   var state = sample_state(), tx = saved_state.fake_tx(leaver, Moment.epoch())
@@ -47,5 +76,5 @@ test "a removed member's rows are deleted, and nobody else's are" {
   expect tx.broken_rule is none
 
   kept = if leaver == "ann" { 0 } else { 1 }
-  expect state.shelves.size() == kept
+  expect state.shelves.size() == kept and state.recipes.size() == kept
 }
