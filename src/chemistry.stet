@@ -63,6 +63,15 @@ pub fn total(blend: [Ingredient], oxide: Int) -> Int {
   blend.sum(ingredient => ingredient.grams * Int(ingredient.material.shares[oxide]))
 }
 
+pub fn oxides_in(blend: [Ingredient]) -> List<Int> {
+  List.filled_by(oxide_count, oxide => Int(oxide)).filter(oxide => total(blend, oxide) > 0)
+}
+
+// An oxide's share of the batch, to the nearest hundredth of a percent.
+pub fn percent(blend: [Ingredient], oxide: Int) -> Hundredths {
+  Hundredths.units(total(blend, oxide)).div(weight(blend), :half_up)
+}
+
 // How many percentage points of the batch the two differ by in one oxide. It's rounded up, so that
 // a gap never looks as if it's within a tolerance when it isn't.
 pub fn gap(original: [Ingredient], substitute: [Ingredient], oxide: Int) -> Hundredths {

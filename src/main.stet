@@ -2,6 +2,10 @@
 // owns.
 //
 // What must never happen, and what stops it:
+// - A substitute needs a material that its reader lacks, misses the batch size, or is wrongly
+//   called close. `Studio.report` takes only a rework that's proved to meet `rework.is_truthful`.
+// - A substitute is shown without its label or its original. `Report` can't be made that way.
+// - A suggested purchase doesn't help. `rework.with_shopping` claims that it does.
 // - A customer changes a material. `State.rules` refuses that, whichever route tries.
 // - Someone reads another member's shelf. The claims below and in access.stet rule that out.
 // - Someone changes another member's shelf or recipe. `State.rules` refuses that.
@@ -17,6 +21,7 @@ import server/private_rows
 import server/saved_state
 import ./access
 import ./accounts
+import ./feeds
 import ./materials
 import ./recipes
 import ./shelves
@@ -28,6 +33,7 @@ claim never uses private_rows.read_as except [access.viewer_for, access.writer_f
 
 fn add_routes(edit router: http.Router<Text>) {
   accounts.add_routes(edit router)
+  feeds.add_routes(edit router)
   materials.add_routes(edit router)
   recipes.add_routes(edit router)
   shelves.add_routes(edit router)

@@ -1,4 +1,5 @@
 // These tests run the real server on a simulated network, disk and clock.
+import json
 import tasks
 import server/access_test { Customer }
 import server/request_search
@@ -135,6 +136,67 @@ test "its author or staff can take a recipe down" with scenarios {
       expect remover.delete("/recipes/{id}").status() == 204
       expect bo.get("/recipes/{id}").status() == 404
     }
+  })
+}
+
+fn stock(potter: TestClient, codes: [Str]) {
+  expect potter.patch("/shelf", json.object().put("materials", codes).finish()).status() == 200
+}
+
+test "a substitute is labeled as untested, and shown beside the original" with scenarios {
+  with_catalog(() => {
+    (ann, bo) = (sign_up("ann"), sign_up("bo"))
+    posted = post_leach(ann)
+    stock(bo, ["g200", "kaolin", "silica", "whiting"])
+
+    shown = bo.get("/recipes/{posted.text_at("id")}/rework")
+    expect shown.text_at("standing") == "close" and shown.json_at("original") == posted.body
+    expect shown.json_at("substitute.untested") == "true"
+    expect shown.json_at("substitute.ingredients.0") == `{"material":"g200","grams":372}`
+    expect shown.json_at("substitute.oxides.0")
+      == `{"oxide":"SiO2","original":61.97,"substitute":62.44,"gap":0.48}`
+    expect shown.text_at("note")
+      == "This substitute is untested, and is within your tolerance of 0.50 points. "
+        + "The furthest oxide is SiO2, 0.48 points high."
+  })
+}
+
+test "a rework follows the shelf and the catalog as they change" with scenarios {
+  with_catalog(() => {
+    ann = sign_up("ann")
+    path = "/recipes/{post_leach(ann).text_at("id")}/rework"
+    expect ann.get(path).text_at("note") == "Nothing on your shelf suits this recipe."
+
+    stock(ann, ["g200", "kaolin", "silica"])
+    short = ann.get(path)
+    expect short.text_at("standing") == "one_purchase"
+    expect short.json_at("substitute.close") == "false"
+    expect not short.json_at("substitute.ingredients").contains("whiting")
+    expect short.text_at("note").contains("is outside your tolerance")
+    expect short.text_at("note")
+      .ends_with("If you buy Bag of whiting, you can mix a close substitute.")
+
+    _ = ann.put("/shelf/{short.text_at("purchase.material")}", "")
+    expect ann.get(path).text_at("standing") == "close"
+
+    _ = enter(log_in("supplier"), "g200", `{"SiO2":66.3,"Al2O3":18.5,"Na2O":14}`)
+    expect ann.get(path).json_at("purchase")
+      == `{"material":"custer","name":"Bag of custer","would_be":"exact"}`
+    _ = ann.put("/shelf/custer", "")
+    expect ann.get(path).text_at("standing") == "exact"
+    expect ann.get(path).json_at("substitute") == "null"
+  })
+}
+
+test "a close substitute's note names the oxides that it loses and gains" with scenarios {
+  with_catalog(() => {
+    ann = sign_up("ann")
+    _ = enter(log_in("supplier"), "old-sand", `{"SiO2":99.5,"PbO":0.1}`)
+    stock(ann, ["old-sand"])
+    id = post(ann, "Blue", [("silica", 995), ("cobalt", 5)]).text_at("id")
+    expect ann.get("/recipes/{id}/rework")
+      .text_at("note")
+      .ends_with("is CoO, 0.32 points low. It lacks the original's CoO. It adds PbO.")
   })
 }
 
