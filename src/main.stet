@@ -8,7 +8,7 @@
 // - A suggested purchase doesn't help. `rework.with_shopping` claims that it does.
 // - A customer changes a material. `State.rules` refuses that, whichever route tries.
 // - Someone reads another member's shelf. The claims below and in access.stet rule that out.
-// - Someone changes another member's shelf or recipe. `State.rules` refuses that.
+// - Someone changes another member's shelf, recipes or follows. `State.rules` refuses that.
 
 import cores
 import settings
@@ -22,6 +22,7 @@ import server/saved_state
 import ./access
 import ./accounts
 import ./feeds
+import ./follows
 import ./materials
 import ./recipes
 import ./shelves
@@ -34,6 +35,7 @@ claim never uses private_rows.read_as except [access.viewer_for, access.writer_f
 fn add_routes(edit router: http.Router<Text>) {
   accounts.add_routes(edit router)
   feeds.add_routes(edit router)
+  follows.add_routes(edit router)
   materials.add_routes(edit router)
   recipes.add_routes(edit router)
   shelves.add_routes(edit router)

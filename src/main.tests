@@ -200,6 +200,20 @@ test "a close substitute's note names the oxides that it loses and gains" with s
   })
 }
 
+test "a potter follows others, until they stop or the other leaves" with scenarios {
+  with_server(() => {
+    (ann, _, cy) = (sign_up("ann"), sign_up("bo"), sign_up("cy"))
+    for name in ["cy", "bo", "BO"] { expect ann.put("/following/{name}", "").status() == 204 }
+    expect ann.put("/following/nobody", "").status() == 404
+    expect ann.get("/following").json_at("following") == `["bo","cy"]`
+
+    expect ann.delete("/following/bo").status() == 204
+    expect cy.delete("/me").status() == 204
+    wait(1m)
+    expect ann.get("/following").json_at("following") == "[]"
+  })
+}
+
 fn post_with_key(author: TestClient, key: Int) -> Reply {
   post(author.with_header("idempotency-key", "key-{key}"), "Sand", [("silica", 100)])
 }
@@ -240,6 +254,8 @@ fn set_up_customer(name: Str) -> Customer {
   _ = potter.delete("/shelf/whiting")
   _ = potter.put("/shelf/silica", "")
   _ = post(potter, "{name}'s clear", [("silica", 70), ("whiting", 30)])
+  _ = potter.delete("/following/{name}")
+  _ = potter.put("/following/{name}", "")
   Customer {
     people: [potter],
     leavers: [(spare, spare.new_request("POST", "/logout", ""))],
@@ -253,6 +269,7 @@ test "each route keeps customers apart" with scenarios {
   access_test.run(with_server, set_up_customer, [
     :shared("GET /materials"),
     :shared("GET /recipes/*"),
+    :shared_input("/following/:name", "name"),  // Anyone may follow anyone.
   ])
 }
 

@@ -10,6 +10,7 @@ pub const admin_role = 2
 
 const max_materials = 1_000
 const max_recipes_each = 500
+const max_follows_each = 500
 
 pub type Name = Text
   where not it.is_blank() and it.size <= 200, "must be 1 to 200 bytes, and not blank"
@@ -53,10 +54,21 @@ pub RecipeIndexes is store.Indexes<Text, Recipe> {
   }
 }
 
+pub data Follow { author_name: Text }
+
+pub data FollowIndexes { author: store.Index<Text> }
+
+pub FollowIndexes is store.Indexes<(Text, Text), Follow> {
+  fn add_keys(edit self, key: (Text, Text), _follow: Follow) { @author.add(key.1) }
+}
+
 pub type State {
   pub materials: store.Table<Text, Analysis> = store.Table(),      // by code
   pub shelves: store.Table<Text, Private<Stock>> = store.Table(),  // by member id
   pub recipes: store.Table<Text, Recipe, store.InMemory, RecipeIndexes> = store.Table(),
+
+  // The key is the follower's id, and then the author's.
+  pub follows: store.Table<(Text, Text), Follow, store.InMemory, FollowIndexes> = store.Table(),
 }
 
 pub State is store.Tables
@@ -65,16 +77,19 @@ pub const database = saved_state.Database<State>.new()
 
 // Deletes a removed member's rows. The library calls it as that member.
 pub fn State.remove_member(edit self, edit tx: Tx, _member_id: Str) {
-  State { materials: _, shelves: _, recipes: _ } = self  // A new table has to be listed here.
+  // A new table has to be listed here.
+  State { materials: _, shelves: _, recipes: _, follows: _ } = self
   @shelves.remove(tx.user_id)
   _ = @recipes.remove_range_by(it => it.author, :under(tx.user_id))
+  _ = @follows.remove_range(:under(tx.user_id))
+  _ = @follows.remove_range_by(it => it.author, :exactly(tx.user_id))
 }
 
 pub State is saved_state.Stored {
   keeps_members = true
 
   fn rules(before: State, after: State, edit tx: Tx) {
-    State { materials, shelves, recipes } = after  // A new table has to be listed here.
+    State { materials, shelves, recipes, follows } = after  // A new table has to be listed here.
 
     by_staff = materials.all_changes(before.materials, (_, _, _) => tx.role >= staff_role)
     tx.guard_rule("only staff change materials", by_staff)
@@ -112,6 +127,19 @@ pub State is saved_state.Stored {
       "a member has at most 500 recipes",
       recipes.all_by(it => it.author).under(tx.user_id).count() <= max_recipes_each,
       message: "You have too many recipes.",
+    )
+
+    // An author who leaves takes their followers' rows with them.
+    own_follows = follows.all_changes(before.follows, ((follower, author), _, now) => {
+      follower == tx.user_id or (author == tx.user_id and now is none)
+    })
+
+    tx.guard_rule("nobody is made to follow someone", own_follows)
+
+    tx.guard_rule(
+      "a member follows at most 500 others",
+      follows.count_under(tx.user_id) <= max_follows_each,
+      message: "You follow too many potters.",
     )
   }
 }

@@ -6,6 +6,8 @@ fn sample_state() -> State {
   add_material(edit state, "silica")
   state.shelves.put("ann", Private("ann", Stock {}))
   add_recipe(edit state, "0", "ann")
+  add_follow(edit state, "ann", "bo")
+  add_follow(edit state, "bo", "ann")
   state
 }
 
@@ -32,6 +34,10 @@ fn add_recipe(edit state: State, id: Str, author: Str, material: Code = "silica"
     notes: "",
     lines: [Line { material, grams: 100 }],
   })
+}
+
+fn add_follow(edit state: State, follower: Str, author: Str) {
+  state.follows.put((follower, author), Follow { author_name: author })
 }
 
 test "only staff change materials, and nobody removes one" {
@@ -68,6 +74,17 @@ test "a member has at most 500 recipes" {
   expect not is_allowed("ann", state => for i in 1..501 { add_recipe(edit state, "{i}", "ann") })
 }
 
+test "nobody is made to follow someone" {
+  expect is_allowed("cy", state => add_follow(edit state, "cy", "ann"))
+  expect not is_allowed("cy", state => add_follow(edit state, "ann", "cy"))
+  expect not is_allowed("cy", state => state.follows.remove(("ann", "bo")))
+}
+
+test "a member follows at most 500 others" {
+  expect is_allowed("ann", state => for i in 1..500 { add_follow(edit state, "ann", "{i}") })
+  expect not is_allowed("ann", state => for i in 1..501 { add_follow(edit state, "ann", "{i}") })
+}
+
 test "a removed member's rows are deleted, and nobody else's are" {
   leaver = each("ann", "cy")
   var state = sample_state(), tx = saved_state.fake_tx(leaver, Moment.epoch())
@@ -77,4 +94,5 @@ test "a removed member's rows are deleted, and nobody else's are" {
 
   kept = if leaver == "ann" { 0 } else { 1 }
   expect state.shelves.size() == kept and state.recipes.size() == kept
+  expect state.follows.size() == 2 * kept
 }
