@@ -3,13 +3,41 @@ import error
 import server/http { Request, SignedIn }
 import server/verbs { Verbs }
 import ./access
+import ./ranking { Cursor, Page }
+import ./recipes { PageSize }
 import ./report { Report }
 import ./rework
-import ./state { database }
+import ./state { database, State }
 import ./studio { Studio }
 
 pub fn add_routes(edit router: http.Router<Text>) {
+  router.read("GET /feed", show_feed)
   router.read("GET /recipes/:id/rework", show_rework)
+}
+
+// A page stops after about 0.3 s of work, so that no feed is too long to read.
+const max_page_steps = 300_000_000
+
+data Wanted is http.Query { from: Cursor?, limit: PageSize = 20, since: Moment? }
+
+fn show_feed(caller: SignedIn<Text>, request: Request, wanted: Wanted) -> Page {
+  database.read(request, state => {
+    mine = Studio(state, access.stock(state, access.viewer_for(caller)))
+    ids = followed_recipes(state, caller.id, wanted.since else Moment.epoch())
+    ranking.page(state, mine, ids, wanted.from, wanted.limit, max_page_steps)
+  })
+}
+
+// Returns their ids, newest first.
+fn followed_recipes(state: State, follower: Str, since: Moment) -> List<Text> {
+  var ids = List<Text>()
+  for (_, author) in state.follows.all().under(follower).keys() {
+    ids.append(state.recipes.all_by(it => it.author).under(author).from((author, since)).keys())
+  }
+
+  ids.sort()
+  ids.reverse()
+  ids
 }
 
 fn show_rework(caller: SignedIn<Text>, request: Request, id: Str) -> Report {

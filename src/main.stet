@@ -5,6 +5,7 @@
 // - A substitute needs a material that its reader lacks, misses the batch size, or is wrongly
 //   called close. `Studio.report` takes only a rework that's proved to meet `rework.is_truthful`.
 // - A substitute is shown without its label or its original. `Report` can't be made that way.
+// - A feed is out of order. `ranking.page` claims that it isn't.
 // - A suggested purchase doesn't help. `rework.with_shopping` claims that it does.
 // - A customer changes a material. `State.rules` refuses that, whichever route tries.
 // - Someone reads another member's shelf. The claims below and in access.stet rule that out.
@@ -53,7 +54,12 @@ fn main() {
   host = settings.host("HOST") else "127.0.0.1"
   port = settings.port("PORT") else 8080
 
-  http_config = http.Config { max_body: 65_536, staff_role, logged_params: ["code", "id"] }
+  http_config = http.Config {
+    max_body: 65_536,
+    staff_role,
+    calls_per_tenant: 8,  // A feed takes real work, so one member mustn't ask for many at once.
+    logged_params: ["code", "id"],
+  }
 
   // Check the settings first, since opening the data may upgrade it, and that can't be undone.
   http_config.validate(host)

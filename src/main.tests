@@ -214,6 +214,50 @@ test "a potter follows others, until they stop or the other leaves" with scenari
   })
 }
 
+fn headlines(feed: Reply) -> List<Text> {
+  List.filled_by(feed.int_at("entries.size"), at => {
+    "{feed.text_at("entries.{at}.original.name")}: {feed.text_at("entries.{at}.standing")}"
+  })
+}
+
+test "a feed has exact recipes, then close ones, then those that are one purchase away"
+    with scenarios {
+  with_catalog(() => {
+    (ann, bo, cy, reader) = (sign_up("ann"), sign_up("bo"), sign_up("cy"), sign_up("reader"))
+    stock(reader, ["g200", "kaolin", "silica", "whiting"])
+    _ = post(ann, "Wash", [("kaolin", 500), ("silica", 500)])
+    expect reader.get("/feed").body == `{"entries":[],"next":null}`
+
+    for name in ["ann", "bo"] { _ = reader.put("/following/{name}", "") }
+    _ = post_leach(ann)
+    _ = post(ann, "Blue", [("g200", 950), ("cobalt", 50)])
+    _ = post(cy, "Unfollowed", [("g200", 100)])
+    wait(1m)
+    since = post(bo, "Shino", [("g200", 800), ("kaolin", 200)]).text_at("posted_at")
+    _ = post(bo, "Matte", [("frit-3134", 500), ("dolomite", 500)])
+
+    all = headlines(reader.get("/feed"))
+    expect all == [
+      "Shino: exact",
+      "Wash: exact",
+      "Leach: close",
+      "Blue: one_purchase",
+      "Matte: out_of_reach",
+    ]
+
+    first = reader.get("/feed?limit=3")
+    second = reader.get("/feed?limit=2&from={first.text_at("next")}")
+    expect headlines(first) + headlines(second) == all and second.json_at("next") == "null"
+    expect headlines(reader.get("/feed?since={since}")) == ["Shino: exact", "Matte: out_of_reach"]
+    expect reader.get("/feed?from=nonsense").status() == 400
+
+    // Each follower's feed goes by their own shelf.
+    stock(cy, ["dolomite", "frit-3134"])
+    _ = cy.put("/following/bo", "")
+    expect headlines(cy.get("/feed")) == ["Matte: exact", "Shino: out_of_reach"]
+  })
+}
+
 fn post_with_key(author: TestClient, key: Int) -> Reply {
   post(author.with_header("idempotency-key", "key-{key}"), "Sand", [("silica", 100)])
 }
@@ -256,6 +300,7 @@ fn set_up_customer(name: Str) -> Customer {
   _ = post(potter, "{name}'s clear", [("silica", 70), ("whiting", 30)])
   _ = potter.delete("/following/{name}")
   _ = potter.put("/following/{name}", "")
+  _ = potter.get("/feed?from=exact.0")
   Customer {
     people: [potter],
     leavers: [(spare, spare.new_request("POST", "/logout", ""))],

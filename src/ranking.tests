@@ -1,0 +1,55 @@
+import ./chemistry { Makeup }
+import ./samples
+import ./state { Analysis, Line, Recipe, Stock }
+
+type Sample = Int where 0 <= it < 12
+type Part = Int where 1 <= it <= 500
+type Limit = Int where 1 <= it <= 4
+
+fn code(sample: Sample) -> Text { samples.analyses[sample].0 }
+
+fn board(drafts: [[(Sample, Part); 3]]) -> State {
+  var state = State {}
+  for (name, oxides) in samples.analyses {
+    state.materials.put(name, Analysis { name, oxides: json.decode<Makeup>(oxides) })
+  }
+
+  for number, draft in drafts {
+    state.recipes.put(number.zero_pad(4), Recipe {
+      author_id: "ann",
+      author_name: "ann",
+      posted_at: Moment.epoch(),
+      name: "Glaze",
+      notes: "",
+      lines: Map.of_pairs(draft).map((sample, grams) => Line { material: code(sample), grams }),
+    })
+  }
+
+  state
+}
+
+test "however a feed is cut into pages, it's every recipe reworked and then sorted" (
+  drafts: [[(Sample, Part); 3]; 8],
+  owned: [Sample; 7],
+  limit: Limit,
+) {
+  max_steps = each(0, 30_000, 1_000_000_000)
+  state = board(drafts)
+  mine = Studio(state, Stock { materials: Set.of(owned.map(sample => code(sample))), tolerance: 2 })
+  ids = state.recipes.all().reversed().keys()
+
+  expected = state.recipes.all().reversed().map(row => {
+    reworked = rework.with_shopping(mine.ingredients(row.value()), mine.shelf, mine.for_sale)
+    mine.report(row.key(), row.value(), reworked)
+  })
+
+  var entries = List<Report>(), cursor: Cursor? = none
+  loop {
+    next = page(state, mine, ids, cursor, limit, max_steps)
+    expect next.entries.size <= limit
+    entries.extend(next.entries)
+    cursor = Cursor.read("{next.next else break}")
+  }
+
+  expect json.encode(entries) == json.encode(expected.sorted_by(entry => Int(entry.standing)))
+}
