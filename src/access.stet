@@ -4,7 +4,7 @@ import error
 import server/http
 import server/private_rows { Private, Reader }
 import server/saved_state { Tx }
-import ./state { Recipe, staff_role, State, Stock }
+import ./state { admin_role, Recipe, staff_role, State, Stock }
 
 // Who is asking. The field is private, so that handlers can't read a row themselves.
 pub check Viewer { reader: Reader }
@@ -37,4 +37,9 @@ fn read_stock(viewer: Viewer, stored: Private<Stock>) -> Stock? {
 // Staff host the board, so they can take down anyone's recipe.
 pub fn permit_removal(tx: Tx, recipe: Recipe) {
   if recipe.author_id != tx.user_id and tx.role < staff_role { fail error.forbidden() }
+}
+
+// If staff could appoint each other, one who was dismissed could keep a second account.
+pub fn permit_appointment(tx: Tx) {
+  if tx.role < admin_role { fail error.forbidden() }
 }

@@ -48,7 +48,7 @@ fn sign_in(request: http.SignInRequest) -> auth.SignIn<Text> {
 }
 
 // HOSTS lists the names that the server answers to, and DATA is the folder for its data. ADMIN_NAME
-// and ADMIN_PASSWORD make the first member of staff.
+// and ADMIN_PASSWORD make the admin, who can appoint other staff.
 fn main() {
   system.private_file_modes()  // so that this machine's other users can't read what it saves
   host = settings.host("HOST") else "127.0.0.1"

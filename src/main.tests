@@ -50,6 +50,20 @@ test "staff enter and correct a material, which survives a crash" with scenarios
   })
 }
 
+test "only the admin appoints and dismisses staff" with scenarios {
+  with_server(() => {
+    (supplier, ann, bo) = (log_in("supplier"), sign_up("ann"), sign_up("bo"))
+    expect bo.put("/staff/bo", "").status() == 403
+    expect supplier.put("/staff/ann", "").status() == 204
+    expect enter(ann, "silica", `{"SiO2":100}`).status() == 201
+    expect ann.put("/staff/bo", "").status() == 403
+    expect supplier.delete("/staff/supplier").status() == 403
+
+    expect supplier.delete("/staff/ann").status() == 204
+    expect enter(ann, "silica", `{"SiO2":1}`).status() == 403
+  })
+}
+
 test "an impossible makeup is refused" with scenarios {
   with_server(() => {
     supplier = log_in("supplier")
@@ -305,7 +319,7 @@ fn set_up_customer(name: Str) -> Customer {
     people: [potter],
     leavers: [(spare, spare.new_request("POST", "/logout", ""))],
     staff: [supplier],
-    staff_only: ["PUT /materials/:code"],
+    staff_only: ["PUT /materials/:code", "/staff/*"],
   }
 }
 
