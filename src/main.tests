@@ -293,6 +293,31 @@ test "whatever fails, an acknowledged recipe is kept and a retry doesn't post it
   })
 }
 
+test "a potter who leaves as they post and are followed leaves nothing behind" with scenarios {
+  with_catalog(() => {
+    (ann, bo) = (sign_up("ann"), sign_up("bo"))
+    replies = simulate(only: [], () => tasks.map_index(3, turn => match turn {
+      0 => ann.delete("/me")
+      1 => post_leach(ann)
+      else => bo.put("/following/ann", "")
+    }))
+
+    expect replies[0].status() == 204 and replies.all(reply => reply.status() < 500)
+
+    wait(1m)
+    expect bo.get("/recipes").int_at("recipes.size") == 0
+    expect bo.get("/following").int_at("following.size") == 0
+  })
+}
+
+test "a session that has logged out can't see its shelf" with scenarios {
+  with_server(() => {
+    ann = sign_up("ann")
+    _ = ann.post("/logout", "")
+    expect ann.get("/shelf").status() == 401
+  })
+}
+
 test "an old session needs the password to delete the account" with scenarios {
   with_server(() => {
     ann = sign_up("ann")
