@@ -15,7 +15,7 @@ pub fn add_routes(edit router: http.Router<Text>) {
   router.read("GET /recipes/:id/rework", show_rework)
 }
 
-// A page stops after about 0.3 s of work, so that no feed is too long to read.
+// A page stops after about 0.1 s of work, so that no feed is too long to read.
 const max_page_steps = 300_000_000
 
 data Wanted is http.Query { from: Cursor?, limit: PageSize = 20, since: Moment? }

@@ -56,7 +56,7 @@ pub fn fit(original: [Ingredient], materials: [Material], tolerance: Percent) ->
   Fit { ..found, blend: found.blend else nearest, steps: steps + found.steps }
 }
 
-// Finding whole weights can take exponential time, so a search stops after about 20 ms of work.
+// Finding whole weights can take exponential time, so a search stops after about 5 ms of work.
 // That also bounds the memory of the programs that are waiting.
 const max_search_steps = 20_000_000
 
