@@ -53,3 +53,18 @@ test "however a feed is cut into pages, it's every recipe reworked and then sort
 
   expect json.encode(entries) == json.encode(expected.sorted_by(entry => Int(entry.standing)))
 }
+
+test "a purchase does what was promised once it's on the saved shelf" (
+  drafts: [[(Sample, Part); 3]; 8],
+  owned: [Sample; 5],
+) {
+  state = board(drafts)
+  codes = owned.map(sample => code(sample))
+  mine = Studio(state, Stock { materials: Set.of(codes) })
+  for recipe in state.recipes.all().values() {
+    original = mine.ingredients(recipe)
+    purchase = rework.with_shopping(original, mine.shelf, mine.for_sale).purchase else continue
+    richer = Studio(state, Stock { materials: Set.of(codes + [purchase.material.code]) })
+    expect rework.from_shelf(original, richer.shelf).standing == purchase.would_be
+  }
+}

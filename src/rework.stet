@@ -12,6 +12,9 @@ pub fn Shelf.has_all(self, original: [Ingredient]) -> Bool {
 // The order matters, because a fit may break ties by it. This has to be just the shelf that the
 // reader would have after buying the material.
 fn Shelf.plus(self, material: Material) -> Shelf {
+  claim is_permutation(result.materials, @materials + [material])
+  claim result.tolerance == @tolerance
+
   var materials = copy @materials
   materials.insert(@materials.count(each => each.code < material.code), material)
   Shelf { materials, tolerance: @tolerance }
