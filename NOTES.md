@@ -15,3 +15,18 @@
 5. My feed has exact recipes first, then close substitutes, then those that are one purchase away.
 6. If I buy what I'm told would bring a recipe within reach, it does.
 7. Only I can see or change my shelf, and only staff can change a material's makeup.
+
+## Other rules
+- A makeup lists only known oxides, to two decimal places, and adds up to at most 100%. The rest is taken to burn off.
+- A material's code is 1 to 40 lower-case letters, digits or hyphens. A material can be corrected, but never removed.
+- A recipe is posted in whole grams, so one with 0.5% of cobalt is posted as 5 g in 1,000 g. It lists each material once, and can't be edited.
+- A new member has an empty shelf and a tolerance of 0.5 points. A tolerance is 0 to 100, and a gap that equals it is within it.
+- A gap is shown rounded up to a hundredth of a point, so it may be 0.01 more than the two percentages beside it suggest.
+- A blend of other materials is a substitute, and untested, even if its oxide totals are identical.
+- A substitute leaves out any material that mostly supplies oxides the original lacks, even if padding the batch with it would meet the tolerance.
+- A fit tries hardest to match the oxides that the original has least of, and prefers the author's materials in a tie.
+- The suggested purchase is the first that works, trying the recipe's own materials before the rest, each in order of code.
+- Reworks aren't saved: they go by the shelf and the catalog at the time of reading. If those change between pages, a recipe may be repeated or missed in that reading.
+- A feed includes what a potter posted before they were followed. A potter may follow themselves.
+- A member who leaves takes their shelf, recipes and follows with them.
+- The catalog holds 1,000 materials. A recipe has up to 50 of them, 1,000,000 g, a name of 200 bytes and notes of 4,000. A member may have 500 recipes, follow 500 potters and make 8 requests at once.

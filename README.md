@@ -1,3 +1,87 @@
 # Glazes From Your Shelf
 
 An HTTP service that shows potters each posted glaze recipe reworked for the materials they own, with a note of how close the chemistry comes.
+
+## Running it
+
+    stet build
+    ADMIN_NAME=supplier ADMIN_PASSWORD='a long password' tmp/main
+
+It listens on `HOST` and `PORT` (127.0.0.1:8080), and keeps its data in the folder `DATA` (data/). In another shell, with curl and jq:
+
+```sh
+api() { curl -s -X "$2" "127.0.0.1:8080$3" ${1:+-H} ${1:+"Authorization: Bearer $1"} ${4:+--json} ${4:+"$4"}; echo; }
+token() { api '' POST "$1" "{\"name\": \"$2\", \"password\": \"a long password\"}" | jq -r .token; }
+staff=$(token /login supplier) ann=$(token /join ann) bo=$(token /join bo)
+
+api $staff PUT /materials/silica '{"name": "Silica", "oxides": {"SiO2": 100}}'
+api $staff PUT /materials/whiting '{"name": "Whiting", "oxides": {"CaO": 56.1}}'
+api $staff PUT /materials/custer '{"name": "Custer feldspar", "oxides": {"SiO2": 68.5, "Al2O3": 17, "K2O": 10, "Na2O": 3}}'
+api $staff PUT /materials/g200 '{"name": "G200 feldspar", "oxides": {"SiO2": 66.3, "Al2O3": 18.5, "K2O": 10.75, "Na2O": 3.04}}'
+
+api $ann POST /recipes '{"name": "Clear", "ingredients": [{"material": "custer", "grams": 500},
+  {"material": "silica", "grams": 300}, {"material": "whiting", "grams": 200}]}'
+
+api $bo PATCH /shelf '{"materials": ["g200", "silica", "whiting"], "tolerance": 0.25}'
+api $bo PUT /following/ann
+api $bo GET /feed | jq -c '.entries[] | .note, .substitute.ingredients'
+```
+
+The last line prints:
+
+    "This substitute is untested, and is within your tolerance of 0.25 points. The furthest oxide is Al2O3, 0.11 points high."
+    [{"material":"g200","grams":465},{"material":"silica","grams":335},{"material":"whiting","grams":200}]
+
+## Routes
+
+Bodies are JSON. All but `/join`, `/login` and `/healthz` need a bearer token.
+
+| Route | What it does |
+|-|-|
+| `POST /join`, `POST /login` | Take a `name` and a `password`, and return a `token` |
+| `POST /logout`, `DELETE /me` | End the session, or the account. After ten minutes, leaving needs the `password` |
+| `PUT`, `DELETE /staff/:name` | The admin appoints or dismisses staff |
+| `GET /materials` | The catalog, and the oxides that a makeup may list |
+| `PUT /materials/:code` | Staff enter or correct a material's `name` and `oxides` |
+| `GET`, `PATCH /shelf` | Your `materials` and `tolerance` |
+| `PUT`, `DELETE /shelf/:code` | Add or remove one material |
+| `POST /recipes` | Post a `name`, `ingredients` and optional `notes` |
+| `GET /recipes`, `GET /recipes/:id` | The board as posted, newest first |
+| `DELETE /recipes/:id` | Its author or staff take a recipe down |
+| `GET /following`; `PUT`, `DELETE /following/:name` | The potters whose recipes are in your feed |
+| `GET /feed` | Their recipes, reworked for you. `?since=2027-01-01T00:00:00Z` leaves out older ones |
+| `GET /recipes/:id/rework` | Any one recipe, reworked for you |
+
+The board and the feed come in pages of up to `?limit=` (20, at most 100). Pass a page's `next` as `?from=`, until it's null. A feed's page also ends after about 0.1 s of work, so it can be short, or even empty, and still have a `next`.
+
+A reworked recipe has these fields:
+
+| Field | What it says |
+|-|-|
+| `standing` | In the feed's order: `exact` (you own all of its materials), `close`, `one_purchase` or `out_of_reach` |
+| `note` | How close the chemistry comes, in words |
+| `original` | The recipe as posted, with its `batch_grams` |
+| `substitute` | A blend of your materials: `untested`, whether it's `close`, its `ingredients`, and each of its `oxides` beside the original's, as a percentage of the dry batch. If it isn't close, it's the nearest that was found. It's null if the recipe is exact, or nothing on your shelf suits it |
+| `purchase` | For `one_purchase`, the `material` to buy, and what the standing `would_be` |
+| `search_cut_short` | True if the search ran out of its allowance of work, so a better standing wasn't ruled out. That mostly happens when a fraction of a gram decides it |
+
+## What's proved, and what isn't
+
+Proved, for every rework that's worked out:
+- A substitute uses only materials on the reader's shelf, in nonnegative whole grams that add up to the original's weight.
+- It's called close just when every oxide is within the reader's tolerance. A recipe is called exact just when the shelf has all of its materials.
+- A substitute is marked `untested`, and the reply that holds it holds an original too. The reply has just the weights and the standing that were worked out.
+- Adding a suggested purchase to the shelf gives the standing that was promised.
+- A feed is in order of standing, within a page and from one page to the next.
+- A saved shelf is only read for its owner. This trusts the library's sign-in.
+
+Checked on every change: only staff change materials, nobody changes another's shelf or makes them follow someone, only its author or staff remove a recipe, and the quotas hold.
+
+Only tested:
+- That a close blend or a purchase is found when there is one. The search uses floating point, and is compared with trying everything on small cases.
+- That a rework is given the right saved recipe, makeups and shelf, and is shown beside that same recipe.
+- The note's words and the percentages shown.
+- That a feed has each followed recipe just once, newest first within a standing.
+- That what's acknowledged survives a crash.
+
+NOTES.md has the open questions, the limits and the smaller rules.
