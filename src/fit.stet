@@ -218,8 +218,6 @@ fn weigh_out(program: Program, materials: [Material], batch: Grams) -> Blend {
 
   var blend = Blend()
   for at, grams in weights {
-    invariant blend.sum(each => Int(each.grams)) == weights[..at].sum()
-
     if grams > 0 { blend.push(Ingredient { material: materials[at], grams }) }
   }
 

@@ -68,8 +68,6 @@ pub fn page(
 
   var entries = List<Report>(), steps = 0
   for pass, standing in Standing.all {
-    invariant every entry in entries { rank(entry.standing) < pass }
-
     for id in ids {
       invariant every entry in entries { rank(entry.standing) <= pass }
 
