@@ -7,7 +7,7 @@
 // - A substitute is shown without its label or its original. `Report` can't be made that way.
 // - A feed is out of order. `ranking.page` claims that it isn't.
 // - A suggested purchase doesn't help. `rework.with_shopping` claims that it does.
-// - A customer changes a material. `State.rules` refuses that, whichever route tries.
+// - A customer changes a material. Every route is proved to keep `State.rules`, which forbids it.
 // - Someone reads another member's shelf. The claims below and in access.stet rule that out.
 // - Someone changes another member's shelf, recipes or follows. `State.rules` refuses that.
 

@@ -80,9 +80,9 @@ pub fn State.remove_member(edit self, edit tx: Tx, _member_id: Str) {
   // A new table has to be listed here.
   State { materials: _, shelves: _, recipes: _, follows: _ } = self
   @shelves.remove(tx.user_id)
-  _ = @recipes.remove_range_by(it => it.author, :under(tx.user_id))
+  for id in @recipes.all_by(it => it.author).under(tx.user_id).keys() { @recipes.remove(id) }
   _ = @follows.remove_range(:under(tx.user_id))
-  _ = @follows.remove_range_by(it => it.author, :exactly(tx.user_id))
+  for key in @follows.all_with_key(it => it.author, tx.user_id).keys() { @follows.remove(key) }
 }
 
 pub State is saved_state.Stored {
@@ -92,11 +92,13 @@ pub State is saved_state.Stored {
     State { materials, shelves, recipes, follows } = after  // A new table has to be listed here.
 
     by_staff = materials.all_changes(before.materials, (_, _, _) => tx.role >= staff_role)
-    tx.guard_rule("only staff change materials", by_staff)
+    kept_by_staff = tx.keeps_rule("only staff change materials", by_staff)
+    proved require kept_by_staff
 
     // Shelves and recipes refer to materials by their codes.
     none_removed = materials.all_changes(before.materials, (_, _, now) => now is not none)
-    tx.guard_rule("a material is never removed", none_removed)
+    kept_none_removed = tx.keeps_rule("a material is never removed", none_removed)
+    proved require kept_none_removed
 
     tx.guard_rule(
       "the catalog has at most 1,000 materials",
@@ -106,7 +108,8 @@ pub State is saved_state.Stored {
 
     own_shelf = shelves.all_changes(before.shelves, (owner, _, _) => owner == tx.user_id)
       and shelves.all_new_values(before.shelves, row => row.owner, owner => owner == tx.user_id)
-    tx.guard_rule("a member changes only their own shelf", own_shelf)
+    kept_own_shelf = tx.keeps_rule("a member changes only their own shelf", own_shelf)
+    proved require kept_own_shelf
 
     own_recipes = recipes.all_changes(before.recipes, (_, was, now) => match (was, now) {
       (none, some(posted)) => posted.author_id == tx.user_id
@@ -114,14 +117,19 @@ pub State is saved_state.Stored {
       else => was == now
     })
 
-    tx.guard_rule("a recipe is posted by its author, and only they or staff remove it", own_recipes)
+    kept_own_recipes = tx.keeps_rule(
+      "a recipe is posted by its author, and only they or staff remove it",
+      own_recipes,
+    )
+    proved require kept_own_recipes
 
     known_materials = recipes.all_new_values(
       before.recipes,
       recipe => recipe.lines,
       lines => lines.all(line => materials.has(line.material)),
     )
-    tx.guard_rule("a recipe's materials are in the catalog", known_materials)
+    kept_known_materials = tx.keeps_rule("a recipe's materials are in the catalog", known_materials)
+    proved require kept_known_materials
 
     tx.guard_rule(
       "a member has at most 500 recipes",
@@ -134,7 +142,8 @@ pub State is saved_state.Stored {
       follower == tx.user_id or (author == tx.user_id and now is none)
     })
 
-    tx.guard_rule("nobody is made to follow someone", own_follows)
+    kept_own_follows = tx.keeps_rule("nobody is made to follow someone", own_follows)
+    proved require kept_own_follows
 
     tx.guard_rule(
       "a member follows at most 500 others",
