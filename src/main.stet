@@ -8,6 +8,7 @@
 // - A feed is out of order. `ranking.page` claims that it isn't.
 // - A suggested purchase doesn't help. `rework.with_shopping` claims that it does.
 // - A customer changes a material. Every route is proved to keep `State.rules`, which forbids it.
+// - A makeup adds up to more than 100%. `State.rules` forbids that too.
 // - Someone reads another member's shelf. The claims below and in access.stet rule that out.
 // - Someone changes another member's shelf, recipes or follows. `State.rules` refuses that.
 

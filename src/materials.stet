@@ -29,8 +29,8 @@ data NewAnalysis is Json { name: Name, oxides: Makeup }
 
 // Adds a material, or corrects one.
 fn enter(caller: Staff<Text>, request: Request, code: Code, new: NewAnalysis) -> Response {
-  error.check(chemistry.is_possible(new.oxides), "the oxides add up to more than 100%")
   database.write(request, caller, (state, _) => {
+    error.check(chemistry.is_possible(new.oxides), "the oxides add up to more than 100%")
     status: u16 = if state.materials.has(code) { 200 } else { 201 }
     analysis = Analysis { name: new.name, oxides: new.oxides }
     state.materials.put(code, analysis)

@@ -95,6 +95,15 @@ pub State is saved_state.Stored {
     kept_by_staff = tx.keeps_rule("only staff change materials", by_staff)
     proved require kept_by_staff
 
+    // This isn't a `where` on Makeup, since a saved type can't be narrowed without a migration.
+    possible = materials.all_new_values(
+      before.materials,
+      analysis => analysis.oxides,
+      makeup => chemistry.is_possible(makeup),
+    )
+    kept_possible = tx.keeps_rule("a makeup adds up to at most 100%", possible)
+    proved require kept_possible
+
     // Shelves and recipes refer to materials by their codes.
     none_removed = materials.all_changes(before.materials, (_, _, now) => now is not none)
     kept_none_removed = tx.keeps_rule("a material is never removed", none_removed)

@@ -21,8 +21,8 @@ fn is_allowed(user_id: Str, make_edit: fn(edit State)) -> Bool {
   tx.broken_rule is none
 }
 
-fn add_material(edit state: State, code: Str) {
-  state.materials.put(code, Analysis { name: "Powder", oxides: Map() })
+fn add_material(edit state: State, code: Str, oxides: Str = "\{}") {
+  state.materials.put(code, Analysis { name: "Powder", oxides: json.decode<Makeup>(oxides) })
 }
 
 fn add_recipe(edit state: State, id: Str, author: Str, material: Code = "silica") {
@@ -44,6 +44,12 @@ test "only staff change materials, and nobody removes one" {
   expect is_allowed("staff", state => add_material(edit state, "talc"))
   expect not is_allowed("ann", state => add_material(edit state, "talc"))
   expect not is_allowed("staff", state => state.materials.remove("silica"))
+}
+
+test "a makeup adds up to at most 100%, whether it's new or corrected" {
+  code = each("talc", "silica")
+  expect is_allowed("staff", state => add_material(edit state, code, `{"SiO2":60,"MgO":40}`))
+  expect not is_allowed("staff", state => add_material(edit state, code, `{"SiO2":60,"MgO":40.01}`))
 }
 
 test "the catalog has at most 1,000 materials" {
