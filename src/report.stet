@@ -110,13 +110,14 @@ fn note(original: [Ingredient], reworked: Rework, tolerance: Percent) -> Text {
 // named, however small its gap.
 fn differences(original: [Ingredient], substitute: [Ingredient]) -> List<Text> {
   (before, after) = (chemistry.oxides_in(original), chemistry.oxides_in(substitute))
+
+  // This doesn't go by the gaps, since unequal ones can round alike.
   furthest =
-    (before + after).max_by(oxide => chemistry.gap(original, substitute, oxide)) else return []
+    (before + after).max_by(oxide => excess(original, substitute, oxide).abs()) else return []
   gap = chemistry.gap(original, substitute, furthest)
   if gap == 0 { return ["Its oxide totals are the same."] }
 
-  is_high = chemistry.total(substitute, furthest) > chemistry.total(original, furthest)
-  direction = if is_high { "high" } else { "low" }
+  direction = if excess(original, substitute, furthest) > 0 { "high" } else { "low" }
   var sentences: List<Text> = [
     "The furthest oxide is {names([furthest])}, {gap} points {direction}.",
   ]
@@ -126,6 +127,10 @@ fn differences(original: [Ingredient], substitute: [Ingredient]) -> List<Text> {
   gained = after.filter(oxide => not before.has(oxide))
   if not gained.is_empty() { sentences.push("It adds {names(gained)}.") }
   sentences
+}
+
+fn excess(original: [Ingredient], substitute: [Ingredient], oxide: Int) -> Int {
+  chemistry.total(substitute, oxide) - chemistry.total(original, oxide)
 }
 
 fn names(oxides: [Int]) -> Text { oxides.map(oxide => chemistry.formulas[oxide]).join(", ") }

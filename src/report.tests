@@ -1,0 +1,192 @@
+// These tests read a report as a potter does, from its JSON, and work out everything that it says
+// from its weights and the makeups that staff entered. They use none of chemistry.stet's sums.
+import random
+import ./chemistry { formulas, Makeup }
+import ./state { Analysis, Recipe, State, Stock }
+import ./studio { Studio }
+
+data Sent is Json {
+  standing: Text,
+  note: Text,
+  original: RecipeView,
+  substitute: Substitute?,
+  purchase: PurchaseView?,
+  search_cut_short: Bool,
+}
+
+// Each material's makeup, by its code.
+type Makeups = Map<Text, Makeup>
+
+fn send(makeups: Makeups, stock: Stock, lines: [Line]) -> Sent {
+  var state = State {}
+  for code, oxides in makeups {
+    state.materials.put(code, Analysis { name: "Bag of {code}", oxides })
+  }
+
+  recipe = Recipe {
+    author_id: "ann",
+    author_name: "ann",
+    posted_at: Moment.epoch(),
+    name: "Glaze",
+    notes: "",
+    lines: copy lines,
+  }
+
+  mine = Studio(state, stock)
+  reworked = rework.with_shopping(mine.ingredients(recipe), mine.shelf, mine.for_sale)
+  json.decode<Sent>(json.encode(mine.report("1", recipe, reworked)))
+}
+
+// How much of an oxide each batch has, in grams times hundredths of a percent.
+data Amounts { formula: Text, before: Int, after: Int }
+
+fn Amounts.distance(self) -> Int { (@after - @before).abs() }
+
+fn amount(makeups: Makeups, lines: [Line], formula: Str) -> Int {
+  lines.sum(line => line.grams * (makeups[line.material].get(formula)?.units else 0))
+}
+
+fn expect_table(shown: [Comparison], amounts: [Amounts], batch: Int) {
+  expect shown.map(row => row.oxide) == amounts.map(each => each.formula)
+  for at, row in shown {
+    // A percentage is the nearest hundredth, and a gap is rounded up.
+    expect -batch < 2 * (row.original.units * batch - amounts[at].before) <= batch
+    expect -batch < 2 * (row.substitute.units * batch - amounts[at].after) <= batch
+    expect 0 <= row.gap.units * batch - amounts[at].distance() < batch
+  }
+}
+
+// Returns the sentences that are due about the oxides. Of those that tie for furthest, the note may
+// name any.
+fn chemistry_in_words(amounts: [Amounts], batch: Int, note: Str) -> Text {
+  most = amounts.map(each => each.distance()).max() else return ""
+  if most == 0 { return " Its oxide totals are the same." }
+
+  points = Hundredths.units((most + batch - 1) / batch)
+  choices = amounts.filter(each => each.distance() == most).map(each => {
+    direction = if each.after > each.before { "high" } else { "low" }
+    " The furthest oxide is {each.formula}, {points} points {direction}."
+  })
+
+  var words = choices.first_where(choice => note.contains(choice)) else choices[0]
+  lost = amounts.filter(each => each.after == 0).map(each => each.formula)
+  if not lost.is_empty() { words.add(" It lacks the original's {lost.join(", ")}.") }
+  gained = amounts.filter(each => each.before == 0).map(each => each.formula)
+  if not gained.is_empty() { words.add(" It adds {gained.join(", ")}.") }
+  words
+}
+
+// Checks the whole report, and returns its note.
+fn checked_note(makeups: Makeups, stock: Stock, lines: [Line]) -> Text {
+  sent = send(makeups, stock, lines)
+  batch = lines.sum(line => Int(line.grams))
+  expect sent.original.ingredients == lines and sent.original.batch_grams == batch
+
+  var note: Text = "Nothing on your shelf suits this recipe."
+  if lines.all(line => stock.materials.has(line.material)) {
+    expect sent.standing == "exact" and sent.substitute is none
+    note = "You have every material, so you can mix it as posted."
+  } else if sent.substitute is some(shown) {
+    expect shown.ingredients.all(line => stock.materials.has(line.material) and line.grams > 0)
+    expect Set.of(shown.ingredients.map(line => line.material)).size == shown.ingredients.size
+    expect shown.ingredients.sum(line => Int(line.grams)) == batch and shown.untested
+
+    amounts = formulas
+      .map(formula => Amounts {
+        formula,
+        before: amount(makeups, lines, formula),
+        after: amount(makeups, shown.ingredients, formula),
+      })
+      .filter(each => each.before + each.after > 0)
+    expect_table(shown.oxides, amounts, batch)
+
+    is_close = amounts.all(each => each.distance() <= stock.tolerance.units * batch)
+    expect shown.close == is_close and (sent.standing == "close") == is_close
+    verdict = if is_close { "within" } else { "outside" }
+    note = "This substitute is untested, and is {verdict} your tolerance of {stock.tolerance} "
+      + "points.{chemistry_in_words(amounts, batch, sent.note)}"
+  }
+
+  expect (sent.standing == "one_purchase") == (sent.purchase is not none)
+  if sent.purchase is some(purchase) {
+    expect purchase.name == "Bag of {purchase.material}"
+    var richer = copy stock
+    richer.materials.add(purchase.material)
+    expect send(makeups, richer, lines).standing == purchase.would_be.name
+    gain = if purchase.would_be is :exact { "it as posted" } else { "a close substitute" }
+    note.add(" If you buy {purchase.name}, you can mix {gain}.")
+  }
+
+  if sent.search_cut_short {
+    note.add(" The search was cut short, so it may have missed something closer.")
+  }
+
+  expect sent.note == note
+  note
+}
+
+// Some of the oxides in shares from a trace to a quarter. It may have none.
+fn draw_makeup(edit rng: random.Rng, oxides: [Text]) -> Makeup {
+  var makeup = Makeup()
+  for formula in oxides {
+    most = [0, 3, 2_500][rng.below(3)]
+    if most > 0 { makeup[formula] = Hundredths.units(rng.below(most + 1)) }
+  }
+
+  makeup
+}
+
+fn check_drawn_case(edit rng: random.Rng) -> Text {
+  var oxides = copy formulas, makeups = Makeups()
+  rng.shuffle(edit oxides)
+  for number in 0..7 { makeups["m{number}"] = draw_makeup(edit rng, oxides[..4]) }
+  makeups["twin"] = makeups["m0"]
+
+  var codes = makeups.keys()
+  rng.shuffle(edit codes)
+  most_grams = [3, 400, 300_000][rng.below(3)]
+  lines =
+    codes[..1 + rng.below(3)].map(material => Line { material, grams: 1 + rng.below(most_grams) })
+
+  rng.shuffle(edit codes)
+  tolerance = Hundredths.units([0, 1, 50, 500, 10_000][rng.below(5)])
+  checked_note(makeups, Stock { materials: Set.of(codes[..rng.below(8)]), tolerance }, lines)
+}
+
+test "a report's table and note follow from its weights" (seed: u64) {
+  var rng = random.new(seed)
+  _ = check_drawn_case(edit rng)
+}
+
+test "the drawn reports have every kind of sentence" {
+  var rng = random.new(1)
+  notes = List.filled_by(500, _ => check_drawn_case(edit rng))
+  for words in [
+    "every material",
+    "Nothing on your shelf",
+    "is within",
+    "is outside",
+    "are the same",
+    "high.",
+    "low.",
+    "It lacks",
+    "It adds",
+    "mix it as posted",
+    "mix a close substitute",
+  ] {
+    expect notes.count(note => note.contains(words)) >= 5
+  }
+}
+
+// Silica is 0.004 points high and lime is 0.008 low, and the table shows both gaps as 0.01.
+test "the furthest oxide is named though another's gap rounds to the same" {
+  makeups = json.decode<Makeups>(
+    `{"old":{"SiO2":50,"CaO":40},"new":{"SiO2":50.01,"CaO":39.98},"alumina":{"Al2O3":100}}`
+  )
+  lines: List<Line> = [
+    Line { material: "old", grams: 400 },
+    Line { material: "alumina", grams: 600 },
+  ]
+  note = checked_note(makeups, Stock { materials: Set.of(["new", "alumina"]) }, lines)
+  expect note.ends_with("The furthest oxide is CaO, 0.01 points low.")
+}
