@@ -95,7 +95,7 @@ test "a close blend of quite different materials is found" {
 }
 
 // With many more materials than oxides, countless blends tie, and few of them are in whole grams.
-test "on a rich shelf, a blend is only missed at a tiny tolerance, and the search says so" {
+test "a search that misses a perfect blend on a rich shelf says so" {
   var rng = random.new(2), missed = 0
   for _ in 0..50 {
     materials = samples.random_materials(edit rng, 40, oxides: 14)

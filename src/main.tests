@@ -214,6 +214,30 @@ test "a close substitute's note names the oxides that it loses and gains" with s
   })
 }
 
+test "a reader who is told to buy what they don't need is warned that the search was cut short"
+    with scenarios {
+  with_catalog(() => {
+    (supplier, ann) = (log_in("supplier"), sign_up("ann"))
+    for (code, oxides) in samples.more_analyses { _ = enter(supplier, code, oxides) }
+    id = post(ann, "Hard", samples.hard_recipe.map(((code, grams)) => (code[..], Int(grams))))
+      .text_at("id")
+    _ = ann.put("/following/ann", "")
+    stock(ann, samples.hard_shelf.map(code => code[..]))
+
+    warned = ann.get("/recipes/{id}/rework")
+    expect warned.text_at("standing") == "one_purchase"
+    expect warned.json_at("search_cut_short") == "true"
+    expect warned.text_at("note")
+      .ends_with("as posted. The search was cut short, so it may have missed something closer.")
+    expect ann.get("/feed").json_at("entries") == "[{warned.body}]"
+
+    // She had a close blend all along, which the search finds on a smaller shelf.
+    _ = ann.delete("/shelf/ball-clay")
+    found = ann.get("/recipes/{id}/rework")
+    expect found.text_at("standing") == "close" and found.json_at("search_cut_short") == "false"
+  })
+}
+
 test "a potter follows others, until they stop or the other leaves" with scenarios {
   with_server(() => {
     (ann, _, cy) = (sign_up("ann"), sign_up("bo"), sign_up("cy"))

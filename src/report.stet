@@ -53,7 +53,7 @@ pub fn Report.new(
   }
 }
 
-// The report has just the standing, the weights and the purchase that were worked out.
+// The report has just the standing, the weights, the purchase and the warning that were worked out.
 pub spec fn Report.shows(self, reworked: Rework) -> Bool {
   same_weights = match (@substitute, reworked.substitute) {
     (some(shown), some(blend)) => shown.ingredients.size == blend.size
@@ -64,6 +64,7 @@ pub spec fn Report.shows(self, reworked: Rework) -> Bool {
   }
 
   @standing == reworked.standing
+    and @search_cut_short == reworked.was_cut_short
     and same_weights
     and @purchase?.material == reworked.purchase?.material.code
     and @purchase?.would_be == reworked.purchase?.would_be

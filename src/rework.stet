@@ -61,7 +61,12 @@ const max_shopping_steps = 200_000_000
 const steps_per_glance = 100
 
 // `for_sale` is the materials that aren't on the shelf.
-pub fn with_shopping(original: [Ingredient], shelf: Shelf, for_sale: [Material]) -> Rework {
+pub fn with_shopping(
+  original: [Ingredient],
+  shelf: Shelf,
+  for_sale: [Material],
+  max_steps: Int = max_shopping_steps,
+) -> Rework {
   require 1 <= weight(original) <= chemistry.max_batch_grams
   claim is_truthful(result, original, shelf)
   claim (result.standing is :one_purchase) == (result.purchase is not none)
@@ -72,6 +77,13 @@ pub fn with_shopping(original: [Ingredient], shelf: Shelf, for_sale: [Material])
       and from_shelf(original, shelf.plus(purchase.material)).standing == purchase.would_be
   }
 
+  // Nor are they sent shopping, with no warning, unless the search of their own shelf finished and
+  // found nothing close.
+  claim if result.standing is :one_purchase | :out_of_reach {
+    from_shelf(original, shelf).standing is :out_of_reach
+      and (result.was_cut_short or not from_shelf(original, shelf).was_cut_short)
+  }
+
   now = from_shelf(original, shelf)
   if now.standing is :exact | :close { return now }
 
@@ -79,7 +91,7 @@ pub fn with_shopping(original: [Ingredient], shelf: Shelf, for_sale: [Material])
   if now.obstacle is some(obstacle) { obstacles.push(obstacle) }
 
   for at in shopping_order(original, for_sale) {
-    if steps > max_shopping_steps { return Rework { ..now, was_cut_short: true, steps } }
+    if steps > max_steps { return Rework { ..now, was_cut_short: true, steps } }
     material = for_sale[at]
     steps += steps_per_glance * (1 + obstacles.size)
     if obstacles.any(obstacle => obstacle.rules_out(material)) { continue }

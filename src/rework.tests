@@ -81,3 +81,31 @@ test "a purchase is found just when trying each material finds one" {
 
   expect purchases > 30 and hopeless > 30
 }
+
+test "a search for a purchase that runs out of work says so" {
+  original = blend([("frit-3134", 500), ("custer", 250), ("kaolin", 150), ("silica", 100)])
+  shelf = shelf_of(["kaolin", "silica"], 2)
+  for_sale = ["custer", "frit-3124", "frit-3134"].map(code => material(code))
+  finished = with_shopping(original, shelf, for_sale)
+  expect finished.standing is :one_purchase and not finished.was_cut_short
+
+  var stops = 0
+  for max_steps in 0..=finished.steps by 1_000 {
+    hurried = with_shopping(original, shelf, for_sale, max_steps)
+    expect hurried.substitute == finished.substitute
+    expect hurried.purchase == if hurried.was_cut_short { none } else { finished.purchase }
+    if hurried.was_cut_short { stops += 1 }
+  }
+
+  expect 0 < stops < finished.steps / 1_000
+}
+
+test "a search for a purchase says so if it gave up on one of the materials" {
+  original = blend(samples.hard_recipe.map(((code, grams)) => (code[..], grams)))
+  shelf =
+    shelf_of(samples.hard_shelf.filter(code => code != "magnesite").map(code => code[..]), 0.5)
+  expect not from_shelf(original, shelf).was_cut_short
+
+  reworked = with_shopping(original, shelf, [material("magnesite")])
+  expect reworked.standing is :out_of_reach and reworked.was_cut_short
+}

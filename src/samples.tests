@@ -19,8 +19,30 @@ pub const analyses: List<(Text, Text)> = [
   ("wollastonite", `{"SiO2":51.7,"CaO":48.3}`),
 ]
 
+pub const more_analyses: List<(Text, Text)> = [
+  ("bentonite", `{"SiO2":59,"Al2O3":20,"Na2O":3,"MgO":2,"CaO":1,"K2O":1,"Fe2O3":3.5}`),
+  ("frit-3110", `{"SiO2":69.8,"Al2O3":3.7,"B2O3":2.6,"CaO":6.3,"Na2O":15.3,"K2O":2.3}`),
+  ("magnesite", `{"MgO":47.8}`),
+  ("minspar", `{"SiO2":68.8,"Al2O3":18.2,"K2O":4.1,"Na2O":6.5,"CaO":1.5,"Fe2O3":0.07}`),
+  ("talc", `{"SiO2":63.4,"MgO":31.9}`),
+]
+
+// At 0.5 points, this shelf has a close blend for this recipe, but the search gives up first.
+pub const hard_recipe: List<(Text, Grams)> = [
+  ("ball-clay", 420),
+  ("frit-3124", 420),
+  ("g200", 250),
+  ("dolomite", 240),
+]
+
+pub const hard_shelf: List<Text> = [
+  "ball-clay", "bentonite", "frit-3110", "frit-3124", "frit-3134", "g200", "kaolin", "magnesite",
+  "minspar", "silica", "talc", "wollastonite",
+]
+
 pub fn material(code: Str) -> Material {
-  (_, oxides) = analyses.first_where(each => each.0 == code) else panic("no such sample")
+  known = analyses + more_analyses
+  (_, oxides) = known.first_where(each => each.0 == code) else panic("no such sample")
   Material(code, code, json.try_decode<Makeup>(oxides) else panic("a sample is a makeup"))
 }
 
