@@ -14,6 +14,12 @@ pub const formulas: List<Text> = [
 // Code that adds oxides up numbers them by their places in `formulas`.
 pub const oxide_count = 44
 
+proof fn formulas_differ(a: Int, b: Int) {
+  require 0 <= a < oxide_count, 0 <= b < oxide_count
+  claim formulas.size == oxide_count
+  claim if formulas[a] == formulas[b] { a == b }
+}
+
 pub type Formula = Text where formulas.has(it), "isn't a known oxide"
 
 pub type Hundredths = Decimal(2)
@@ -35,13 +41,33 @@ pub fn is_possible(makeup: Makeup) -> Bool { makeup.values().sum(share => share.
 pub data Material { code: Text, name: Text, shares: [u16; oxide_count] }
 
 pub fn Material.new(code: Str, name: Str, makeup: Makeup) -> Material {
+  claim result.code == code and result.name == name
+  claim every oxide in 0..oxide_count { Int(result.shares[oxide]) == share_in(makeup, oxide) }
+
   var shares = [u16(0); oxide_count]
   for formula, share in makeup {
+    invariant every at in 0..oxide_count {
+      Int(shares[at]) == if _rest.has(formulas[at]) { 0 } else { share_in(makeup, at) }
+    }
+
     oxide = formulas.find(formula) else panic("a Formula is in the list")
+    prove oxide < oxide_count and formulas[oxide] == formula
+    prove every at in 0..oxide_count {
+      if formulas[at] == formula { at == oxide }
+    } by {
+      formulas_differ(at, oxide)
+    }
+
     shares[oxide] = u16(share.units)
   }
 
   Material { code, name, shares }
+}
+
+pub spec fn share_in(makeup: Makeup, oxide: Int) -> Int {
+  require 0 <= oxide < oxide_count
+
+  makeup.get(formulas[oxide])?.units else 0
 }
 
 pub const max_batch_grams = 1_000_000

@@ -62,6 +62,9 @@ pub FollowIndexes is store.Indexes<(Text, Text), Follow> {
   fn add_keys(edit self, key: (Text, Text), _follow: Follow) { @author.add(key.1) }
 }
 
+// The type of `State.materials`.
+pub type Catalog = store.Table<Text, Analysis>
+
 pub type State {
   pub materials: store.Table<Text, Analysis> = store.Table(),      // by code
   pub shelves: store.Table<Text, Private<Stock>> = store.Table(),  // by member id
