@@ -22,8 +22,15 @@ pub fn writer_for(tx: Tx) -> Viewer {
   Viewer { reader: private_rows.read_as(tx.user_id) }
 }
 
+pub fn Viewer.id(self) -> Str { @reader.owner }
+
 // What's on the viewer's shelf. A new member has no row, and an empty shelf.
 pub fn stock(state: State, viewer: Viewer) -> Stock {
+  claim match state.shelves.row(viewer.reader.owner) {
+    none => result.materials.is_empty()
+    some(row) => row.read(viewer.reader) is some(saved) and identical(result, saved)
+  }
+
   stored = state.shelves.get(viewer.reader.owner) else return Stock {}
   read_stock(viewer, stored) else panic("a shelf is stored under its owner")
 }

@@ -130,7 +130,7 @@ pub spec fn every_oxide_is_within(
   }
 }
 
-spec fn supplied(blend: [Ingredient], oxide: Int) -> Int {
+pub spec fn supplied(blend: [Ingredient], oxide: Int) -> Int {
   require 0 <= oxide < oxide_count
 
   blend.sum(each => each.grams * Int(each.material.shares[oxide]))

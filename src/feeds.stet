@@ -2,7 +2,8 @@
 import error
 import server/http { Request, SignedIn }
 import server/verbs { Verbs }
-import ./access
+import ./access { Viewer }
+import ./promises
 import ./ranking { Cursor, Page }
 import ./recipes { PageSize }
 import ./report { Report }
@@ -18,14 +19,20 @@ pub fn add_routes(edit router: http.Router<Text>) {
 // A page stops after about 0.1 s of work, so that no feed is too long to read.
 const max_page_steps = 300_000_000
 
-data Wanted is http.Query { from: Cursor?, limit: PageSize = 20, since: Moment? }
+pub data Wanted is http.Query { from: Cursor?, limit: PageSize = 20, since: Moment? }
 
 fn show_feed(caller: SignedIn<Text>, request: Request, wanted: Wanted) -> Page {
-  database.read(request, state => {
-    mine = Studio(state, access.stock(state, access.viewer_for(caller)))
-    ids = followed_recipes(state, caller.id, wanted.since else Moment.epoch())
-    ranking.page(state, mine, ids, wanted.from, wanted.limit, max_page_steps)
-  })
+  database.read(request, state => feed(state, access.viewer_for(caller), wanted))
+}
+
+pub fn feed(state: State, viewer: Viewer, wanted: Wanted) -> Page {
+  claim every entry in result.entries {
+    promises.is_true_to(entry, state, access.stock(state, viewer))
+  }
+
+  mine = Studio(state, access.stock(state, viewer))
+  ids = followed_recipes(state, viewer.id(), wanted.since else Moment.epoch())
+  ranking.page(state, mine, ids, wanted.from, wanted.limit, max_page_steps)
 }
 
 // Returns their ids, newest first.
@@ -41,13 +48,16 @@ fn followed_recipes(state: State, follower: Str, since: Moment) -> List<Text> {
 }
 
 fn show_rework(caller: SignedIn<Text>, request: Request, id: Str) -> Report {
-  database.read(request, state => {
-    recipe = error.found(state.recipes.get(id))
-    mine = Studio(state, access.stock(state, access.viewer_for(caller)))
-    mine.report(
-      id,
-      recipe,
-      rework.with_shopping(mine.ingredients(recipe), mine.shelf, mine.for_sale),
-    )
-  })
+  database.read(request, state => one_rework(state, access.viewer_for(caller), id))
+}
+
+pub fn one_rework(state: State, viewer: Viewer, id: Str) -> Report {
+  claim succeeds == state.recipes.has(id)
+  claim if succeeds {
+    result.original.id == id and promises.is_true_to(result, state, access.stock(state, viewer))
+  }
+
+  recipe = error.found(state.recipes.get(id))
+  mine = Studio(state, access.stock(state, viewer))
+  mine.report(id, recipe, rework.with_shopping(mine.ingredients(recipe), mine.shelf, mine.for_sale))
 }

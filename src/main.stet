@@ -3,7 +3,7 @@
 //
 // What must never happen, and what stops it:
 // - A substitute needs a material that its reader lacks, misses the batch size, or is wrongly
-//   called close. `Studio.report` takes only a rework that's proved to meet `rework.is_truthful`.
+//   called close. `Studio.report` is proved to keep promises.stet, and nothing else makes a report.
 // - A substitute is shown without its label or its original. `Report` can't be made that way.
 // - A feed is out of order. `ranking.page` claims that it isn't.
 // - A suggested purchase doesn't help. `rework.with_shopping` claims that it does.
@@ -27,12 +27,16 @@ import ./feeds
 import ./follows
 import ./materials
 import ./recipes
+import ./report
 import ./shelves
 import ./state { admin_role, database, staff_role }
+import ./studio
 
 // A saved shelf can only be read for its owner, once they've signed in or in a change that's made
 // for them.
 claim never uses private_rows.read_as except [access.viewer_for, access.writer_for]
+
+claim never uses report.Report.new except [studio.Studio.report]
 
 fn add_routes(edit router: http.Router<Text>) {
   accounts.add_routes(edit router)

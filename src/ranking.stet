@@ -4,6 +4,7 @@
 // once for each standing, doing only the work that it takes to recognize that one.
 import json
 import ./chemistry { Ingredient }
+import ./promises
 import ./report { Report }
 import ./rework { Rework, Standing }
 import ./state { State }
@@ -52,6 +53,8 @@ pub fn page(
   max_steps: Size,
 ) -> Page {
   require limit >= 1
+  proved require identical(mine.saved, state.materials)
+  claim every entry in result.entries { promises.is_true_to(entry, state, mine.stock) }
   claim every at in 1..result.entries.size {
     rank(result.entries[at - 1].standing) <= rank(result.entries[at].standing)
   }

@@ -24,7 +24,19 @@ pub data RecipeView is Json {
   ingredients: List<Line>,
 }
 
+pub spec fn RecipeView.shows(self, id: Str, recipe: Recipe) -> Bool {
+  @id == id
+    and @name == recipe.name
+    and @author == recipe.author_name
+    and @posted_at == recipe.posted_at
+    and @notes == recipe.notes
+    and @ingredients == recipe.lines
+    and @batch_grams == recipe.lines.sum(line => Int(line.grams))
+}
+
 pub fn view(id: Str, recipe: Recipe) -> RecipeView {
+  claim result.shows(id, recipe)
+
   RecipeView {
     id,
     name: recipe.name,

@@ -11,20 +11,25 @@ pub type Report {
   pub readonly standing: Standing,
   note: Text,
   pub readonly original: RecipeView,
-  substitute: Substitute?,
-  purchase: PurchaseView?,
+  pub readonly substitute: Substitute?,
+  pub readonly purchase: PurchaseView?,
   search_cut_short: Bool,
 }
   claim if @substitute is some(shown) { shown.untested and shown.close == (@standing is :close) }
 
 pub Report is Json { writes_null = true }
 
-data Substitute { untested: Bool, close: Bool, ingredients: List<Line>, oxides: List<Comparison> }
+pub data Substitute {
+  untested: Bool,
+  close: Bool,
+  ingredients: List<Line>,
+  oxides: List<Comparison>,
+}
 
 // One oxide's percentage of each batch.
-data Comparison { oxide: Text, original: Hundredths, substitute: Hundredths, gap: Hundredths }
+pub data Comparison { oxide: Text, original: Hundredths, substitute: Hundredths, gap: Hundredths }
 
-data PurchaseView { material: Text, name: Text, would_be: Standing }
+pub data PurchaseView { material: Text, name: Text, would_be: Standing }
 
 pub fn Report.new(
   take posted: RecipeView,

@@ -69,7 +69,6 @@ pub fn with_shopping(
 ) -> Rework {
   require 1 <= weight(original) <= chemistry.max_batch_grams
   claim is_truthful(result, original, shelf)
-  claim (result.standing is :one_purchase) == (result.purchase is not none)
 
   // Nobody buys a bag of powder for nothing.
   claim if result.purchase is some(purchase) {
@@ -126,10 +125,12 @@ fn shopping_order(original: [Ingredient], for_sale: [Material]) -> List<Int> {
 // their shelf, and is close just when every oxide is within their tolerance.
 pub spec fn is_truthful(reworked: Rework, original: [Ingredient], shelf: Shelf) -> Bool {
   owns_everything = every each in original { shelf.materials.has(each.material) }
-  (reworked.standing is :exact) == owns_everything and match reworked.substitute {
-    none => reworked.standing is not :close
-    some(blend) => not owns_everything
-      and is_mixable(blend, shelf.materials, original)
-      and (reworked.standing is :close) == every_oxide_is_within(original, blend, shelf.tolerance)
-  }
+  (reworked.standing is :exact) == owns_everything
+    and (reworked.standing is :one_purchase) == (reworked.purchase is not none)
+    and match reworked.substitute {
+      none => reworked.standing is not :close
+      some(blend) => not owns_everything
+        and is_mixable(blend, shelf.materials, original)
+        and (reworked.standing is :close) == every_oxide_is_within(original, blend, shelf.tolerance)
+    }
 }

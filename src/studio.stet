@@ -1,6 +1,7 @@
 // The catalog as one reader sees it, split into what they own and what they could buy. It's read
 // afresh for each request, so a rework never outlives a change to a shelf or a material.
 import ./chemistry { Blend, Ingredient, Material, oxide_count, share_in }
+import ./promises
 import ./recipes
 import ./report { Report }
 import ./rework { Rework, Shelf }
@@ -89,6 +90,24 @@ pub fn Studio.ingredients(self, recipe: Recipe) -> Blend {
 pub fn Studio.report(self, id: Str, recipe: Recipe, reworked: Rework) -> Report {
   proved require rework.is_truthful(reworked, @ingredients(recipe), @shelf)
   claim result.shows(reworked)
+  claim promises.are_kept(result, id, recipe, @stock, @saved)
 
-  Report(recipes.view(id, recipe), @ingredients(recipe), reworked, @shelf.tolerance)
+  original = @ingredients(recipe)
+  made = Report(recipes.view(id, recipe), original, reworked, @shelf.tolerance)
+  prove (every each in original { @shelf.materials.has(each.material) })
+    == (every line in recipe.lines { @stock.materials.has(line.material) })
+  proof same_totals(original, recipe.lines, @saved)
+  if reworked.substitute is some(blend) and made.substitute is some(shown) {
+    proof same_totals(blend, shown.ingredients, @saved)
+  }
+
+  made
+}
+
+proof fn same_totals(blend: [Ingredient], lines: [Line], saved: Catalog) {
+  require is_weighed_from(blend, lines, saved)
+  claim blend.sum(each => Int(each.grams)) == promises.grams(lines)
+  claim every oxide in 0..oxide_count {
+    chemistry.supplied(blend, oxide) == promises.amount(lines, oxide, saved)
+  }
 }

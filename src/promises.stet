@@ -1,0 +1,65 @@
+// What a reader is promised of a report, stated only in terms of what's saved and what's sent.
+// None of this shares any arithmetic with the code that makes a report.
+import ./chemistry { oxide_count, share_in }
+import ./report { Report }
+import ./state { Catalog, Line, Recipe, State, Stock }
+
+// The report shows a recipe that's on the board, and keeps the promises below for this shelf.
+pub spec fn is_true_to(report: Report, state: State, stock: Stock) -> Bool {
+  state.recipes.row(report.original.id) is some(recipe)
+    and are_kept(report, report.original.id, recipe, stock, state.materials)
+}
+
+// The report shows this recipe, and all that it says is true of this shelf and catalog.
+pub spec fn are_kept(
+  report: Report,
+  id: Str,
+  recipe: Recipe,
+  stock: Stock,
+  catalog: Catalog,
+) -> Bool {
+  owns_everything = every line in recipe.lines { stock.materials.has(line.material) }
+
+  report.original.shows(id, recipe)
+    and (report.standing is :exact) == owns_everything
+    and (report.standing is :one_purchase) == (report.purchase is not none)
+    and match report.substitute {
+      none => report.standing is not :close
+      some(shown) => shown.untested
+        and not owns_everything
+        and (every line in shown.ingredients {
+          stock.materials.has(line.material) and line.grams >= 0
+        })
+        and grams(shown.ingredients) == grams(recipe.lines)
+        and shown.close == (report.standing is :close)
+        and shown.close == is_within_tolerance(recipe.lines, shown.ingredients, stock, catalog)
+    }
+}
+
+pub spec fn is_within_tolerance(
+  original: [Line],
+  substitute: [Line],
+  stock: Stock,
+  catalog: Catalog,
+) -> Bool {
+  allowed = stock.tolerance.units * grams(original)
+  every oxide in 0..oxide_count {
+    -allowed <= amount(substitute, oxide, catalog) - amount(original, oxide, catalog) <= allowed
+  }
+}
+
+pub spec fn grams(lines: [Line]) -> Int { lines.sum(line => Int(line.grams)) }
+
+// How much of an oxide the lines supply, in ten-thousandths of a gram.
+pub spec fn amount(lines: [Line], oxide: Int, catalog: Catalog) -> Int {
+  require 0 <= oxide < oxide_count
+
+  lines.sum(line => line.grams * share(line.material, oxide, catalog))
+}
+
+pub spec fn share(code: Str, oxide: Int, catalog: Catalog) -> Int {
+  require 0 <= oxide < oxide_count
+
+  analysis = catalog.row(code) else return 0
+  share_in(analysis.oxides, oxide)
+}
