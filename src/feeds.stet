@@ -7,7 +7,6 @@ import ./promises
 import ./ranking { Cursor, Page }
 import ./recipes { PageSize }
 import ./report { Report }
-import ./rework
 import ./state { database, State }
 import ./studio { Studio }
 
@@ -59,5 +58,5 @@ pub fn one_rework(state: State, viewer: Viewer, id: Str) -> Report {
 
   recipe = error.found(state.recipes.get(id))
   mine = Studio(state, access.stock(state, viewer))
-  mine.report(id, recipe, rework.with_shopping(mine.ingredients(recipe), mine.shelf, mine.for_sale))
+  mine.report(id, recipe, mine.reworked(recipe))
 }

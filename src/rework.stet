@@ -11,13 +11,21 @@ pub fn Shelf.has_all(self, original: [Ingredient]) -> Bool {
 
 // The order matters, because a fit may break ties by it. This has to be just the shelf that the
 // reader would have after buying the material.
-fn Shelf.plus(self, material: Material) -> Shelf {
+pub fn Shelf.plus(self, material: Material) -> Shelf {
+  claim if is_in_order(@materials) and every each in @materials { each.code != material.code } {
+    is_in_order(result.materials)
+  }
+
   claim is_permutation(result.materials, @materials + [material])
   claim result.tolerance == @tolerance
 
   var materials = copy @materials
   materials.insert(@materials.count(each => each.code < material.code), material)
   Shelf { materials, tolerance: @tolerance }
+}
+
+pub spec fn is_in_order(materials: [Material]) -> Bool {
+  materials.strictly_sorted((a, b) => a.code < b.code)
 }
 
 // These are in the order that a feed shows them.
@@ -72,11 +80,17 @@ pub fn with_shopping(
 
   // Nobody buys a bag of powder for nothing.
   claim if result.purchase is some(purchase) {
-    purchase.would_be is :exact | :close
+    for_sale.has(purchase.material)
+      and purchase.would_be is :exact | :close
       and from_shelf(original, shelf.plus(purchase.material)).standing == purchase.would_be
   }
 
-  // Nor are they sent shopping, with no warning, unless the search of their own shelf finished and
+  // Someone who can already mix it is shown just that.
+  claim if from_shelf(original, shelf).standing is :exact | :close {
+    identical(result, from_shelf(original, shelf))
+  }
+
+  // Nobody is sent shopping with no warning, unless the search of their own shelf finished and
   // found nothing close.
   claim if result.standing is :one_purchase | :out_of_reach {
     from_shelf(original, shelf).standing is :out_of_reach

@@ -16,7 +16,7 @@ pub type Studio {
   pub readonly saved: ProofOnly<Catalog>,
   pub readonly stock: ProofOnly<Stock>,
 }
-  claim @shelf.tolerance == @stock.tolerance
+  claim @shelf.tolerance == @stock.tolerance and rework.is_in_order(@shelf.materials)
   claim every material in @shelf.materials {
     is_as_saved(material, @saved) and @stock.materials.has(material.code)
   }
@@ -67,7 +67,7 @@ pub fn Studio.new(state: State, stock: Stock) -> Studio {
 }
 
 fn read_materials(saved: Catalog) -> List<Material> {
-  claim result.size == saved.entries().size
+  claim result.size == saved.entries().size and rework.is_in_order(result)
   claim every at, material in result {
     material.code == saved.entries()[at].0 and is_as_saved(material, saved)
   }
@@ -85,6 +85,10 @@ pub fn Studio.ingredients(self, recipe: Recipe) -> Blend {
     material: @catalog.get(line.material) else panic("a recipe's materials are in the catalog"),
     grams: line.grams,
   })
+}
+
+pub fn Studio.reworked(self, recipe: Recipe) -> Rework {
+  rework.with_shopping(@ingredients(recipe), @shelf, @for_sale)
 }
 
 pub fn Studio.report(self, id: Str, recipe: Recipe, reworked: Rework) -> Report {
@@ -110,4 +114,33 @@ proof fn same_totals(blend: [Ingredient], lines: [Line], saved: Catalog) {
   claim every oxide in 0..oxide_count {
     chemistry.supplied(blend, oxide) == promises.amount(lines, oxide, saved)
   }
+}
+
+// Adding a suggested purchase to the saved shelf gives the standing that was promised. Nothing
+// calls this: it's here to be proved.
+pub fn purchase_works(state: State, stock: Stock, recipe: Recipe) -> Bool fails nothing {
+  claim result
+
+  mine = Studio(state, stock)
+  purchase = mine.reworked(recipe).purchase else return true
+
+  var larger = copy stock
+  larger.materials.add(purchase.material.code)
+  richer = Studio(state, larger)
+
+  bought = mine.shelf.plus(purchase.material)
+  prove every material in bought.materials { richer.shelf.materials.has(material) }
+  prove every material in richer.shelf.materials { bought.materials.has(material) }
+  proof same_members_sorted(bought.materials, richer.shelf.materials, (a, b) => a.code < b.code)
+  prove identical(bought, richer.shelf)
+  prove identical(mine.ingredients(recipe), richer.ingredients(recipe))
+  richer.reworked(recipe).standing == purchase.would_be
+}
+
+proof fn saved_once(a: Material, b: Material, saved: Catalog) {
+  about is_as_saved(a, saved), is_as_saved(b, saved)
+
+  require is_as_saved(a, saved), is_as_saved(b, saved), a.code == b.code
+
+  claim identical(a, b)
 }
