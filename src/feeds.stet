@@ -29,21 +29,86 @@ pub fn feed(state: State, viewer: Viewer, wanted: Wanted) -> Page {
     promises.is_true_to(entry, state, access.stock(state, viewer))
   }
 
+  // The page has just those of the followed recipes that come from its cursor up to its `next`.
+  claim every entry in result.entries {
+    is_followed(state, viewer.id(), wanted.since else Moment.epoch(), entry.original.id)
+      and ranking.is_between(wanted.from, ranking.place(entry), result.next)
+      and ranking.is_fully_reworked(entry, state, Studio(state, access.stock(state, viewer)))
+  }
+
+  claim every at: Cursor {
+    if is_followed(state, viewer.id(), wanted.since else Moment.epoch(), at.id)
+        and ranking.is_between(wanted.from, at, result.next) {
+      ranking.is_filled(at, result.entries, state, Studio(state, access.stock(state, viewer)))
+    }
+  }
+
+  claim ranking.is_in_order(result.entries)
+  claim if wanted.from is some(first) and result.next is some(next) {
+    ranking.precedes(first, next)
+  }
+
   mine = Studio(state, access.stock(state, viewer))
   ids = followed_recipes(state, viewer.id(), wanted.since else Moment.epoch())
   ranking.page(state, mine, ids, wanted.from, wanted.limit, max_page_steps)
 }
 
+// The recipe is on the board, is by a potter whom they follow, and isn't older than `since`.
+pub spec fn is_followed(state: State, follower: Str, since: Moment, id: Str) -> Bool {
+  state.recipes.row(id) is some(recipe)
+    and state.follows.row((follower, recipe.author_id)) is not none
+    and recipe.posted_at >= since
+}
+
 // Returns their ids, newest first.
 fn followed_recipes(state: State, follower: Str, since: Moment) -> List<Text> {
-  var ids = List<Text>()
-  for (_, author) in state.follows.all().under(follower).keys() {
-    ids.append(state.recipes.all_by(it => it.author).under(author).from((author, since)).keys())
+  claim every id: Text { result.has(id) == is_followed(state, follower, since, id) }
+  claim result.strictly_sorted((a, b) => a > b)
+
+  follows = state.follows.all().under(follower).keys()
+  prove every key: (Text, Text) {
+    follows.has(key) == (key.0 == follower and state.follows.row(key) is not none)
   }
 
+  var ids = List<Text>()
+  for at, (_, author) in follows {
+    invariant every id: Text {
+      ids.has(id) == follows[..at].any(key => is_posted_by(state, key.1, since, id))
+    }
+
+    ids.append(posted_by(state, author, since))
+  }
+
+  prove every id: Text {
+    if is_followed(state, follower, since, id) { ids.has(id) }
+  } by {
+    if state.recipes.row(id) is some(recipe) { prove follows.has((follower, recipe.author_id)) }
+  }
+
+  newest_first(ids)
+}
+
+fn newest_first(take ids: List<Text>) -> List<Text> {
+  claim result.strictly_sorted((a, b) => a > b)
+  claim every id: Text { result.has(id) == (old ids).has(id) }
+
   ids.sort()
+  ids.dedup()  // There are no repeats, but a proof doesn't know that of an index.
   ids.reverse()
   ids
+}
+
+fn posted_by(state: State, author: Str, since: Moment) -> List<Text> {
+  claim every id in result { is_posted_by(state, author, since, id) }
+  claim every id: Text {
+    if is_posted_by(state, author, since, id) { result.has(id) }
+  }
+
+  state.recipes.all_by(it => it.author).from((author, since)).under(author).keys()
+}
+
+spec fn is_posted_by(state: State, author: Str, since: Moment, id: Str) -> Bool {
+  state.recipes.row(id) is some(recipe) and recipe.author_id == author and recipe.posted_at >= since
 }
 
 fn show_rework(caller: SignedIn<Text>, request: Request, id: Str) -> Report {
@@ -53,7 +118,9 @@ fn show_rework(caller: SignedIn<Text>, request: Request, id: Str) -> Report {
 pub fn one_rework(state: State, viewer: Viewer, id: Str) -> Report {
   claim succeeds == state.recipes.has(id)
   claim if succeeds {
-    result.original.id == id and promises.is_true_to(result, state, access.stock(state, viewer))
+    result.original.id == id
+      and promises.is_true_to(result, state, access.stock(state, viewer))
+      and ranking.is_fully_reworked(result, state, Studio(state, access.stock(state, viewer)))
   }
 
   recipe = error.found(state.recipes.get(id))

@@ -5,8 +5,8 @@
 // - A substitute needs a material that its reader lacks, misses the batch size, or is wrongly
 //   called close. `Studio.report` is proved to keep promises.stet, and nothing else makes a report.
 // - A substitute is shown without its label or its original. `Report` can't be made that way.
-// - A feed is out of order. `ranking.page` claims that it isn't.
-// - A suggested purchase doesn't help. `rework.with_shopping` claims that it does.
+// - A feed is out of order, or misses or repeats a recipe. `feeds.feed` claims that it doesn't.
+// - A suggested purchase doesn't help. `studio.purchase_works` claims that it does.
 // - A customer changes a material. Every route is proved to keep `State.rules`, which forbids it.
 // - A makeup adds up to more than 100%. `State.rules` forbids that too.
 // - Someone reads another member's shelf. The claims below and in access.stet rule that out.

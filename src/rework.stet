@@ -85,15 +85,11 @@ pub fn with_shopping(
       and from_shelf(original, shelf.plus(purchase.material)).standing == purchase.would_be
   }
 
-  // Someone who can already mix it is shown just that.
-  claim if from_shelf(original, shelf).standing is :exact | :close {
-    identical(result, from_shelf(original, shelf))
-  }
-
   // Nobody is sent shopping with no warning, unless the search of their own shelf finished and
   // found nothing close.
-  claim if result.standing is :one_purchase | :out_of_reach {
-    from_shelf(original, shelf).standing is :out_of_reach
+  claim match result.standing {
+    :exact | :close => identical(result, from_shelf(original, shelf))
+    :one_purchase | :out_of_reach => from_shelf(original, shelf).standing is :out_of_reach
       and (result.was_cut_short or not from_shelf(original, shelf).was_cut_short)
   }
 
