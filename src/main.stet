@@ -9,7 +9,8 @@
 // - A suggested purchase doesn't help. `studio.purchase_works` claims that it does.
 // - A customer changes a material. Every route is proved to keep `State.rules`, which forbids it.
 // - A makeup adds up to more than 100%. `State.rules` forbids that too.
-// - Someone reads another member's shelf. The claims below and in access.stet rule that out.
+// - Someone reads another member's shelf. The claims below and in access.stet rule that out, and
+//   privacy.stet proves that no feed or rework gives one away.
 // - Someone changes another member's shelf, recipes or follows. `State.rules` refuses that.
 
 import cores
@@ -26,6 +27,7 @@ import ./accounts
 import ./feeds
 import ./follows
 import ./materials
+import ./privacy
 import ./recipes
 import ./report
 import ./shelves

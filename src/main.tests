@@ -516,14 +516,35 @@ test "no sequence of requests breaks a rule" (seed: request_search.Seed) with sc
   request_search.run(with_server, seed, set_up_customer)
 }
 
-// Ann buys whiting in only one of two worlds, and nobody else may be sent anything different.
-test "nobody else can tell what's on Ann's shelf" with scenarios {
+// Ann changes her shelf in only one of two worlds, and nobody else may be sent anything different.
+// Bo follows her, so her recipe is in his feed.
+test "nobody else can tell what's on Ann's shelf, or her tolerance" with scenarios {
+  (method, path, body) = each(
+    ("PUT", "/shelf/whiting", ""),
+    ("DELETE", "/shelf/silica", ""),
+    ("PATCH", "/shelf", `{"tolerance":50}`),
+  )
+
   two_worlds.run(with_server, worlds => {
     (ann, bo) = (set_up_customer("ann").people[0], set_up_customer("bo").people[0])
+    _ = bo.put("/following/ann", "")
     _ = worlds.secretly(
       owner: ann,
       outsiders: [bo, log_in("supplier"), anonymous()],
-      () => ann.put("/shelf/whiting", ""),
+      () => ann.call(method, path, body),
+    )
+  })
+}
+
+test "nobody else can tell whether a new member has a shelf yet" with scenarios {
+  two_worlds.run(with_server, worlds => {
+    (ann, bo) = (sign_up("ann"), set_up_customer("bo").people[0])
+    _ = post(ann, "Sand", [("silica", 100)])
+    _ = bo.put("/following/ann", "")
+    _ = worlds.secretly(
+      owner: ann,
+      outsiders: [bo, log_in("supplier"), anonymous()],
+      () => ann.patch("/shelf", `{"materials":["silica"]}`),
     )
   })
 }

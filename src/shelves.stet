@@ -4,7 +4,7 @@ import json { Json }
 import server/http { Request, Response, SignedIn }
 import server/private_rows { Private }
 import server/verbs { Verbs }
-import ./access
+import ./access { Viewer }
 import ./chemistry { Code, Percent }
 import ./materials
 import ./state { database, State, Stock }
@@ -16,15 +16,17 @@ pub fn add_routes(edit router: http.Router<Text>) {
   router.write("DELETE /shelf/:code", remove)
 }
 
-data ShelfView is Json { materials: List<Text>, tolerance: Percent }
+pub data ShelfView is Json { materials: List<Text>, tolerance: Percent }
 
 fn view(stock: Stock) -> ShelfView {
   ShelfView { materials: stock.materials.keys().sorted(), tolerance: stock.tolerance }
 }
 
 fn show(caller: SignedIn<Text>, request: Request) -> ShelfView {
-  database.read(request, state => view(access.stock(state, access.viewer_for(caller))))
+  database.read(request, state => own_shelf(state, access.viewer_for(caller)))
 }
+
+pub fn own_shelf(state: State, viewer: Viewer) -> ShelfView { view(access.stock(state, viewer)) }
 
 data Changes { materials: List<Code>?, tolerance: Percent? }
 Changes is Json { null_is_none = false }
