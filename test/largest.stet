@@ -55,7 +55,13 @@ fn post_recipe(api: web.Client) {
 data Line is json.Json { material: Text, grams: Int }
 
 // Puts the first `owned` materials on the shelf, and checks the recipe's one entry in the feed.
-fn check_feed(api: web.Client, owned: Size, tolerance: Int, standing: Str) {
+fn check_feed(
+  api: web.Client,
+  owned: Size,
+  tolerance: Int,
+  standing: Str,
+  is_cut_short: Bool = false,
+) {
   codes = List.filled_by(owned, number => "{number}")
   shelf = json.object().put("materials", codes).put("tolerance", tolerance).finish()
   _ = api.request("/shelf", web.Request { method: "PATCH", body: :json(shelf) })
@@ -67,6 +73,7 @@ fn check_feed(api: web.Client, owned: Size, tolerance: Int, standing: Str) {
       seen += 1
       lines = entry.at("substitute").at("ingredients").decode<List<Line>>()
       if entry.at("standing").text() != standing { panic("the standing is wrong") }
+      if entry.at("search_cut_short").bool() != is_cut_short { panic("the warning is wrong") }
       if lines.sum(line => line.grams) != batch_grams { panic("the batch doesn't add up") }
       if not lines.all(line => codes.has(line.material)) { panic("a material isn't on the shelf") }
     }
@@ -92,7 +99,9 @@ fn main() {
 
   for owned in [20, 100, 950] {
     check_feed(api, owned, tolerance: 1, standing: "close")
-    check_feed(api, owned, tolerance: 0, standing: "out_of_reach")
+
+    // Only the smallest shelf can be searched in full.
+    check_feed(api, owned, tolerance: 0, standing: "out_of_reach", is_cut_short: owned > 20)
   }
 
   if exec.stop(server, :term, 10s) is not :exited(0) { panic("the server didn't stop cleanly") }
