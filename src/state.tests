@@ -102,3 +102,18 @@ test "a removed member's rows are deleted, and nobody else's are" {
   expect state.shelves.size() == kept and state.recipes.size() == kept
   expect state.follows.size() == 2 * kept
 }
+
+test "a removed member takes all of their recipes and follows, and leaves the rest" {
+  var state = sample_state(), tx = saved_state.fake_tx("ann", Moment.epoch())
+  for other in ["an", "anna", "cy"] {
+    add_recipe(edit state, "for {other}", "ann")
+    add_recipe(edit state, "by {other}", other)
+    add_follow(edit state, "ann", other)
+    add_follow(edit state, other, "ann")
+    add_follow(edit state, other, "bo")
+  }
+
+  state.remove_member(edit tx, "ann")
+  expect state.recipes.all().keys() == ["by an", "by anna", "by cy"]
+  expect state.follows.all().keys() == [("an", "bo"), ("anna", "bo"), ("cy", "bo")]
+}
