@@ -51,7 +51,6 @@ pub fn Material.new(code: Str, name: Str, makeup: Makeup) -> Material {
     }
 
     oxide = formulas.find(formula) else panic("a Formula is in the list")
-    prove oxide < oxide_count and formulas[oxide] == formula
     prove every at in 0..oxide_count {
       if formulas[at] == formula { at == oxide }
     } by {

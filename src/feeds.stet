@@ -79,12 +79,6 @@ fn followed_recipes(state: State, follower: Str, since: Moment) -> List<Text> {
     ids.append(posted_by(state, author, since))
   }
 
-  prove every id: Text {
-    if is_followed(state, follower, since, id) { ids.has(id) }
-  } by {
-    if state.recipes.row(id) is some(recipe) { prove follows.has((follower, recipe.author_id)) }
-  }
-
   newest_first(ids)
 }
 

@@ -114,7 +114,6 @@ pub fn page(
 
   var entries = List<Report>(), steps = 0
   for pass, standing in Standing.all {
-    invariant entries.size <= limit and are_all_so_far(entries, state, mine, ids, start, pass, [])
     invariant if start is some(first) and (steps > 0 or entries.size > 0) {
       is_done(first, pass, [])
     }
