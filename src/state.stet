@@ -98,11 +98,12 @@ pub State is saved_state.Stored {
     kept_by_staff = tx.keeps_rule("only staff change materials", by_staff)
     proved require kept_by_staff
 
-    // This isn't a `where` on Makeup, since a saved type can't be narrowed without a migration.
+    // This isn't a `where` on Makeup, since a saved type can't be narrowed without a migration. It
+    // doesn't call `is_possible`, which the route does, so that one slip can't change both.
     possible = materials.all_new_values(
       before.materials,
       analysis => analysis.oxides,
-      makeup => chemistry.is_possible(makeup),
+      makeup => makeup.values().sum(share => share.units) <= 10_000,
     )
     kept_possible = tx.keeps_rule("a makeup adds up to at most 100%", possible)
     proved require kept_possible
