@@ -6,6 +6,7 @@
 - **Whose is the batch size?** Here it's the recipe's: the total of its weights as posted.
 - **What does a follower follow?** Here, other potters. Any member can still open any recipe on the board, reworked for their shelf.
 - **What about a recipe that no single purchase brings within reach?** The spec shows "each" recipe, but ranks only three kinds. Here the rest come last in the feed.
+- **May the search give up?** Here it stops after a few milliseconds for each shelf that it tries, and the reply says so. With real minerals at 0.5 points and about 1 kg, it misses a close blend in up to about 1 rework in 750, and may then suggest a purchase that isn't needed. A higher limit would make feeds slower.
 
 ## What must always hold
 1. A substitute never asks me for a material that isn't on my shelf.
@@ -22,6 +23,7 @@
 - A recipe is posted in whole grams, so one with 0.5% of cobalt is posted as 5 g in 1,000 g. It lists each material once, and can't be edited.
 - A new member has an empty shelf and a tolerance of 0.5 points. A tolerance is 0 to 100, and a gap that equals it is within it.
 - A gap is shown rounded up to a hundredth of a point, so it may be 0.01 more than the two percentages beside it suggest.
+- The note's furthest oxide goes by the gaps before they're rounded.
 - A blend of other materials is a substitute, and untested, even if its oxide totals are identical.
 - A substitute leaves out any material that mostly supplies oxides the original lacks, even if padding the batch with it would meet the tolerance.
 - A fit tries hardest to match the oxides that the original has least of, and prefers the author's materials in a tie.

@@ -63,25 +63,40 @@ A reworked recipe has these fields:
 | `original` | The recipe as posted, with its `batch_grams` |
 | `substitute` | A blend of your materials: `untested`, whether it's `close`, its `ingredients`, and each of its `oxides` beside the original's, as a percentage of the dry batch. If it isn't close, it's the nearest that was found. It's null if the recipe is exact, or nothing on your shelf suits it |
 | `purchase` | For `one_purchase`, the `material` to buy, and what the standing `would_be` |
-| `search_cut_short` | True if the search ran out of its allowance of work, so a better standing wasn't ruled out. That mostly happens when a fraction of a gram decides it |
+| `search_cut_short` | True if the search ran out of its allowance of work, so a better standing wasn't ruled out. The reader may then be told to buy what they don't need. That's common at a tolerance of 0, and rare at 0.5 points |
 
 ## What's proved, and what isn't
 
-Proved, for every rework that's worked out:
-- A substitute uses only materials on the reader's shelf, in nonnegative whole grams that add up to the original's weight.
+Proved of every reworked recipe that either route returns, in terms of the saved recipe, shelf and makeups (src/promises.stet):
+- The original that's shown is the saved recipe that was reworked.
+- A substitute is marked `untested`, and uses only materials on the reader's shelf, in nonnegative whole grams that add up to the original's weight.
 - It's called close just when every oxide is within the reader's tolerance. A recipe is called exact just when the shelf has all of its materials.
-- A substitute is marked `untested`, and the reply that holds it holds an original too. The reply has just the weights and the standing that were worked out.
-- Adding a suggested purchase to the shelf gives the standing that was promised.
-- A feed is in order of standing, within a page and from one page to the next.
-- A saved shelf is only read for its owner. This trusts the library's sign-in.
+- Adding a suggested purchase to the shelf gives the standing that was promised, if nothing else changes (`studio.purchase_works`).
+- If the search of the reader's own shelf reports that it gave up, a reply that suggests a purchase, or says that it's out of reach, has `search_cut_short`.
 
-Checked on every change: only staff change materials, nobody changes another's shelf or makes them follow someone, only its author or staff remove a recipe, and the quotas hold.
+Proved of a feed, while the saved data stays the same (src/feeds.stet):
+- A page has exactly those recipes, by followed potters and not older than `since`, that come from its cursor up to its `next`. Each page moves on, so the pages together have each such recipe once.
+- They're in order of standing, and then of id. Each has the standing, weights and purchase that its own route gives.
+
+Proved of every route that saves, and checked again on each change (`State.rules`):
+- Only staff change a material, none is removed, and a makeup adds up to at most 100%.
+- Nobody changes another's shelf, or makes them follow someone.
+- A recipe is posted by its author, from materials in the catalog. It's never edited, and only they or staff remove it.
+
+Proved of shelves (src/access.stet and src/privacy.stet):
+- A saved shelf is only read for its owner.
+- Someone else's materials and tolerance make no difference to the reply or the refusal from `/shelf`, `/feed` or `/recipes/:id/rework`. This says nothing of timing.
+
+The proofs trust the library's store and sign-in. They stop at the value that a handler returns, before it's written as JSON. They cover the calls that return, so they don't rule out a panic, which fails that request with a 500.
+
+Checked on every change, but not proved: the quotas on materials, recipes and follows.
 
 Only tested:
-- That a close blend or a purchase is found when there is one. The search uses floating point, and is compared with trying everything on small cases.
-- That a rework is given the right saved recipe, makeups and shelf, and is shown beside that same recipe.
-- The note's words and the percentages shown.
-- That a feed has each followed recipe just once, newest first within a standing.
+- That a close blend or a purchase is found when there is one, or else that `search_cut_short` is set. The proofs would pass a search that never found a substitute. It uses floating point, and is compared with trying everything on small cases.
+- The note's words, and the percentages and gaps shown. A test draws catalogs, recipes and shelves, and works them all out from the weights in the reply.
+- That each handler passes on its real caller and query, that a cursor reads back as it was sent, and that ids are in order of posting. Feeds from the whole server are compared with a plain model.
+- That a valid write is accepted and saves what was sent, and that a member who leaves takes their rows.
+- That no other route gives away a shelf, a tolerance or whether a member has either.
 - That what's acknowledged survives a crash.
 
 NOTES.md has the open questions, the limits and the smaller rules.
