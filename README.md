@@ -85,7 +85,7 @@ Proved of every route that saves, and checked again on each change (`State.rules
 
 Proved of shelves (src/access.stet and src/privacy.stet):
 - A saved shelf is only read for its owner.
-- Someone else's materials and tolerance make no difference to the reply or the refusal from `/shelf`, `/feed` or `/recipes/:id/rework`. This says nothing of timing.
+- Someone else's materials and tolerance make no difference to the reply or the refusal from a GET of `/shelf`, `/feed` or `/recipes/:id/rework`. This says nothing of timing.
 
 The proofs trust the library's store and sign-in. They stop at the value that a handler returns, before it's written as JSON. They cover the calls that return, so they don't rule out a panic, which fails that request with a 500.
 

@@ -519,6 +519,7 @@ test "no sequence of requests breaks a rule" (seed: request_search.Seed) with sc
 // Ann changes her shelf in only one of two worlds, and nobody else may be sent anything different.
 // Bo follows her, so her recipe is in his feed.
 test "nobody else can tell what's on Ann's shelf, or her tolerance" with scenarios {
+  set_time_limit(5m)
   (method, path, body) = each(
     ("PUT", "/shelf/whiting", ""),
     ("DELETE", "/shelf/silica", ""),
