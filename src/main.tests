@@ -3,7 +3,9 @@ import json
 import tasks
 import server/access_test { Customer }
 import server/request_search
-import server/scenarios { Reply, TestClient, anonymous, as_user, day, kill, start, wait }
+import server/scenarios {
+  Reply, TestClient, anonymous, as_user, checkpoint, day, kill, start, wait,
+}
 import server/two_worlds
 import ./samples
 
@@ -547,5 +549,14 @@ test "nobody else can tell whether a new member has a shelf yet" with scenarios 
       outsiders: [bo, log_in("supplier"), anonymous()],
       () => ann.patch("/shelf", `{"materials":["silica"]}`),
     )
+  })
+}
+
+test "the log doesn't say what a potter puts on their shelf" with scenarios {
+  with_catalog(() => {
+    (ann, since) = (sign_up("ann"), checkpoint())
+    expect ann.put("/shelf/whiting", "").status() == 200
+    wait(1m)
+    expect since.places_reached("whiting") == []
   })
 }
