@@ -4,7 +4,8 @@ import tasks
 import server/access_test { Customer }
 import server/request_search
 import server/scenarios {
-  Reply, TestClient, anonymous, as_user, checkpoint, day, kill, start, wait,
+  Reply, TestClient, anonymous, as_user, checkpoint, day, fill_in_path, kill, served_routes, start,
+  wait,
 }
 import server/two_worlds
 import ./samples
@@ -558,5 +559,31 @@ test "the log doesn't say what a potter puts on their shelf" with scenarios {
     expect ann.put("/shelf/whiting", "").status() == 200
     wait(1m)
     expect since.places_reached("whiting") == []
+  })
+}
+
+// This finds each route by itself, and sends it requests that work and ones that are refused.
+test "no route that reads or edits a shelf lets its materials or tolerance reach the log"
+    with scenarios {
+  with_catalog(() => {
+    ann = sign_up("ann")
+    id = post_leach(ann).text_at("id")
+    _ = ann.put("/following/ann", "")
+
+    since = checkpoint()
+    for (method, pattern) in served_routes() {
+      if method != "GET" and not pattern.starts_with("/shelf") { continue }
+      for path in fill_in_path(pattern, [id, "g200", "moon-dust"]) {
+        _ = ann.patch("/shelf", `{"materials":["g200"],"tolerance":73.09}`)
+        _ = ann.call(method, path, if method == "GET" { "" } else { `{"materials":["moon-dust"]}` })
+      }
+    }
+
+    wait(1m)
+    for secret in ["g200", "moon-dust", "73.09"] { expect since.places_reached(secret) == [] }
+
+    // What staff do to the catalog is no secret.
+    _ = enter(log_in("supplier"), "g200", `{"SiO2":66}`)
+    expect since.places_reached("g200") == [:log]
   })
 }
