@@ -97,6 +97,7 @@ Only tested:
 - That each handler passes on its real caller and query, that a cursor reads back as it was sent, and that ids are in order of posting. Feeds from the whole server are compared with a plain model.
 - That a valid write is accepted and saves what was sent, and that a member who leaves takes their rows.
 - That no other route gives away a shelf, a tolerance or whether a member has either.
+- That the log doesn't give away a shelf's materials or tolerance. It does say who changed their shelf, and when.
 - That what's acknowledged survives a crash.
 
 NOTES.md has the open questions, the limits and the smaller rules.

@@ -11,6 +11,7 @@
 // - A makeup adds up to more than 100%. `State.rules` forbids that too.
 // - Someone reads another member's shelf. The claims below and in access.stet rule that out, and
 //   privacy.stet proves that no feed or rework gives one away.
+// - The log says what's on a shelf. main.tests tries each route that reads or edits one.
 // - Someone changes another member's shelf, recipes or follows. `State.rules` refuses that.
 
 import cores
@@ -64,8 +65,8 @@ fn main() {
   http_config = http.Config {
     max_body: 65_536,
     staff_role,
-    calls_per_tenant: 8,  // A feed takes real work, so one member mustn't ask for many at once.
-    logged_params: ["code", "id"],
+    calls_per_tenant: 8,    // A feed takes real work, so one member mustn't ask for many at once.
+    logged_params: ["id"],  // A `code` may say what's on a shelf.
   }
 
   // Check the settings first, since opening the data may upgrade it, and that can't be undone.

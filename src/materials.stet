@@ -8,7 +8,9 @@ import ./state { Analysis, database, Name, State }
 
 pub fn add_routes(edit router: http.Router<Text>) {
   router.read("GET /materials", list)
-  router.write("PUT /materials/:code", enter)
+  router.with(http.Options { logged_params: ["code"] }, group => {
+    group.write("PUT /materials/:code", enter)
+  })
 }
 
 data MaterialView is Json { code: Text, name: Text, oxides: Makeup }
