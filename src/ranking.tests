@@ -1,3 +1,4 @@
+import tasks
 import ./chemistry { Makeup }
 import ./samples
 import ./state { Analysis, Line, Recipe, Stock }
@@ -8,6 +9,17 @@ type Limit = Int where 1 <= it <= 4
 
 fn code(sample: Sample) -> Text { samples.analyses[sample].0 }
 
+fn recipe_of(lines: [Line]) -> Recipe {
+  Recipe {
+    author_id: "ann",
+    author_name: "ann",
+    posted_at: Moment.epoch(),
+    name: "Glaze",
+    notes: "",
+    lines: copy lines,
+  }
+}
+
 fn board(drafts: [[(Sample, Part); 3]]) -> State {
   var state = State {}
   for (name, oxides) in samples.analyses {
@@ -15,14 +27,8 @@ fn board(drafts: [[(Sample, Part); 3]]) -> State {
   }
 
   for number, draft in drafts {
-    state.recipes.put(number.zero_pad(4), Recipe {
-      author_id: "ann",
-      author_name: "ann",
-      posted_at: Moment.epoch(),
-      name: "Glaze",
-      notes: "",
-      lines: Map.of_pairs(draft).map((sample, grams) => Line { material: code(sample), grams }),
-    })
+    lines = Map.of_pairs(draft).map((sample, grams) => Line { material: code(sample), grams })
+    state.recipes.put(number.zero_pad(4), recipe_of(lines))
   }
 
   state
@@ -67,4 +73,37 @@ test "a purchase does what was promised once it's on the saved shelf" (
     richer = Studio(state, Stock { materials: Set.of(codes + [purchase.material.code]) })
     expect rework.from_shelf(original, richer.shelf).standing == purchase.would_be
   }
+}
+
+fn numbered(number: Int) -> Text { "powder-{number.zero_pad(4)}" }
+
+// A full catalog, whose last 50 materials share no oxide with the rest, and 300 recipes that each
+// use the last `used` of them.
+fn crowded_board(used: Size) -> State {
+  var state = State {}
+  for number in 0..1_000 {
+    formulas = if number < 950 { chemistry.formulas[..40] } else { chemistry.formulas[40..] }
+    var oxides = Makeup()
+    for formula in formulas { oxides[formula] = 2 }
+    state.materials.put(numbered(number), Analysis { name: "Powder", oxides })
+  }
+
+  lines = List.filled_by(used, at => Line { material: numbered(999 - at), grams: 20 })
+  for number in 0..300 { state.recipes.put(number.zero_pad(4), recipe_of(lines)) }
+  state
+}
+
+// Reads a page that's allowed a hundredth of the usual work, and fails if it takes much more. A
+// test's CPU time is a count of calls and loop passes, so it's the same on every machine.
+fn timed_page(used: Size, owned: Size, standing: Standing) -> Page {
+  state = crowded_board(used)
+  mine = Studio(state, Stock { materials: Set.of(List.filled_by(owned, at => numbered(at))) })
+  ids = state.recipes.all().reversed().keys()
+  tasks.isolated(limits: tasks.Limits { cpu: :total(200ms) }, () => {
+    page(state, mine, ids, Cursor { standing, id: ids[0] }, limit: 20, max_steps: 3_000_000)
+  })
+}
+
+test "a page ends on time though nothing on a large shelf suits the recipes" {
+  expect timed_page(used: 50, owned: 950, standing: :close).next is not none
 }
