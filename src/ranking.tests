@@ -107,3 +107,9 @@ fn timed_page(used: Size, owned: Size, standing: Standing) -> Page {
 test "a page ends on time though nothing on a large shelf suits the recipes" {
   expect timed_page(used: 50, owned: 950, standing: :close).next is not none
 }
+
+test "a page ends on time in every pass, whatever the sizes of the recipes and the shelf" {
+  set_time_limit(120s)
+  timed = timed_page(each(1, 50), each(0, 30, 950, 999, 1_000), each(Standing.all))
+  expect timed.entries.size <= 20
+}
