@@ -13,18 +13,14 @@ pub spec fn is_mixable(blend: [Ingredient], materials: [Material], original: [In
 
 // Whether the original uses the material, or has most of what it supplies. Any other could only pad
 // the batch, and a clear glaze that's padded with cobalt is blue, whatever the tolerance says.
-pub fn is_useful(material: Material, original: [Ingredient]) -> Bool {
-  if material.is_in(original) { return true }
-
-  var balance = 0
-  for oxide, share in material.shares {
-    if share == 0 { continue }
-    is_wanted = original.any(each => each.material.shares[oxide] > 0)
-    balance += if is_wanted { Int(share) } else { -Int(share) }
-  }
-
-  balance > 0
+// `oxides` is those of the original.
+pub fn is_useful(material: Material, original: [Ingredient], oxides: [Int]) -> Bool {
+  wanted = oxides.sum(oxide => Int(material.shares[oxide]))
+  2 * wanted > material.shares.sum(share => Int(share)) or material.is_in(original)
 }
+
+// About what it takes to copy a material and see whether it's useful.
+pub fn steps_per_material(original: [Ingredient]) -> Int { 200 + 10 * original.size }
 
 pub data Fit {
   blend: Blend? = none,         // It's none if no material is useful.
@@ -38,11 +34,13 @@ pub fn fit(original: [Ingredient], materials: [Material], tolerance: Percent) ->
   require 1 <= weight(original) <= chemistry.max_batch_grams
   claim if result.blend is some(blend) { is_mixable(blend, materials, original) }
 
-  useful = materials.filter(material => is_useful(material, original))
-  if useful.is_empty() { return Fit {} }
+  oxides = chemistry.oxides_in(original)
+  useful = materials.filter(material => is_useful(material, original, oxides))
+  var steps = steps_per_blend + materials.size * steps_per_material(original)
+  if useful.is_empty() { return Fit { steps } }
 
   // With no tolerance there's always a solution, and even a stalled attempt rounds to a blend.
-  var model = Model(original, useful), steps = steps_per_blend
+  var model = Model(original, useful)
   _ = model.program.solve(edit steps)
   nearest = weigh_out(model.program, useful, weight(original))
   if chemistry.is_close(original, nearest, tolerance) { return Fit { blend: nearest, steps } }

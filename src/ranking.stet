@@ -72,8 +72,10 @@ pub spec fn is_filled(at: Cursor, entries: [Report], state: State, mine: Studio)
   }
 }
 
-// About what it takes to read a recipe.
-const steps_per_recipe = 2_000
+// About what it takes to read a recipe, and to look for each of its materials on the shelf.
+fn steps_to_read(original: [Ingredient], mine: Studio) -> Int {
+  2_000 + original.size * (200 + 10 * mine.shelf.materials.size)
+}
 
 // `ids` is newest first. The page ends early once it has taken over `max_steps`, but always gets
 // past at least one recipe.
@@ -132,7 +134,7 @@ pub fn page(
 
       recipe = state.recipes.get(id) else panic("the ids come from this state")
       original = mine.ingredients(recipe)
-      steps += steps_per_recipe + original.size * mine.shelf.materials.size
+      steps += steps_to_read(original, mine)
       reworked = rework_for_pass(standing, original, mine) else continue
       steps += reworked.steps
       if reworked.standing != standing { continue }

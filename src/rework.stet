@@ -65,8 +65,8 @@ pub fn from_shelf(original: [Ingredient], shelf: Shelf) -> Rework {
 // One recipe may take this much work, or about 50 ms, before the search for a purchase stops.
 const max_shopping_steps = 200_000_000
 
-// About what it takes to see whether a material is useful, or to test it against one obstacle.
-const steps_per_glance = 100
+// About what it takes to test a material against one obstacle.
+const steps_per_obstacle = 100
 
 // `for_sale` is the materials that aren't on the shelf.
 pub fn with_shopping(
@@ -99,12 +99,14 @@ pub fn with_shopping(
   var obstacles = List<Obstacle>(), was_cut_short = now.was_cut_short, steps = now.steps
   if now.obstacle is some(obstacle) { obstacles.push(obstacle) }
 
+  oxides = chemistry.oxides_in(original)
+  steps += for_sale.size * fit.steps_per_material(original)
   for at in shopping_order(original, for_sale) {
     if steps > max_steps { return Rework { ..now, was_cut_short: true, steps } }
     material = for_sale[at]
-    steps += steps_per_glance * (1 + obstacles.size)
+    steps += steps_per_obstacle * obstacles.size
     if obstacles.any(obstacle => obstacle.rules_out(material)) { continue }
-    if not fit.is_useful(material, original) { continue }
+    if not fit.is_useful(material, original, oxides) { continue }
 
     then = from_shelf(original, shelf.plus(material))
     steps += then.steps
