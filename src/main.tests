@@ -587,3 +587,23 @@ test "no route that reads or edits a shelf lets its materials or tolerance reach
     expect since.places_reached("g200") == [:log]
   })
 }
+
+fn touch_shelf(potter: TestClient, key: Int) -> Reply {
+  potter.with_header("idempotency-key", "key-{key}").patch("/shelf", "\{}")
+}
+
+// Each key keeps its reply for a day, and a full shelf's is 43 KB. It takes 3,000 writes to fill
+// the catalog, a shelf, and the quotas on recipes and follows.
+test "a member has enough idempotency keys to fill every quota, but no more" with scenarios {
+  set_time_limit(5m)
+  with_server(() => {
+    (ann, bo) = (sign_up("ann"), sign_up("bo"))
+    for key in 0..3_000 { expect touch_shelf(ann, key).status() == 200 }
+    expect touch_shelf(ann, 3_000).status() == 429
+
+    expect touch_shelf(ann, 0).status() == 200 and ann.patch("/shelf", "\{}").status() == 200
+    expect touch_shelf(bo, 3_000).status() == 200
+    wait(26h)
+    expect touch_shelf(ann, 3_000).status() == 200
+  })
+}
