@@ -32,3 +32,4 @@
 - A feed includes what a potter posted before they were followed. A potter may follow themselves.
 - A member who leaves takes their shelf, recipes and follows with them.
 - The catalog holds 1,000 materials. A recipe has up to 50 of them, 1,000,000 g, a name of 200 bytes and notes of 4,000. A member may have 500 recipes, follow 500 potters and make 8 requests at once.
+- A member may make 3,000 writes a day with an `idempotency-key`. Past that, a new key gets 429, but a write without one still works.

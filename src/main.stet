@@ -69,9 +69,12 @@ fn main() {
     logged_params: ["id"],  // A `code` may say what's on a shelf.
   }
 
+  // Each key keeps its reply in memory for a day. This many are enough to fill every quota.
+  store_options = saved_state.Options { max_idempotency_keys_per_caller: 3_000 }
+
   // Check the settings first, since opening the data may upgrade it, and that can't be undone.
   http_config.validate(host)
-  with saved_state.Store = database.open() {
+  with saved_state.Store = database.open(store_options) {
     members.add_admin_from_env("ADMIN_NAME", "ADMIN_PASSWORD", database, role: admin_role)
     cores.each(config.core_count(port), _ => {
       http.serve(
