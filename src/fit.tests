@@ -110,3 +110,13 @@ test "a search that misses a perfect blend on a rich shelf says so" {
 
   expect missed > 0
 }
+
+test "a close blend is found among many materials that are nearly alike" {
+  original = blend([("ball-clay", 420), ("frit-3124", 420), ("g200", 250), ("dolomite", 240)])
+  owned = shelf([
+    "ball-clay", "bentonite", "frit-3110", "frit-3124", "frit-3134", "g200", "kaolin", "magnesite",
+    "minspar", "silica", "talc", "wollastonite",
+  ])
+
+  expect fit(original, owned, 0.5).is_close(original, 0.5)
+}
