@@ -120,3 +120,29 @@ test "a close blend is found among many materials that are nearly alike" {
 
   expect fit(original, owned, 0.5).is_close(original, 0.5)
 }
+
+// A lot of one of the real minerals, with up to a twentieth less of each oxide.
+fn draw_lot(edit rng: random.Rng, code: Str) -> Material {
+  minerals = samples.analyses + samples.more_analyses
+  var lot = Material { ..material(minerals[rng.below(minerals.size)].0), code }
+  for edit share in lot.shares { share -= u16(rng.below(Int(share) / 20 + 1)) }
+  lot
+}
+
+// This is the hard kind of shelf, and a tight tolerance makes it harder. It has the recipe's own
+// lots under other codes, so there's always a close blend.
+test "among lots that are nearly alike, 7 searches in 8 find a close blend, and the rest say so" {
+  set_time_limit(120s)
+  var rng = random.new(5), missed = 0
+  for _ in 0..200 {
+    lots = List.filled_by(30, number => draw_lot(edit rng, "lot-{number}"))
+    original = samples.random_blend(edit rng, lots[..5], batch: [100, 1_000][rng.below(2)])
+    renamed = lots.reversed().map(each => Material { ..each, code: "other-{each.code}" })
+
+    found = fit(original, renamed, 0.05)
+    expect found.is_close(original, 0.05) != found.was_cut_short
+    if found.was_cut_short { missed += 1 }
+  }
+
+  expect missed <= 25
+}
