@@ -54,7 +54,7 @@ pub fn fit(original: [Ingredient], materials: [Material], tolerance: Percent) ->
   Fit { ..found, blend: found.blend else nearest, steps: steps + found.steps }
 }
 
-// Finding whole weights can take exponential time, so a search stops after about 5 ms of work.
+// Finding whole weights can take exponential time, so a search stops after 5 to 10 ms of work.
 // That also bounds the memory of the programs that are waiting.
 const max_search_steps = 20_000_000
 
@@ -62,7 +62,8 @@ const max_search_steps = 20_000_000
 const steps_per_blend = 10_000
 
 // Looks for a close blend by branch and bound. If the weights don't round to one, it takes a weight
-// such as 12.4 g, and tries both at most 12 and at least 13.
+// such as 12.4 g, and tries both at most 12 and at least 13. It goes breadth first, since a half
+// with no close blend can go on trading one feldspar for another, a gram at a time.
 fn search(
   start: Program,
   original: [Ingredient],
@@ -71,9 +72,10 @@ fn search(
 ) -> Fit {
   claim if result.blend is some(blend) { is_mixable(blend, materials, original) }
 
-  var waiting: List<Program> = [start], steps = 0, has_stalled = false
+  var waiting = Deque<Program>(), steps = 0, has_stalled = false
+  waiting.push_back(start)
   while steps < max_search_steps {
-    var program = waiting.pop() else break
+    var program = waiting.pop_front() else break
     steps += steps_per_blend
     outcome = program.solve(edit steps)
     if outcome is :stalled { has_stalled = true }
@@ -81,22 +83,24 @@ fn search(
 
     blend = weigh_out(program, materials, weight(original))
     if chemistry.is_close(original, blend, tolerance) { return Fit { blend, steps } }
-    waiting.append(branches(program, materials.size))
+    for half in branches(program, materials.size) { waiting.push_back(half) }
   }
 
   Fit { was_cut_short: has_stalled or not waiting.is_empty(), steps }
 }
 
-// Splits the program at the weight that's furthest from whole. The likelier half comes last.
+// Splits the program at a weight that's far from whole. It prefers a small one, which has fewer
+// values to try. The likelier half comes first.
 fn branches(take program: Program, material_count: Int) -> List<Program> {
   weights = List.filled_by(material_count, at => program.value(at))
-  at = weights.find_max_by(grams => (grams - grams.round()).abs()) else panic("there's a material")
+  at = weights.find_max_by(grams => (grams - grams.round()).abs() / (grams + 1).sqrt())
+    else panic("there's a material")
   floor = weights[at].floor()
 
   var less = copy program, more = program
   _ = less.at_most([(at, 1.0)], floor)
   _ = more.at_least([(at, 1.0)], floor + 1)
-  if weights[at] - floor < 0.5 { [more, less] } else { [less, more] }
+  if weights[at] - floor < 0.5 { [less, more] } else { [more, less] }
 }
 
 // The numbers of the two constraints that hold a sum from below and from above.

@@ -62,7 +62,7 @@ pub fn from_shelf(original: [Ingredient], shelf: Shelf) -> Rework {
   }
 }
 
-// One recipe may take this much work, or about 50 ms, before the search for a purchase stops.
+// One recipe may take this much work, or 50 to 100 ms, before the search for a purchase stops.
 const max_shopping_steps = 200_000_000
 
 // About what it takes to test a material against one obstacle.

@@ -29,15 +29,15 @@ pub const more_analyses: List<(Text, Text)> = [
 
 // At 0.5 points, this shelf has a close blend for this recipe, but the search gives up first.
 pub const hard_recipe: List<(Text, Grams)> = [
-  ("ball-clay", 420),
-  ("frit-3124", 420),
-  ("g200", 250),
+  ("minspar", 170),
+  ("ball-clay", 110),
   ("dolomite", 240),
+  ("frit-3124", 310),
 ]
 
 pub const hard_shelf: List<Text> = [
-  "ball-clay", "bentonite", "frit-3110", "frit-3124", "frit-3134", "g200", "kaolin", "magnesite",
-  "minspar", "silica", "talc", "wollastonite",
+  "alumina", "ball-clay", "bentonite", "cobalt", "custer", "frit-3110", "frit-3124", "frit-3134",
+  "magnesite", "minspar", "silica", "wollastonite",
 ]
 
 pub fn material(code: Str) -> Material {
