@@ -92,12 +92,14 @@ The proofs trust the library's store and sign-in. They stop at the value that a 
 Checked on every change, but not proved: the quotas on materials, recipes and follows.
 
 Only tested:
-- That a close blend or a purchase is found when there is one, or else that `search_cut_short` is set. The proofs would pass a search that never found a substitute. It uses floating point, and is compared with trying everything on small cases.
+- That a close blend or a purchase is found when there is one, or else that `search_cut_short` is set. That's only among the recipe's own materials and those that mostly supply its oxides: a blend that needs any other is missed with no warning (see NOTES.md). The proofs would pass a search that never found a substitute. It uses floating point, and is compared with trying everything on small cases.
 - The note's words, and the percentages and gaps shown. A test draws catalogs, recipes and shelves, and works them all out from the weights in the reply.
 - That each handler passes on its real caller and query, that a cursor reads back as it was sent, and that ids are in order of posting. Feeds from the whole server are compared with a plain model.
 - That a valid write is accepted and saves what was sent, and that a member who leaves takes their rows.
 - That no other route gives away a shelf, a tolerance or whether a member has either.
 - That the log doesn't give away a shelf's materials or tolerance. It does say who changed their shelf, and when.
+- That only the admin appoints staff, and that the name shown on a recipe is its author's.
+- That a feed's page keeps to its allowance of work, and a member to their limit on idempotency keys.
 - That what's acknowledged survives a crash.
 
 NOTES.md has the open questions, the limits and the smaller rules.

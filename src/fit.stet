@@ -11,9 +11,9 @@ pub spec fn is_mixable(blend: [Ingredient], materials: [Material], original: [In
     and every each in blend { materials.has(each.material) }
 }
 
-// Whether the original uses the material, or has most of what it supplies. Any other could only pad
-// the batch, and a clear glaze that's padded with cobalt is blue, whatever the tolerance says.
-// `oxides` is those of the original.
+// Whether the original uses the material, or its `oxides` are most of what the material supplies.
+// Another might bring a blend within the tolerance, but a clear glaze that's padded with cobalt is
+// blue, whatever the tolerance says. NOTES.md has what this rule costs.
 pub fn is_useful(material: Material, original: [Ingredient], oxides: [Int]) -> Bool {
   wanted = oxides.sum(oxide => Int(material.shares[oxide]))
   2 * wanted > material.shares.sum(share => Int(share)) or material.is_in(original)

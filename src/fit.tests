@@ -39,6 +39,15 @@ test "a batch isn't padded with a colorant to make it close" {
   expect found.blend is some(nearest) and nearest.all(each => each.material.code != "cobalt")
 }
 
+// This is an open question in NOTES.md.
+test "dolomite isn't used for magnesia in a glaze with no lime, though that would be close" {
+  original = blend([("silica", 800), ("alumina", 175), ("talc", 25)])
+  by_hand = blend([("silica", 813), ("alumina", 172), ("dolomite", 15)])
+  expect chemistry.is_close(original, by_hand, 0.5)
+  found = fit(original, shelf(["alumina", "dolomite", "silica"]), 0.5)
+  expect not found.is_close(original, 0.5) and not found.was_cut_short
+}
+
 fn Fit.is_close(self, original: [Ingredient], tolerance: Percent) -> Bool {
   @blend is some(found) and chemistry.is_close(original, found, tolerance)
 }
