@@ -39,7 +39,6 @@ test "a batch isn't padded with a colorant to make it close" {
   expect found.blend is some(nearest) and nearest.all(each => each.material.code != "cobalt")
 }
 
-// This is an open question in NOTES.md.
 test "dolomite isn't used for magnesia in a glaze with no lime, though that would be close" {
   original = blend([("silica", 800), ("alumina", 175), ("talc", 25)])
   by_hand = blend([("silica", 813), ("alumina", 172), ("dolomite", 15)])
