@@ -9,6 +9,7 @@ import server/scenarios {
 }
 import server/two_worlds
 import ./samples
+import ./chemistry
 
 fn with_server(scenario: fn()) {
   scenarios.run(
@@ -238,6 +239,148 @@ test "a reader who is told to buy what they don't need is warned that the search
     _ = ann.delete("/shelf/ball-clay")
     found = ann.get("/recipes/{id}/rework")
     expect found.text_at("standing") == "close" and found.json_at("search_cut_short") == "false"
+  })
+}
+
+fn with_lead_catalog(scenario: fn()) {
+  with_server(() => {
+    supplier = log_in("supplier")
+    for (code, oxides) in [
+      ("silica", `{"SiO2":100}`),
+      ("kaolin", `{"SiO2":46,"Al2O3":39}`),
+      ("whiting", `{"CaO":56}`),
+      ("soda-ash", `{"Na2O":58}`),
+      ("boron-frit", `{"SiO2":50,"B2O3":25,"CaO":25}`),
+      ("old-frit", `{"SiO2":45,"B2O3":20,"Na2O":15,"PbO":20}`),
+      ("litharge", `{"PbO":100}`),
+      ("lead-glass", `{"SiO2":50,"PbO":50}`),
+    ] {
+      expect enter(supplier, code, oxides).status() == 201
+    }
+
+    scenario()
+  })
+}
+
+// Gives it these oxides in place of its PbO.
+fn correct_old_frit(oxides: Str) {
+  makeup = `{"SiO2":45,"B2O3":20,"Na2O":15,` + oxides + "}"
+  expect enter(log_in("supplier"), "old-frit", makeup).status() == 200
+}
+
+fn liner() -> List<(Str, Int)> {
+  [("silica", 500), ("kaolin", 250), ("whiting", 220), ("boron-frit", 30)]
+}
+
+// Posts a recipe and returns its rework for this shelf, which the feed has to show too.
+fn rework_for(
+  potter: TestClient,
+  lines: [(Str, Int)],
+  shelf: [Str],
+  tolerance: chemistry.Percent = 0.5,
+) -> Reply {
+  stock(potter, shelf)
+  expect potter.patch("/shelf", "\{\"tolerance\":{tolerance}}").status() == 200
+  posted = post(potter, "Glaze", lines)
+  _ = potter.put("/following/{posted.text_at("author")}", "")
+
+  shown = potter.get("/recipes/{posted.text_at("id")}/rework")
+  expect potter.get("/feed").json_at("entries").contains(shown.body)
+  shown
+}
+
+fn mixes(shown: Reply, code: Str) -> Bool {
+  shown.json_at("substitute.ingredients").contains(json.quote(code))
+}
+
+fn advice(shown: Reply) -> Text {
+  if shown.text_at("standing") != "one_purchase" { return shown.text_at("standing") }
+  "{shown.text_at("purchase.would_be")} after buying {shown.text_at("purchase.material")}"
+}
+
+test "a lead-free glaze gets no lead frit" with scenarios {
+  with_lead_catalog(() => {
+    shown = rework_for(sign_up("ann"), liner(), ["silica", "kaolin", "whiting", "old-frit"])
+    expect advice(shown) == "exact after buying boron-frit"
+    expect shown.json_at("substitute.close") == "false" and not mixes(shown, "old-frit")
+  })
+}
+
+test "a lead frit doesn't suit a lead-free glaze at any tolerance" with scenarios {
+  with_lead_catalog(() => {
+    shown = rework_for(sign_up("ann"), liner(), ["old-frit"], tolerance: 100)
+    expect shown.json_at("substitute") == "null"
+    expect advice(shown) == "close after buying boron-frit"
+  })
+}
+
+test "nobody is told to buy a lead frit for a lead-free glaze" with scenarios {
+  with_lead_catalog(() => {
+    lines = [
+      ("silica", 500),
+      ("kaolin", 250),
+      ("whiting", 208),
+      ("boron-frit", 30),
+      ("soda-ash", 12),
+    ]
+    shown = rework_for(sign_up("ann"), lines, ["silica", "kaolin", "whiting"])
+    expect advice(shown) == "out_of_reach"
+  })
+}
+
+test "a frit is kept out by any hazardous oxide, however little, and by nothing else"
+    with scenarios {
+  formula = each("PbO", "BaO", "CdO", "BeO", "As2O3", "Sb2O3", "U3O8", "ZnO")
+  percent = each("0", "0.01", "20")
+  with_lead_catalog(() => {
+    correct_old_frit("\"{formula}\":{percent}")
+    shown = rework_for(sign_up("ann"), liner(), ["silica", "kaolin", "whiting", "old-frit"])
+    is_harmless = formula == "ZnO" or percent == "0"
+    expect mixes(shown, "old-frit") == is_harmless
+    expect advice(shown) == if is_harmless { "close" } else { "exact after buying boron-frit" }
+  })
+}
+
+test "half a percent of lead in the original, unrounded, lets in another source" with scenarios {
+  with_lead_catalog(() => {
+    (ann, shelf) = (sign_up("ann"), ["silica", "lead-glass"])
+    enough = rework_for(ann, [("silica", 995), ("litharge", 5)], shelf, tolerance: 0.1)
+    expect advice(enough) == "close" and mixes(enough, "lead-glass")
+
+    short = rework_for(ann, [("silica", 99_501), ("litharge", 499)], shelf, tolerance: 0.1)
+    expect advice(short) == "exact after buying litharge"
+    expect short.json_at("substitute.ingredients") == `[{"material":"silica","grams":100000}]`
+  })
+}
+
+test "a recipe's own source of lead is used and suggested, however little it has" with scenarios {
+  with_lead_catalog(() => {
+    (ann, lines) = (sign_up("ann"), [("silica", 982), ("lead-glass", 8), ("kaolin", 10)])
+    shown = rework_for(ann, lines, ["silica", "lead-glass"], tolerance: 0.39)
+    expect advice(shown) == "close" and mixes(shown, "lead-glass")
+
+    expect advice(rework_for(ann, lines, ["silica"], tolerance: 0.39))
+      == "close after buying lead-glass"
+    expect advice(rework_for(ann, lines, ["silica", "lead-glass", "kaolin"])) == "exact"
+  })
+}
+
+test "a lead glaze may get a lead frit, but not one that also has barium" with scenarios {
+  with_lead_catalog(() => {
+    (ann, shelf) = (sign_up("ann"), ["silica", "kaolin", "whiting", "litharge", "old-frit"])
+    lines = [
+      ("silica", 400),
+      ("kaolin", 250),
+      ("whiting", 220),
+      ("boron-frit", 30),
+      ("litharge", 100),
+    ]
+    before = rework_for(ann, lines, shelf)
+    expect advice(before) == "close" and mixes(before, "old-frit")
+
+    correct_old_frit(`"PbO":19,"BaO":1`)
+    after = rework_for(ann, lines, shelf)
+    expect advice(after) == "exact after buying boron-frit" and not mixes(after, "old-frit")
   })
 }
 
