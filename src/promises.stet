@@ -1,6 +1,7 @@
 // What a reader is promised of a report, stated only in terms of what's saved and what's sent.
 // None of this shares any arithmetic with the code that makes a report.
 import ./chemistry { oxide_count, share_in }
+import ./hazards { is_hazardous }
 import ./report { Report }
 import ./state { Catalog, Line, Recipe, State, Stock }
 
@@ -23,6 +24,8 @@ pub spec fn are_kept(
   report.original.shows(id, recipe)
     and (report.standing is :exact) == owns_everything
     and (report.standing is :one_purchase) == (report.purchase is not none)
+    and adds_no_hazard(report, recipe.lines, catalog)
+    and offers_only_what_is_allowed(report, recipe.lines, catalog)
     and match report.substitute {
       none => report.standing is not :close
       some(shown) => shown.untested
@@ -34,6 +37,32 @@ pub spec fn are_kept(
         and shown.close == (report.standing is :close)
         and shown.close == is_within_tolerance(recipe.lines, shown.ingredients, stock, catalog)
     }
+}
+
+// A hazardous oxide that the original lacks is in neither the substitute nor the purchase.
+spec fn adds_no_hazard(report: Report, original: [Line], catalog: Catalog) -> Bool {
+  every oxide in 0..oxide_count {
+    if is_hazardous(oxide) and amount(original, oxide, catalog) == 0 {
+      (if report.substitute is some(shown) { amount(shown.ingredients, oxide, catalog) == 0 })
+        and (if report.purchase is some(purchase) { share(purchase.material, oxide, catalog) == 0 })
+    }
+  }
+}
+
+spec fn offers_only_what_is_allowed(report: Report, original: [Line], catalog: Catalog) -> Bool {
+  (if report.purchase is some(purchase) { is_allowed(purchase.material, original, catalog) })
+    and if report.substitute is some(shown) {
+      every line in shown.ingredients { is_allowed(line.material, original, catalog) }
+    }
+}
+
+// The original uses the material, or has at least 0.5% of each hazardous oxide that it carries.
+spec fn is_allowed(code: Str, original: [Line], catalog: Catalog) -> Bool {
+  (any line in original { line.material == code }) or every oxide in 0..oxide_count {
+    if is_hazardous(oxide) and share(code, oxide, catalog) > 0 {
+      amount(original, oxide, catalog) >= 50 * grams(original)
+    }
+  }
 }
 
 pub spec fn is_within_tolerance(

@@ -2,6 +2,7 @@
 // from its weights and the makeups that staff entered. They use none of chemistry.stet's sums.
 import random
 import ./chemistry { formulas, Makeup }
+import ./samples
 import ./state { Analysis, Recipe, State, Stock }
 import ./studio { Studio }
 
@@ -76,6 +77,21 @@ fn chemistry_in_words(amounts: [Amounts], batch: Int, note: Str) -> Text {
   words
 }
 
+// Whether the material may go into a substitute for these lines, or be suggested for them.
+fn suits(makeups: Makeups, lines: [Line], code: Str) -> Bool {
+  if lines.any(line => line.material == code) { return true }
+
+  var wanted = 0, unwanted = 0
+  for formula, share in makeups[code] {
+    present = amount(makeups, lines, formula)
+    is_trace = present < 50 * lines.sum(line => Int(line.grams))
+    if samples.hazardous.has(formula) and share > 0 and is_trace { return false }
+    if present > 0 { wanted += share.units } else { unwanted += share.units }
+  }
+
+  wanted > unwanted
+}
+
 // Checks the whole report, and returns its note.
 fn checked_note(makeups: Makeups, stock: Stock, lines: [Line]) -> Text {
   sent = send(makeups, stock, lines)
@@ -88,6 +104,7 @@ fn checked_note(makeups: Makeups, stock: Stock, lines: [Line]) -> Text {
     note = "You have every material, so you can mix it as posted."
   } else if sent.substitute is some(shown) {
     expect shown.ingredients.all(line => stock.materials.has(line.material) and line.grams > 0)
+    expect shown.ingredients.all(line => suits(makeups, lines, line.material))
     expect Set.of(shown.ingredients.map(line => line.material)).size == shown.ingredients.size
     expect shown.ingredients.sum(line => Int(line.grams)) == batch and shown.untested
 
@@ -105,11 +122,14 @@ fn checked_note(makeups: Makeups, stock: Stock, lines: [Line]) -> Text {
     verdict = if is_close { "within" } else { "outside" }
     note = "This substitute is untested, and is {verdict} your tolerance of {stock.tolerance} "
       + "points.{chemistry_in_words(amounts, batch, sent.note)}"
+  } else {
+    expect not stock.materials.any(code => suits(makeups, lines, code))
   }
 
   expect (sent.standing == "one_purchase") == (sent.purchase is not none)
   if sent.purchase is some(purchase) {
     expect purchase.name == "Bag of {purchase.material}"
+    expect suits(makeups, lines, purchase.material)
     var richer = copy stock
     richer.materials.add(purchase.material)
     expect send(makeups, richer, lines).standing == purchase.would_be.name

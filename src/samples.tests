@@ -40,6 +40,8 @@ pub const hard_shelf: List<Text> = [
   "magnesite", "minspar", "silica", "wollastonite",
 ]
 
+pub const hazardous: List<Text> = ["PbO", "BaO", "CdO", "BeO", "As2O3", "Sb2O3", "U3O8"]
+
 pub fn material(code: Str) -> Material {
   known = analyses + more_analyses
   (_, oxides) = known.first_where(each => each.0 == code) else panic("no such sample")
