@@ -65,12 +65,21 @@ A reworked recipe has these fields:
 | `purchase` | For `one_purchase`, the `material` to buy, and what the standing `would_be` |
 | `search_cut_short` | True if the search ran out of its allowance of work, so a better standing wasn't ruled out. The reader may then be told to buy what they don't need. That's common at a tolerance of 0, and rare at 0.5 points |
 
+## Hazardous oxides
+
+These are PbO, BaO, CdO, BeO, As2O3, Sb2O3 and U3O8. A material carries one if its makeup has any of it above 0, however little.
+
+A material that carries any goes into a substitute, or is suggested as a purchase, only if the recipe itself uses that material, or the original has at least 0.5% of each hazardous oxide that it carries. That's 0.5% of the dry batch, unrounded, whatever your tolerance, and whether or not the substitute is close. The standing goes by the materials that are left. Such materials can still be entered, shelved and posted, and a recipe is exact if you own all of its materials.
+
+**This doesn't make a glaze safe for food.** The original may be unsafe, and a substitute may have more of a hazardous oxide than the original does.
+
 ## What's proved, and what isn't
 
 Proved of every reworked recipe that either route returns, in terms of the saved recipe, shelf and makeups (src/promises.stet):
 - The original that's shown is the saved recipe that was reworked.
 - A substitute is marked `untested`, and uses only materials on the reader's shelf, in nonnegative whole grams that add up to the original's weight.
 - It's called close just when every oxide is within the reader's tolerance. A recipe is called exact just when the shelf has all of its materials.
+- A hazardous oxide that the original lacks is in neither the substitute nor the suggested purchase. Both keep to the rule above on which materials may be offered.
 - Adding a suggested purchase to the shelf gives the standing that was promised, if nothing else changes (`studio.purchase_works`).
 - If the search of the reader's own shelf reports that it gave up, a reply that suggests a purchase, or says that it's out of reach, has `search_cut_short`.
 
@@ -92,7 +101,8 @@ The proofs trust the library's store and sign-in. They stop at the value that a 
 Checked on every change, but not proved: the quotas on materials, recipes and follows.
 
 Only tested:
-- That a close blend or a purchase is found when there is one, or else that `search_cut_short` is set. That's only among the recipe's own materials and those that mostly supply its oxides: a blend that needs any other is missed with no warning (see NOTES.md). The proofs would pass a search that never found a substitute. It uses floating point, and is compared with trying everything on small cases.
+- That a close blend or a purchase is found when there is one, or else that `search_cut_short` is set. That's only among the recipe's own materials and those that mostly supply its oxides and aren't kept out as hazardous: a blend that needs any other is missed with no warning (see NOTES.md). The proofs would pass a search that never found a substitute. It uses floating point, and is compared with trying everything on small cases.
+- That a substitute is null only if the recipe is exact, or nothing on the shelf suits it.
 - The note's words, and the percentages and gaps shown. A test draws catalogs, recipes and shelves, and works them all out from the weights in the reply.
 - That each handler passes on its real caller and query, that a cursor reads back as it was sent, and that ids are in order of posting. Feeds from the whole server are compared with a plain model.
 - That a valid write is accepted and saves what was sent, and that a member who leaves takes their rows.

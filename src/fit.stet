@@ -3,6 +3,7 @@
 // A linear program proposes weights, which are rounded to whole grams. Nothing here decides what's
 // close: each proposal goes to `chemistry.is_close`, which is exact.
 import ./chemistry { Blend, Grams, Ingredient, Material, oxide_count, Percent, weight }
+import ./hazards
 import ./linear { Program, Term }
 
 // The blend uses only these materials, and weighs just what the original does.
@@ -23,7 +24,7 @@ pub fn is_useful(material: Material, original: [Ingredient], oxides: [Int]) -> B
 pub fn steps_per_material(original: [Ingredient]) -> Int { 200 + 10 * original.size }
 
 pub data Fit {
-  blend: Blend? = none,         // It's none if no material is useful.
+  blend: Blend? = none,         // It's none if no material is both useful and allowed.
   was_cut_short: Bool = false,  // The blend isn't close, but one that is wasn't ruled out.
   obstacle: Obstacle? = none,   // Why none is close, if not even fractions of a gram would do.
   steps: Int = 0,               // The work that it took, as `linear` counts it.
@@ -33,9 +34,15 @@ pub data Fit {
 pub fn fit(original: [Ingredient], materials: [Material], tolerance: Percent) -> Fit {
   require 1 <= weight(original) <= chemistry.max_batch_grams
   claim if result.blend is some(blend) { is_mixable(blend, materials, original) }
+  claim if result.blend is some(blend) {
+    every each in blend { hazards.is_allowed(each.material, original) }
+  }
 
-  oxides = chemistry.oxides_in(original)
-  useful = materials.filter(material => is_useful(material, original, oxides))
+  (oxides, barred) = (chemistry.oxides_in(original), hazards.barred_oxides(original))
+  useful = materials.filter(material => {
+    is_useful(material, original, oxides) and hazards.allows(material, original, barred)
+  })
+
   var steps = steps_per_blend + materials.size * steps_per_material(original)
   if useful.is_empty() { return Fit { steps } }
 

@@ -4,6 +4,8 @@
 // What must never happen, and what stops it:
 // - A substitute needs a material that its reader lacks, misses the batch size, or is wrongly
 //   called close. `Studio.report` is proved to keep promises.stet, and nothing else makes a report.
+// - A substitute or a purchase brings in a hazardous oxide that the original lacks. hazards.stet
+//   keeps such materials out, and that's in promises.stet too.
 // - A substitute is shown without its label or its original. `Report` can't be made that way.
 // - A feed is out of order, or misses or repeats a recipe. `feeds.feed` claims that it doesn't.
 // - A suggested purchase doesn't help. `studio.purchase_works` claims that it does.

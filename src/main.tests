@@ -209,12 +209,12 @@ test "a rework follows the shelf and the catalog as they change" with scenarios 
 test "a close substitute's note names the oxides that it loses and gains" with scenarios {
   with_catalog(() => {
     ann = sign_up("ann")
-    _ = enter(log_in("supplier"), "old-sand", `{"SiO2":99.5,"PbO":0.1}`)
+    _ = enter(log_in("supplier"), "old-sand", `{"SiO2":99.5,"ZnO":0.1}`)
     stock(ann, ["old-sand"])
     id = post(ann, "Blue", [("silica", 995), ("cobalt", 5)]).text_at("id")
     expect ann.get("/recipes/{id}/rework")
       .text_at("note")
-      .ends_with("is CoO, 0.32 points low. It lacks the original's CoO. It adds PbO.")
+      .ends_with("is CoO, 0.32 points low. It lacks the original's CoO. It adds ZnO.")
   })
 }
 

@@ -43,10 +43,16 @@ pub spec fn are_kept(
 spec fn adds_no_hazard(report: Report, original: [Line], catalog: Catalog) -> Bool {
   every oxide in 0..oxide_count {
     if is_hazardous(oxide) and amount(original, oxide, catalog) == 0 {
-      (if report.substitute is some(shown) { amount(shown.ingredients, oxide, catalog) == 0 })
-        and (if report.purchase is some(purchase) { share(purchase.material, oxide, catalog) == 0 })
+      offers_none_of(report, oxide, catalog)
     }
   }
+}
+
+spec fn offers_none_of(report: Report, oxide: Int, catalog: Catalog) -> Bool {
+  require 0 <= oxide < oxide_count
+
+  (if report.substitute is some(shown) { amount(shown.ingredients, oxide, catalog) == 0 })
+    and (if report.purchase is some(purchase) { share(purchase.material, oxide, catalog) == 0 })
 }
 
 spec fn offers_only_what_is_allowed(report: Report, original: [Line], catalog: Catalog) -> Bool {
@@ -57,11 +63,41 @@ spec fn offers_only_what_is_allowed(report: Report, original: [Line], catalog: C
 }
 
 // The original uses the material, or has at least 0.5% of each hazardous oxide that it carries.
-spec fn is_allowed(code: Str, original: [Line], catalog: Catalog) -> Bool {
+pub spec fn is_allowed(code: Str, original: [Line], catalog: Catalog) -> Bool {
   (any line in original { line.material == code }) or every oxide in 0..oxide_count {
     if is_hazardous(oxide) and share(code, oxide, catalog) > 0 {
       amount(original, oxide, catalog) >= 50 * grams(original)
     }
+  }
+}
+
+pub proof fn allowed_adds_no_hazard(report: Report, recipe: Recipe, catalog: Catalog) {
+  require offers_only_what_is_allowed(report, recipe.lines, catalog)
+  claim adds_no_hazard(report, recipe.lines, catalog)
+
+  prove every oxide in 0..oxide_count {
+    if is_hazardous(oxide) and amount(recipe.lines, oxide, catalog) == 0 {
+      offers_none_of(report, oxide, catalog)
+    }
+  } by {
+    lacking_oxide_stays_out(report, recipe, oxide, catalog)
+  }
+}
+
+proof fn lacking_oxide_stays_out(report: Report, recipe: Recipe, oxide: Int, catalog: Catalog) {
+  require offers_only_what_is_allowed(report, recipe.lines, catalog)
+  require 0 <= oxide < oxide_count, is_hazardous(oxide), amount(recipe.lines, oxide, catalog) == 0
+  claim offers_none_of(report, oxide, catalog)
+
+  // A recipe has at least 1 g of each of its materials, so none of them can carry the oxide.
+  prove every line in recipe.lines { line.grams > 0 }
+  prove grams(recipe.lines) > 0
+  prove every line in recipe.lines { line.grams * share(line.material, oxide, catalog) >= 0 }
+  prove every line in recipe.lines { share(line.material, oxide, catalog) == 0 }
+
+  if report.substitute is some(shown) {
+    prove every line in shown.ingredients { share(line.material, oxide, catalog) == 0 }
+    sum_bounds(shown.ingredients, line => line.grams * share(line.material, oxide, catalog), 0, 0)
   }
 }
 

@@ -1,6 +1,7 @@
 // Decides where a recipe stands for one reader, and what they could mix in its place.
 import ./chemistry { Blend, every_oxide_is_within, Ingredient, Material, Percent, weight }
 import ./fit { Fit, is_mixable, Obstacle }
+import ./hazards
 
 // What a reader owns, in the order of the materials' codes, and how close is close to them.
 pub data Shelf { materials: List<Material>, tolerance: Percent }
@@ -99,7 +100,7 @@ pub fn with_shopping(
   var obstacles = List<Obstacle>(), was_cut_short = now.was_cut_short, steps = now.steps
   if now.obstacle is some(obstacle) { obstacles.push(obstacle) }
 
-  oxides = chemistry.oxides_in(original)
+  (oxides, barred) = (chemistry.oxides_in(original), hazards.barred_oxides(original))
   steps += for_sale.size * fit.steps_per_material(original)
   for at in shopping_order(original, for_sale) {
     if steps > max_steps { return Rework { ..now, was_cut_short: true, steps } }
@@ -107,6 +108,7 @@ pub fn with_shopping(
     steps += steps_per_obstacle * obstacles.size
     if obstacles.any(obstacle => obstacle.rules_out(material)) { continue }
     if not fit.is_useful(material, original, oxides) { continue }
+    if not hazards.allows(material, original, barred) { continue }
 
     then = from_shelf(original, shelf.plus(material))
     steps += then.steps
@@ -134,15 +136,18 @@ fn shopping_order(original: [Ingredient], for_sale: [Material]) -> List<Int> {
 }
 
 // A recipe is exact just when the reader has all of its materials. A substitute can be mixed from
-// their shelf, and is close just when every oxide is within their tolerance.
+// their shelf, and is close just when every oxide is within their tolerance. Neither it nor the
+// purchase has a material that hazards.stet keeps out.
 pub spec fn is_truthful(reworked: Rework, original: [Ingredient], shelf: Shelf) -> Bool {
   owns_everything = every each in original { shelf.materials.has(each.material) }
   (reworked.standing is :exact) == owns_everything
     and (reworked.standing is :one_purchase) == (reworked.purchase is not none)
+    and (if reworked.purchase is some(purchase) { hazards.is_allowed(purchase.material, original) })
     and match reworked.substitute {
       none => reworked.standing is not :close
       some(blend) => not owns_everything
         and is_mixable(blend, shelf.materials, original)
+        and (every each in blend { hazards.is_allowed(each.material, original) })
         and (reworked.standing is :close) == every_oxide_is_within(original, blend, shelf.tolerance)
     }
 }

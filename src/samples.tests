@@ -56,13 +56,17 @@ pub fn leach_4321() -> Blend {
   blend([("custer", 400), ("silica", 300), ("whiting", 200), ("kaolin", 100)])
 }
 
-// Each has some of the first few oxides, in very unequal shares, and loses up to 20% in the kiln.
+// Each has some of the first few oxides that aren't hazardous, so any may stand in for any other.
+// Its shares are very unequal, and it loses up to 20% in the kiln.
 pub fn random_materials(edit rng: random.Rng, count: Size, oxides: Size) -> List<Material> {
+  harmless = List
+    .filled_by(chemistry.oxide_count, oxide => Int(oxide))
+    .filter(oxide => not hazardous.has(chemistry.formulas[oxide]))
   List.filled_by(count, number => {
     parts = List.filled_by(oxides, _ => 1 + rng.below(10).pow(3))
     fired = 8_000 + rng.below(2_001)
     var shares = [u16(0); chemistry.oxide_count]
-    for oxide, part in parts { shares[oxide] = u16(fired * part / parts.sum()) }
+    for at, part in parts { shares[harmless[at]] = u16(fired * part / parts.sum()) }
     Material { code: "m{number.zero_pad(4)}", name: "Powder", shares }
   })
 }

@@ -1,6 +1,7 @@
 // The catalog as one reader sees it, split into what they own and what they could buy. It's read
 // afresh for each request, so a rework never outlives a change to a shelf or a material.
 import ./chemistry { Blend, Ingredient, Material, oxide_count, share_in }
+import ./hazards
 import ./promises
 import ./recipes
 import ./report { Report }
@@ -93,6 +94,7 @@ pub fn Studio.reworked(self, recipe: Recipe) -> Rework {
 
 pub fn Studio.report(self, id: Str, recipe: Recipe, reworked: Rework) -> Report {
   proved require rework.is_truthful(reworked, @ingredients(recipe), @shelf)
+  proved require if reworked.purchase is some(purchase) { @for_sale.has(purchase.material) }
   claim result.shows(reworked)
   claim promises.are_kept(result, id, recipe, @stock, @saved)
 
@@ -103,8 +105,18 @@ pub fn Studio.report(self, id: Str, recipe: Recipe, reworked: Rework) -> Report 
   proof same_totals(original, recipe.lines, @saved)
   if reworked.substitute is some(blend) and made.substitute is some(shown) {
     proof same_totals(blend, shown.ingredients, @saved)
+    prove every at, line in shown.ingredients {
+      promises.is_allowed(line.material, recipe.lines, @saved)
+    } by {
+      same_verdict(blend[at].material, original, recipe.lines, @saved)
+    }
   }
 
+  if reworked.purchase is some(purchase) {
+    proof same_verdict(purchase.material, original, recipe.lines, @saved)
+  }
+
+  proof promises.allowed_adds_no_hazard(made, recipe, @saved)
   made
 }
 
@@ -114,6 +126,13 @@ proof fn same_totals(blend: [Ingredient], lines: [Line], saved: Catalog) {
   claim every oxide in 0..oxide_count {
     chemistry.supplied(blend, oxide) == promises.amount(lines, oxide, saved)
   }
+}
+
+proof fn same_verdict(material: Material, original: [Ingredient], lines: [Line], saved: Catalog) {
+  require is_as_saved(material, saved), is_weighed_from(original, lines, saved)
+  claim hazards.is_allowed(material, original) == promises.is_allowed(material.code, lines, saved)
+
+  same_totals(original, lines, saved)
 }
 
 // Adding a suggested purchase to the saved shelf gives the standing that was promised. Nothing
