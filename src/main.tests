@@ -627,6 +627,40 @@ test "an old session needs the password to delete the account" with scenarios {
   })
 }
 
+test "the admin can't leave, but staff whom they appointed can" with scenarios {
+  body = each("", `{"password":"supplier password"}`, `{"password":"wrong password"}`)
+  session_age = each(0s, day)
+  with_catalog(() => {
+    (supplier, ann) = (log_in("supplier"), sign_up("ann"))
+    _ = post_leach(supplier)
+    wait(session_age)
+
+    refused = supplier.call("DELETE", "/me", body)
+    expect refused.status() == 403
+    expect refused.text_at("message")
+      == "an admin can't delete their own account, because only an admin can appoint staff"
+
+    wait(1m)
+    expect ann.get("/recipes").int_at("recipes.size") == 1
+    expect anonymous().post("/join", "name=supplier&password=other+password", :form).status() == 409
+    expect supplier.put("/staff/ann", "").status() == 204
+    expect ann.call("DELETE", "/me", `{"password":"ann password"}`).status() == 204
+  })
+}
+
+test "neither of two admins can leave, or be lowered to a role that can" with scenarios {
+  with_server(() => {
+    start(["ADMIN_NAME=deputy", "ADMIN_PASSWORD=deputy password"])
+    for admin in [log_in("supplier"), log_in("deputy")] {
+      for path in ["/staff/supplier", "/staff/deputy"] {
+        expect admin.put(path, "").status() == 403 and admin.delete(path).status() == 403
+      }
+
+      expect admin.delete("/me").status() == 403
+    }
+  })
+}
+
 // Creates one potter for the tests below, which find each route by themselves. If one of them
 // can't make a request work, send that route one here.
 fn set_up_customer(name: Str) -> Customer {
