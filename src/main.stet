@@ -43,6 +43,10 @@ claim never uses private_rows.read_as except [access.viewer_for, access.writer_f
 
 claim never uses report.Report.new except [studio.Studio.report]
 
+// No admin deletes their own account, and no other route removes one.
+claim before members.delete_account(_, caller, _, _, _) { caller.role < admin_role }
+claim never uses members.remove_account except [accounts.leave]
+
 fn add_routes(edit router: http.Router<Text>) {
   accounts.add_routes(edit router)
   feeds.add_routes(edit router)
