@@ -2,7 +2,6 @@
 
 ## Open questions about the spec
 - **May a substitute have more of a hazardous oxide than the original does?** Here it may, since the rule says which materials may go in, and not how much. A 1 kg recipe with 1 g of a lead frit can come back as close at 0.5 points with 16 g of it, so that PbO goes from 0.02% to 0.32%. The oxide table shows that, but the note doesn't unless PbO is the furthest oxide. One that isn't close can be all frit. The alternative is to cap each hazardous oxide at or near the original's.
-- **May the admin leave?** Here they may, and anyone can then take their name, though not their role. Nobody can appoint or dismiss staff until the server is started with a new `ADMIN_NAME`.
 
 ## What must always hold
 1. A substitute never asks me for a material that isn't on my shelf.
@@ -14,6 +13,7 @@
 7. Only I can see or change my shelf, and only staff can change a material's makeup.
 8. No substitute has a hazardous oxide that the original lacks, whatever my tolerance, and whether or not it's close.
 9. I'm never told to buy a material that carries a hazardous oxide that the original lacks.
+10. An admin can't delete their own account.
 
 ## Other rules
 - A makeup lists only known oxides, to two decimal places, and adds up to at most 100%. The rest is taken to burn off.

@@ -39,7 +39,7 @@ Bodies are JSON. All but `/join`, `/login` and `/healthz` need a bearer token.
 | Route | What it does |
 |-|-|
 | `POST /join`, `POST /login` | Take a `name` and a `password`, and return a `token` |
-| `POST /logout`, `DELETE /me` | End the session, or the account. After ten minutes, leaving needs the `password` |
+| `POST /logout`, `DELETE /me` | End the session, or the account. After ten minutes, leaving needs the `password`. An admin can't leave, and gets 403 |
 | `PUT`, `DELETE /staff/:name` | The admin appoints or dismisses staff |
 | `GET /materials` | The catalog, and the oxides that a makeup may list |
 | `PUT /materials/:code` | Staff enter or correct a material's `name` and `oxides` |
@@ -96,6 +96,8 @@ Proved of shelves (src/access.stet and src/privacy.stet):
 - A saved shelf is only read for its owner.
 - Someone else's materials and tolerance make no difference to the reply or the refusal from a GET of `/shelf`, `/feed` or `/recipes/:id/rework`. This says nothing of timing.
 
+Proved of accounts (src/main.stet): only `DELETE /me` removes one, and it never asks the library to delete an admin's.
+
 The proofs trust the library's store and sign-in. They stop at the value that a handler returns, before it's written as JSON. They cover the calls that return, so they don't rule out a panic, which fails that request with a 500.
 
 Checked on every change, but not proved: the quotas on materials, recipes and follows.
@@ -108,6 +110,7 @@ Only tested:
 - That a valid write is accepted and saves what was sent, and that a member who leaves takes their rows.
 - That no other route gives away a shelf, a tolerance or whether a member has either.
 - That the log doesn't give away a shelf's materials or tolerance. It does say who changed their shelf, and when.
+- That an admin who tries to leave gets 403 and loses nothing, and that nobody can lower an admin's role.
 - That only the admin appoints staff, and that the name shown on a recipe is its author's.
 - That a feed's page keeps to its allowance of work, and a member to their limit on idempotency keys.
 - That what's acknowledged survives a crash.

@@ -50,3 +50,11 @@ pub fn permit_removal(tx: Tx, recipe: Recipe) {
 pub fn permit_appointment(tx: Tx) {
   if tx.role < admin_role { fail error.forbidden() }
 }
+
+// This needn't be part of the change, since no existing member is ever made an admin.
+pub fn permit_leaving(caller: http.SignedIn<Text>) {
+  if caller.role < admin_role { return }
+  fail error.forbidden(
+    "an admin can't delete their own account, because only an admin can appoint staff"
+  )
+}

@@ -15,6 +15,7 @@
 //   privacy.stet proves that no feed or rework gives one away.
 // - The log says what's on a shelf. main.tests tries each route that reads or edits one.
 // - Someone changes another member's shelf, recipes or follows. `State.rules` refuses that.
+// - An admin deletes their own account. The claims below rule that out.
 
 import cores
 import settings
