@@ -92,13 +92,7 @@ proof fn lacking_oxide_stays_out(report: Report, recipe: Recipe, oxide: Int, cat
   // A recipe has at least 1 g of each of its materials, so none of them can carry the oxide.
   prove every line in recipe.lines { line.grams > 0 }
   prove grams(recipe.lines) > 0
-  prove every line in recipe.lines { line.grams * share(line.material, oxide, catalog) >= 0 }
   prove every line in recipe.lines { share(line.material, oxide, catalog) == 0 }
-
-  if report.substitute is some(shown) {
-    prove every line in shown.ingredients { share(line.material, oxide, catalog) == 0 }
-    sum_bounds(shown.ingredients, line => line.grams * share(line.material, oxide, catalog), 0, 0)
-  }
 }
 
 pub spec fn is_within_tolerance(
