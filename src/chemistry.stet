@@ -69,6 +69,9 @@ pub spec fn share_in(makeup: Makeup, oxide: Int) -> Int {
   makeup.get(formulas[oxide])?.units else 0
 }
 
+// A material with none, such as gum, leaves nothing in the glaze.
+pub fn Material.has_oxides(self) -> Bool { @shares.any(share => share > 0) }
+
 pub const max_batch_grams = 1_000_000
 pub type Grams = Int where 0 <= it <= max_batch_grams
 

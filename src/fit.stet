@@ -8,8 +8,21 @@ import ./linear { Program, Term }
 
 // The blend uses only these materials, and weighs just what the original does.
 pub spec fn is_mixable(blend: [Ingredient], materials: [Material], original: [Ingredient]) -> Bool {
-  blend.sum(each => Int(each.grams)) == original.sum(each => Int(each.grams))
+  is_made_of(blend, materials, original.sum(each => Int(each.grams)))
+}
+
+spec fn is_made_of(blend: [Ingredient], materials: [Material], grams: Int) -> Bool {
+  blend.sum(each => Int(each.grams)) == grams
     and every each in blend { materials.has(each.material) }
+}
+
+// The blend's gum, or whatever else has no oxides, is just the original's that's among these
+// materials, in the same weights.
+pub spec fn keeps_gum(blend: [Ingredient], materials: [Material], original: [Ingredient]) -> Bool {
+  is_permutation(
+    blend.filter(each => not each.material.has_oxides()),
+    original.filter(each => not each.material.has_oxides() and materials.has(each.material)),
+  )
 }
 
 // Whether the original uses the material, or its `oxides` are most of what the material supplies.
@@ -24,7 +37,7 @@ pub fn is_useful(material: Material, original: [Ingredient], oxides: [Int]) -> B
 pub fn steps_per_material(original: [Ingredient]) -> Int { 200 + 10 * original.size }
 
 pub data Fit {
-  blend: Blend? = none,         // It's none if no material is both useful and allowed.
+  blend: Blend? = none,         // It's none if nothing that has oxides is both useful and allowed.
   was_cut_short: Bool = false,  // The blend isn't close, but one that is wasn't ruled out.
   obstacle: Obstacle? = none,   // Why none is close, if not even fractions of a gram would do.
   steps: Int = 0,               // The work that it took, as `linear` counts it.
@@ -34,22 +47,41 @@ pub data Fit {
 pub fn fit(original: [Ingredient], materials: [Material], tolerance: Percent) -> Fit {
   require 1 <= weight(original) <= chemistry.max_batch_grams
   claim if result.blend is some(blend) { is_mixable(blend, materials, original) }
+  claim if result.blend is some(blend) { keeps_gum(blend, materials, original) }
   claim if result.blend is some(blend) {
     every each in blend { hazards.is_allowed(each.material, original) }
   }
 
   (oxides, barred) = (chemistry.oxides_in(original), hazards.barred_oxides(original))
   useful = materials.filter(material => {
-    is_useful(material, original, oxides) and hazards.allows(material, original, barred)
+    is_useful(material, original, oxides)
+      and hazards.allows(material, original, barred)
+      and material.has_oxides()
   })
 
-  var steps = steps_per_blend + materials.size * steps_per_material(original)
+  steps = steps_per_blend + materials.size * steps_per_material(original)
   if useful.is_empty() { return Fit { steps } }
 
+  // Gum keeps its posted weight, or the fit would use it as filler.
+  gum = original.filter(each => not each.material.has_oxides() and materials.has(each.material))
+  found = fit_minerals(original, useful, weight(original) - weight(gum), tolerance)
+  blend = found.blend.map(minerals => (minerals + gum).sorted_by(each => each.material.code[..]))
+  Fit { ..found, blend, steps: steps + found.steps }
+}
+
+// Shares out `grams`, which is what the gum leaves of the batch.
+fn fit_minerals(
+  original: [Ingredient],
+  materials: [Material],
+  grams: Grams,
+  tolerance: Percent,
+) -> Fit {
+  claim if result.blend is some(blend) { is_made_of(blend, materials, grams) }
+
   // With no tolerance there's always a solution, and even a stalled attempt rounds to a blend.
-  var model = Model(original, useful)
+  var model = Model(original, materials, grams), steps = 0
   _ = model.program.solve(edit steps)
-  nearest = weigh_out(model.program, useful, weight(original))
+  nearest = weigh_out(model.program, materials, grams)
   if chemistry.is_close(original, nearest, tolerance) { return Fit { blend: nearest, steps } }
 
   model.limit_gaps(F64(tolerance) / 100 * F64(weight(original)))
@@ -57,7 +89,7 @@ pub fn fit(original: [Ingredient], materials: [Material], tolerance: Percent) ->
     return Fit { blend: nearest, obstacle: model.obstacle(weights), steps }
   }
 
-  found = search(model.program, original, useful, tolerance)
+  found = search(model.program, original, materials, grams, tolerance)
   Fit { ..found, blend: found.blend else nearest, steps: steps + found.steps }
 }
 
@@ -75,9 +107,10 @@ fn search(
   start: Program,
   original: [Ingredient],
   materials: [Material],
+  grams: Grams,
   tolerance: Percent,
 ) -> Fit {
-  claim if result.blend is some(blend) { is_mixable(blend, materials, original) }
+  claim if result.blend is some(blend) { is_made_of(blend, materials, grams) }
 
   var waiting = Deque<Program>(), steps = 0, has_stalled = false
   waiting.push_back(start)
@@ -88,7 +121,7 @@ fn search(
     if outcome is :stalled { has_stalled = true }
     if outcome is not :solved { continue }
 
-    blend = weigh_out(program, materials, weight(original))
+    blend = weigh_out(program, materials, grams)
     if chemistry.is_close(original, blend, tolerance) { return Fit { blend, steps } }
     for half in branches(program, materials.size) { waiting.push_back(half) }
   }
@@ -132,7 +165,7 @@ const cost_of_margin = 10.0
 // doubles 0.1% of iron.
 fn cost_of_gap(percent_in_original: F64) -> F64 { 1.0 / (percent_in_original + 0.25).sqrt() }
 
-fn Model.new(original: [Ingredient], materials: [Material]) -> Model {
+fn Model.new(original: [Ingredient], materials: [Material], mineral_grams: Grams) -> Model {
   grams = F64(weight(original))
   targets = List.filled_by(oxide_count, oxide => F64(chemistry.total(original, oxide)) / 10_000)
   oxides = List
@@ -146,8 +179,8 @@ fn Model.new(original: [Ingredient], materials: [Material]) -> Model {
 
   everything: List<Term> = List.filled_by(materials.size, at => (Int(at), 1.0))
   batch = Bounds {
-    low: program.at_least(everything, grams),
-    high: program.at_most(everything, grams),
+    low: program.at_least(everything, F64(mineral_grams)),
+    high: program.at_most(everything, F64(mineral_grams)),
   }
 
   var balances = List<Balance>()

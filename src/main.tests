@@ -10,6 +10,7 @@ import server/scenarios {
 import server/two_worlds
 import ./samples
 import ./chemistry
+import ./state { Line }
 
 fn with_server(scenario: fn()) {
   scenarios.run(
@@ -293,6 +294,10 @@ fn mixes(shown: Reply, code: Str) -> Bool {
   shown.json_at("substitute.ingredients").contains(json.quote(code))
 }
 
+fn substitute_grams(shown: Reply) -> Int {
+  json.decode<List<Line>>(shown.json_at("substitute.ingredients")).sum(line => Int(line.grams))
+}
+
 fn advice(shown: Reply) -> Text {
   if shown.text_at("standing") != "one_purchase" { return shown.text_at("standing") }
   "{shown.text_at("purchase.would_be")} after buying {shown.text_at("purchase.material")}"
@@ -381,6 +386,55 @@ test "a lead glaze may get a lead frit, but not one that also has barium" with s
     correct_old_frit(`"PbO":19,"BaO":1`)
     after = rework_for(ann, lines, shelf)
     expect advice(after) == "exact after buying boron-frit" and not mixes(after, "old-frit")
+  })
+}
+
+fn with_kiln_catalog(scenario: fn()) {
+  with_server(() => {
+    supplier = log_in("supplier")
+    for (code, oxides) in [
+      ("silica", `{"SiO2":100}`),
+      ("kaolin", `{"SiO2":46,"Al2O3":39}`),
+      ("whiting", `{"CaO":56}`),
+      ("wollastonite", `{"SiO2":52,"CaO":48}`),
+      ("chrome", `{"Cr2O3":100}`),
+      ("green-glass", `{"SiO2":97.8,"Cr2O3":2.2}`),
+      ("litharge", `{"PbO":100}`),
+      ("lead-glass", `{"SiO2":50,"PbO":50}`),
+      ("gum", `{}`),
+    ] {
+      expect enter(supplier, code, oxides).status() == 201
+    }
+
+    scenario()
+  })
+}
+
+fn base() -> List<(Str, Int)> { [("silica", 500), ("kaolin", 250), ("whiting", 250)] }
+
+fn shelf_w() -> List<Str> { ["silica", "kaolin", "wollastonite"] }
+
+test "a substitute has just the gum that was posted, or none if the reader has none"
+    with scenarios {
+  with_kiln_catalog(() => {
+    (ann, lines) = (sign_up("ann"), base() + [("gum", 10)])
+    shown = rework_for(ann, lines, shelf_w() + ["gum"])
+    expect shown.json_at("substitute.ingredients.0") == `{"material":"gum","grams":10}`
+    expect substitute_grams(shown) == 1_010 and advice(shown) == "exact after buying whiting"
+
+    without = rework_for(ann, lines, shelf_w())
+    expect substitute_grams(without) == 1_010 and not mixes(without, "gum")
+  })
+}
+
+test "gum alone is no substitute, and has none" with scenarios {
+  with_kiln_catalog(() => {
+    ann = sign_up("ann")
+    bare = rework_for(ann, base() + [("gum", 10)], ["gum"])
+    expect advice(bare) == "out_of_reach" and bare.json_at("substitute") == "null"
+
+    glue = rework_for(ann, [("gum", 10)], shelf_w())
+    expect advice(glue) == "exact after buying gum" and glue.json_at("substitute") == "null"
   })
 }
 

@@ -34,9 +34,27 @@ pub spec fn are_kept(
           stock.materials.has(line.material) and line.grams >= 0
         })
         and grams(shown.ingredients) == grams(recipe.lines)
+        and keeps_gum(recipe.lines, shown.ingredients, stock, catalog)
         and shown.close == (report.standing is :close)
         and shown.close == is_within_tolerance(recipe.lines, shown.ingredients, stock, catalog)
     }
+}
+
+// The substitute's lines that have no oxides are just those of the original that the reader owns.
+pub spec fn keeps_gum(
+  original: [Line],
+  substitute: [Line],
+  stock: Stock,
+  catalog: Catalog,
+) -> Bool {
+  is_permutation(
+    substitute.filter(line => is_gum(line.material, catalog)),
+    original.filter(line => is_gum(line.material, catalog) and stock.materials.has(line.material)),
+  )
+}
+
+pub spec fn is_gum(code: Str, catalog: Catalog) -> Bool {
+  every oxide in 0..oxide_count { share(code, oxide, catalog) == 0 }
 }
 
 // A hazardous oxide that the original lacks is in neither the substitute nor the purchase.

@@ -92,6 +92,8 @@ fn suits(makeups: Makeups, lines: [Line], code: Str) -> Bool {
   wanted > unwanted
 }
 
+fn is_gum(makeup: Makeup) -> Bool { makeup.all((_, share) => share == 0) }
+
 // Checks the whole report, and returns its note.
 fn checked_note(makeups: Makeups, stock: Stock, lines: [Line]) -> Text {
   sent = send(makeups, stock, lines)
@@ -107,6 +109,9 @@ fn checked_note(makeups: Makeups, stock: Stock, lines: [Line]) -> Text {
     expect shown.ingredients.all(line => suits(makeups, lines, line.material))
     expect Set.of(shown.ingredients.map(line => line.material)).size == shown.ingredients.size
     expect shown.ingredients.sum(line => Int(line.grams)) == batch and shown.untested
+    for line in lines.filter(each => is_gum(makeups[each.material])) {
+      expect shown.ingredients.has(line) == stock.materials.has(line.material)
+    }
 
     amounts = formulas
       .map(formula => Amounts {
@@ -123,7 +128,9 @@ fn checked_note(makeups: Makeups, stock: Stock, lines: [Line]) -> Text {
     note = "This substitute is untested, and is {verdict} your tolerance of {stock.tolerance} "
       + "points.{chemistry_in_words(amounts, batch, sent.note)}"
   } else {
-    expect not stock.materials.any(code => suits(makeups, lines, code))
+    expect not stock.materials.any(
+      code => suits(makeups, lines, code) and not is_gum(makeups[code])
+    )
   }
 
   expect (sent.standing == "one_purchase") == (sent.purchase is not none)
@@ -161,6 +168,7 @@ fn check_drawn_case(edit rng: random.Rng) -> Text {
   rng.shuffle(edit oxides)
   for number in 0..7 { makeups["m{number}"] = draw_makeup(edit rng, oxides[..4]) }
   makeups["twin"] = makeups["m0"]
+  makeups["gum"] = Makeup()
 
   var codes = makeups.keys()
   rng.shuffle(edit codes)
@@ -170,7 +178,7 @@ fn check_drawn_case(edit rng: random.Rng) -> Text {
 
   rng.shuffle(edit codes)
   tolerance = Hundredths.units([0, 1, 50, 500, 10_000][rng.below(5)])
-  checked_note(makeups, Stock { materials: Set.of(codes[..rng.below(8)]), tolerance }, lines)
+  checked_note(makeups, Stock { materials: Set.of(codes[..rng.below(9)]), tolerance }, lines)
 }
 
 test "a report's table and note follow from its weights" (seed: u64) {

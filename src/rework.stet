@@ -117,8 +117,9 @@ pub fn with_shopping(
       return Rework { ..now, standing: :one_purchase, purchase, steps }
     }
 
-    // What stops the larger shelf stops the reader's own too.
-    if then.obstacle is some(obstacle) { obstacles.push(obstacle) }
+    // What stops the larger shelf stops the reader's own too, unless it's gum, which a blend can't
+    // leave out.
+    if material.has_oxides() and then.obstacle is some(obstacle) { obstacles.push(obstacle) }
     if then.was_cut_short { was_cut_short = true }
   }
 
@@ -147,6 +148,7 @@ pub spec fn is_truthful(reworked: Rework, original: [Ingredient], shelf: Shelf) 
       none => reworked.standing is not :close
       some(blend) => not owns_everything
         and is_mixable(blend, shelf.materials, original)
+        and fit.keeps_gum(blend, shelf.materials, original)
         and (every each in blend { hazards.is_allowed(each.material, original) })
         and (reworked.standing is :close) == every_oxide_is_within(original, blend, shelf.tolerance)
     }

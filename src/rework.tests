@@ -1,6 +1,6 @@
 import random
 import ./chemistry { Hundredths }
-import ./samples { blend, leach_4321, material }
+import ./samples { blend, leach_4321, made_of, material }
 
 fn shelf_of(codes: [Str], tolerance: Percent = 1) -> Shelf {
   Shelf { materials: codes.map(code => material(code)), tolerance }
@@ -57,6 +57,16 @@ test "a missing material with no oxides can be bought too" {
   gum = Material("gum", "CMC gum", Map())
   original = blend([("silica", 90)]) + [Ingredient { material: gum, grams: 10 }]
   expect with_shopping(original, shelf_of(["silica"]), [gum]).standing is :one_purchase
+}
+
+// Beside 200 g of gum, the grit is too weak, and a weaker sand would be no help. With no gum, the
+// grit is too strong, and the sand is just what it needs.
+test "gum that would spoil a blend doesn't rule out another purchase" {
+  (grit, sand) = (made_of("grit", `{"SiO2":90}`), made_of("sand", `{"SiO2":70}`))
+  gum = made_of("gum", `{}`)
+  original = blend([("silica", 800)]) + [Ingredient { material: gum, grams: 200 }]
+  reworked = with_shopping(original, Shelf { materials: [grit], tolerance: 1 }, [gum, sand])
+  expect reworked.purchase == Purchase { material: sand, would_be: :close }
 }
 
 test "a purchase is found just when trying each material finds one" {

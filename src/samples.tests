@@ -45,6 +45,10 @@ pub const hazardous: List<Text> = ["PbO", "BaO", "CdO", "BeO", "As2O3", "Sb2O3",
 pub fn material(code: Str) -> Material {
   known = analyses + more_analyses
   (_, oxides) = known.first_where(each => each.0 == code) else panic("no such sample")
+  made_of(code, oxides)
+}
+
+pub fn made_of(code: Str, oxides: Str) -> Material {
   Material(code, code, json.try_decode<Makeup>(oxides) else panic("a sample is a makeup"))
 }
 
