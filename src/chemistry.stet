@@ -1,4 +1,4 @@
-// Oxides, the materials that supply them, and how far apart two blends are. All of the arithmetic
+// Oxides, the materials that supply them, and how much of each a blend has. All of the arithmetic
 // here is exact.
 
 // The oxides that an analysis may list. The list is closed, so that a typo such as "Si02" can't
@@ -95,43 +95,7 @@ pub fn oxides_in(blend: [Ingredient]) -> List<Int> {
   List.filled_by(oxide_count, oxide => Int(oxide)).filter(oxide => total(blend, oxide) > 0)
 }
 
-// An oxide's share of the batch, to the nearest hundredth of a percent.
-pub fn percent(blend: [Ingredient], oxide: Int) -> Hundredths {
-  Hundredths.units(total(blend, oxide)).div(weight(blend), :half_up)
-}
-
-// How many percentage points of the batch the two differ by in one oxide. It's rounded up, so that
-// a gap never looks as if it's within a tolerance when it isn't.
-pub fn gap(original: [Ingredient], substitute: [Ingredient], oxide: Int) -> Hundredths {
-  require weight(original) > 0, 0 <= oxide < oxide_count
-
-  difference = total(substitute, oxide) - total(original, oxide)
-  Hundredths.units(difference.abs().ceil_div(weight(original)))
-}
-
-pub fn is_close(original: [Ingredient], substitute: [Ingredient], tolerance: Percent) -> Bool {
-  require weight(original) > 0
-  claim result == every_oxide_is_within(original, substitute, tolerance)
-
-  for oxide in 0..oxide_count {
-    if gap(original, substitute, oxide) > tolerance { return false }
-  }
-
-  true
-}
-
-// What "close" means. These share no code with `is_close`, so that one slip can't change both.
-pub spec fn every_oxide_is_within(
-  original: [Ingredient],
-  substitute: [Ingredient],
-  tolerance: Percent,
-) -> Bool {
-  allowed = tolerance.units * original.sum(each => Int(each.grams))
-  every oxide in 0..oxide_count {
-    -allowed <= supplied(substitute, oxide) - supplied(original, oxide) <= allowed
-  }
-}
-
+// This shares no code with `total`, so that one slip can't change both.
 pub spec fn supplied(blend: [Ingredient], oxide: Int) -> Int {
   require 0 <= oxide < oxide_count
 

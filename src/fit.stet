@@ -1,8 +1,9 @@
 // Fits a blend of given materials to a recipe's oxide totals.
 //
 // A linear program proposes weights, which are rounded to whole grams. Nothing here decides what's
-// close: each proposal goes to `chemistry.is_close`, which is exact.
+// close: each proposal goes to `closeness.is_close`, which is exact.
 import ./chemistry { Blend, Grams, Ingredient, Material, oxide_count, Percent, weight }
+import ./closeness
 import ./hazards
 import ./linear { Program, Term }
 
@@ -82,9 +83,9 @@ fn fit_minerals(
   var model = Model(original, materials, grams), steps = 0
   _ = model.program.solve(edit steps)
   nearest = weigh_out(model.program, materials, grams)
-  if chemistry.is_close(original, nearest, tolerance) { return Fit { blend: nearest, steps } }
+  if closeness.is_close(original, nearest, tolerance) { return Fit { blend: nearest, steps } }
 
-  model.limit_gaps(F64(tolerance) / 100 * F64(weight(original)))
+  model.limit_gaps(materials, tolerance)
   if model.program.solve(edit steps) is :impossible(weights) {
     return Fit { blend: nearest, obstacle: model.obstacle(weights), steps }
   }
@@ -122,7 +123,7 @@ fn search(
     if outcome is not :solved { continue }
 
     blend = weigh_out(program, materials, grams)
-    if chemistry.is_close(original, blend, tolerance) { return Fit { blend, steps } }
+    if closeness.is_close(original, blend, tolerance) { return Fit { blend, steps } }
     for half in branches(program, materials.size) { waiting.push_back(half) }
   }
 
@@ -146,11 +147,18 @@ fn branches(take program: Program, material_count: Int) -> List<Program> {
 // The numbers of the two constraints that hold a sum from below and from above.
 type Bounds { low: Int, high: Int }
 
-// `gap` is the variable for how many grams the blend is off by in this oxide.
-type Balance { oxide: Int, gap: Int, bounds: Bounds }
+// `gap` is the variable for how many grams of this oxide the blend is from its `target`.
+type Balance { oxide: Int, target: F64, gap: Int, bounds: Bounds }
 
-// The program's variables are the grams of each material, then the gaps, and then `margin_used`.
-type Model { program: Program, batch: Bounds, balances: List<Balance>, margin_used: Int }
+// The program's variables are the grams of each material, then the gaps, and then `cushion_used`.
+type Model {
+  program: Program,
+  grams: F64,  // The weight that's 100%.
+  batch: Bounds,
+  balances: List<Balance>,
+  ceilings: List<(Int, Int)> = [],  // A hazardous oxide, and the constraint that holds it down.
+  cushion_used: Int,
+}
 
 // A gram costs too little to outweigh the chemistry, but a tie goes to the author's own materials.
 // No two cost the same, since the simplex method can go round in circles among equals.
@@ -158,8 +166,8 @@ fn cost_of_material(material: Material, position: Int, original: [Ingredient]) -
   F64(position + 2).ln() * (if material.is_in(original) { 1e-6 } else { 1e-4 })
 }
 
-const margin_grams = 0.5
-const cost_of_margin = 10.0
+const cushion_grams = 0.5
+const cost_of_cushion = 10.0
 
 // A gram too many matters more where the original has little: it's lost in 60% of silica, but
 // doubles 0.1% of iron.
@@ -175,7 +183,7 @@ fn Model.new(original: [Ingredient], materials: [Material], mineral_grams: Grams
   material_costs =
     List.filled_by(materials.size, at => cost_of_material(materials[at], at, original))
   gap_costs = oxides.map(oxide => cost_of_gap(100 * targets[oxide] / grams))
-  var program = Program(material_costs + gap_costs + [cost_of_margin])
+  var program = Program(material_costs + gap_costs + [cost_of_cushion])
 
   everything: List<Term> = List.filled_by(materials.size, at => (Int(at), 1.0))
   batch = Bounds {
@@ -186,30 +194,58 @@ fn Model.new(original: [Ingredient], materials: [Material], mineral_grams: Grams
   var balances = List<Balance>()
   for oxide in oxides {
     gap = materials.size + balances.size
-    supply: List<Term> =
-      List.filled_by(materials.size, at => (Int(at), fraction(materials[at], oxide)))
+    supplied = supply(materials, oxide)
     bounds = Bounds {
-      low: program.at_least(supply + [(gap, 1.0)], targets[oxide]),
-      high: program.at_most(supply + [(gap, -1.0)], targets[oxide]),
+      low: program.at_least(supplied + [(gap, 1.0)], targets[oxide]),
+      high: program.at_most(supplied + [(gap, -1.0)], targets[oxide]),
     }
 
-    balances.push(Balance { oxide, gap, bounds })
+    balances.push(Balance { oxide, target: targets[oxide], gap, bounds })
   }
 
-  Model { program, batch, balances, margin_used: materials.size + oxides.size }
+  Model { program, grams, batch, balances, cushion_used: materials.size + oxides.size }
 }
 
-// Rounding would often spoil a solution that's just at the limit, so the program pays for coming
-// within a margin of it.
-fn Model.limit_gaps(edit self, grams: F64) {
+// Holds each oxide to the tolerance, and to any margin that it has.
+fn Model.limit_gaps(edit self, materials: [Material], tolerance: Percent) {
   // Totals are whole ten-thousandths of a gram, so half of one lets in no other blend, and keeps
   // rounding errors from shutting one out.
-  limit = grams + 0.00005
-  margin = min(grams / 2, margin_grams)
-  _ = @program.at_most([(@margin_used, 1.0)], margin)
-  for balance in @balances {
-    _ = @program.at_most([(balance.gap, 1.0), (@margin_used, -1.0)], limit - margin)
+  tolerated = Limit { grams: F64(tolerance) / 100 * @grams, slack: 0.00005 }
+  cushion = tolerated.cushion()
+  _ = @program.at_most([(@cushion_used, 1.0)], cushion)
+  for Balance { oxide, target, gap, .. } in copy @balances {
+    margin = Limit {
+      grams: max(
+        target / F64(closeness.margin_divisor),
+        F64(closeness.least_margin) / 100 * @grams,
+      ),
+      slack: slack_per_gram * @grams,
+    }
+
+    is_tighter = margin.grams < tolerated.grams
+    either_way = if is_tighter and closeness.colorants.has(oxide) { margin } else { tolerated }
+    _ = @hold([(gap, 1.0)], 0, either_way, cushion)
+    if is_tighter and hazards.hazardous_oxides.has(oxide) {
+      @ceilings.push((oxide, @hold(supply(materials, oxide), target, margin, cushion)))
+    }
   }
+}
+
+// Rounding errors grow with the batch. This covers them, and very seldom lets in another blend.
+const slack_per_gram = 5e-11
+
+type Limit { grams: F64, slack: F64 }
+
+// Rounding would often spoil a solution that's just at a limit, so the program pays for coming this
+// near it.
+fn Limit.cushion(self) -> F64 { min(@grams / 2, cushion_grams) }
+
+// Keeps the terms from passing `base` by more than the limit, and returns the constraint's number.
+// Its cushion is all used when `cushion_used` reaches `largest_cushion`.
+fn Model.hold(edit self, terms: [Term], base: F64, limit: Limit, largest_cushion: F64) -> Int {
+  cushion = limit.cushion()
+  rate = if cushion < largest_cushion { cushion / largest_cushion } else { 1.0 }
+  @program.at_most(terms + [(@cushion_used, -rate)], base + limit.grams + limit.slack - cushion)
 }
 
 // A way to score materials, by which a close blend would score above 0 though none of those tried
@@ -219,7 +255,8 @@ pub type Obstacle { base_score: F64, oxide_scores: List<(Int, F64)> }
 fn Model.obstacle(self, weights: [F64]) -> Obstacle {
   Obstacle {
     base_score: @batch.net(weights),
-    oxide_scores: @balances.map(balance => (balance.oxide, balance.bounds.net(weights))),
+    oxide_scores: @balances.map(balance => (balance.oxide, balance.bounds.net(weights)))
+      + @ceilings.map(((oxide, ceiling)) => (oxide, -weights[ceiling])),
   }
 }
 
@@ -228,6 +265,10 @@ fn Bounds.net(self, weights: [F64]) -> F64 { weights[@low] - weights[@high] }
 pub fn Obstacle.rules_out(self, material: Material) -> Bool {
   total = @base_score + @oxide_scores.sum(((oxide, score)) => score * fraction(material, oxide))
   total < -1e-7  // A score that may be a rounding error gets the benefit of the doubt.
+}
+
+fn supply(materials: [Material], oxide: Int) -> List<Term> {
+  List.filled_by(materials.size, at => (Int(at), fraction(materials[at], oxide)))
 }
 
 fn fraction(material: Material, oxide: Int) -> F64 { F64(material.shares[oxide]) / 10_000 }

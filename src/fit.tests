@@ -34,7 +34,7 @@ test "a tighter tolerance spreads the gap over more oxides" {
 test "a batch isn't padded with a colorant to make it close" {
   original = blend([("silica", 390), ("wollastonite", 250), ("whiting", 360)])
   padded = blend([("silica", 180), ("wollastonite", 760), ("cobalt", 60)])
-  expect chemistry.is_close(original, padded, 6)
+  expect closeness.compare(original, padded).all(shares => shares.meets(6))
   found = fit(original, shelf(["cobalt", "silica", "wollastonite"]), 6)
   expect found.blend is some(nearest) and nearest.all(each => each.material.code != "cobalt")
 }
@@ -42,13 +42,29 @@ test "a batch isn't padded with a colorant to make it close" {
 test "dolomite isn't used for magnesia in a glaze with no lime, though that would be close" {
   original = blend([("silica", 800), ("alumina", 175), ("talc", 25)])
   by_hand = blend([("silica", 813), ("alumina", 172), ("dolomite", 15)])
-  expect chemistry.is_close(original, by_hand, 0.5)
+  expect closeness.is_close(original, by_hand, 0.5)
   found = fit(original, shelf(["alumina", "dolomite", "silica"]), 0.5)
   expect not found.is_close(original, 0.5) and not found.was_cut_short
 }
 
 fn Fit.is_close(self, original: [Ingredient], tolerance: Percent) -> Bool {
-  @blend is some(found) and chemistry.is_close(original, found, tolerance)
+  @blend is some(found) and closeness.is_close(original, found, tolerance)
+}
+
+// Tries every blend of three materials.
+fn has_close_blend(original: [Ingredient], materials: [Material], tolerance: Percent) -> Bool {
+  (batch, barred) = (weight(original), hazards.barred_oxides(original))
+  for a in 0..=batch {
+    for b in 0..=batch - a {
+      weights = [a, b, batch - a - b]
+      tried = List.filled_by(3, at => Ingredient { material: materials[at], grams: weights[at] })
+      is_allowed =
+        tried.all(each => each.grams == 0 or hazards.allows(each.material, original, barred))
+      if is_allowed and closeness.is_close(original, tried, tolerance) { return true }
+    }
+  }
+
+  false
 }
 
 test "a small batch is close just when trying every blend finds one" {
@@ -59,15 +75,23 @@ test "a small batch is close just when trying every blend finds one" {
     original = samples.random_blend(edit rng, materials[3..], batch)
     tolerance = Hundredths.units(rng.below(1_500))
 
-    var exists = false
-    for a in 0..=batch {
-      for b in 0..=batch - a {
-        weights = [a, b, batch - a - b]
-        tried = List.filled_by(3, at => Ingredient { material: materials[at], grams: weights[at] })
-        if chemistry.is_close(original, tried, tolerance) { exists = true }
-      }
-    }
+    exists = has_close_blend(original, materials[..3], tolerance)
+    found = fit(original, materials[..3], tolerance)
+    expect found.is_close(original, tolerance) == exists and not found.was_cut_short
+    if exists { close_count += 1 }
+  }
 
+  expect 50 < close_count < 250
+}
+
+test "a small batch keeps its margins just when trying every blend finds one that does" {
+  var rng = random.new(6), close_count = 0
+  for _ in 0..300 {
+    materials = samples.tinted_materials(edit rng, 6, oxides: 3)
+    original = samples.random_blend(edit rng, materials[3..], 1 + rng.below(20))
+    tolerance = Hundredths.units(rng.below(4_000))
+
+    exists = has_close_blend(original, materials[..3], tolerance)
     found = fit(original, materials[..3], tolerance)
     expect found.is_close(original, tolerance) == exists and not found.was_cut_short
     if exists { close_count += 1 }
@@ -96,7 +120,7 @@ test "a close blend of quite different materials is found" {
     materials = samples.random_materials(edit rng, 30, oxides: 8)
     original = samples.random_blend(edit rng, materials[..6], batch)
     nearest = fit(original, materials[6..20], 100).blend else panic("the materials are useful")
-    gaps = List.filled_by(oxide_count, oxide => chemistry.gap(original, nearest, oxide))
+    gaps = closeness.compare(original, nearest).map(shares => shares.gap())
     tolerance = gaps.max() else panic("there are oxides")
     expect fit(original, materials[6..], tolerance).is_close(original, tolerance)
   }

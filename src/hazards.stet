@@ -3,7 +3,7 @@ import ./chemistry { formulas, Ingredient, Material, oxide_count, Percent }
 
 const hazardous_formulas: List<Text> = ["PbO", "BaO", "CdO", "BeO", "As2O3", "Sb2O3", "U3O8"]
 
-const hazardous_oxides: List<Int> =
+pub const hazardous_oxides: List<Int> =
   hazardous_formulas.map(formula => formulas.find(formula) else panic("it's a known oxide"))
 
 // Less than this in the dry batch is a trace, which lets in no other source of the oxide.

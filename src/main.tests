@@ -9,7 +9,7 @@ import server/scenarios {
 }
 import server/two_worlds
 import ./samples
-import ./chemistry
+import ./chemistry { Percent }
 import ./state { Line }
 
 fn with_server(scenario: fn()) {
@@ -173,7 +173,7 @@ test "a substitute is labeled as untested, and shown beside the original" with s
     expect shown.json_at("substitute.untested") == "true"
     expect shown.json_at("substitute.ingredients.0") == `{"material":"g200","grams":372}`
     expect shown.json_at("substitute.oxides.0")
-      == `{"oxide":"SiO2","original":61.97,"substitute":62.44,"gap":0.48}`
+      == `{"oxide":"SiO2","original":61.97,"substitute":62.44,"gap":0.48,"within":true}`
     expect shown.text_at("note")
       == "This substitute is untested, and is within your tolerance of 0.50 points. "
         + "The furthest oxide is SiO2, 0.48 points high."
@@ -212,10 +212,10 @@ test "a close substitute's note names the oxides that it loses and gains" with s
     ann = sign_up("ann")
     _ = enter(log_in("supplier"), "old-sand", `{"SiO2":99.5,"ZnO":0.1}`)
     stock(ann, ["old-sand"])
-    id = post(ann, "Blue", [("silica", 995), ("cobalt", 5)]).text_at("id")
+    id = post(ann, "Lime", [("silica", 995), ("whiting", 5)]).text_at("id")
     expect ann.get("/recipes/{id}/rework")
       .text_at("note")
-      .ends_with("is CoO, 0.32 points low. It lacks the original's CoO. It adds ZnO.")
+      .ends_with("is CaO, 0.29 points low. It lacks the original's CaO. It adds ZnO.")
   })
 }
 
@@ -278,7 +278,7 @@ fn rework_for(
   potter: TestClient,
   lines: [(Str, Int)],
   shelf: [Str],
-  tolerance: chemistry.Percent = 0.5,
+  tolerance: Percent = 0.5,
 ) -> Reply {
   stock(potter, shelf)
   expect potter.patch("/shelf", "\{\"tolerance\":{tolerance}}").status() == 200
@@ -361,10 +361,13 @@ test "half a percent of lead in the original, unrounded, lets in another source"
 test "a recipe's own source of lead is used and suggested, however little it has" with scenarios {
   with_lead_catalog(() => {
     (ann, lines) = (sign_up("ann"), [("silica", 982), ("lead-glass", 8), ("kaolin", 10)])
-    shown = rework_for(ann, lines, ["silica", "lead-glass"], tolerance: 0.39)
-    expect advice(shown) == "close" and mixes(shown, "lead-glass")
+    shown = rework_for(ann, lines, ["silica", "lead-glass"])
+    expect advice(shown) == "close"
+    expect shown.json_at("substitute.ingredients")
+      == `[{"material":"lead-glass","grams":9},{"material":"silica","grams":991}]`
 
-    expect advice(rework_for(ann, lines, ["silica"], tolerance: 0.39))
+    less_clay = [("silica", 987), ("lead-glass", 8), ("kaolin", 5)]
+    expect advice(rework_for(ann, less_clay, ["silica"], tolerance: 0.39))
       == "close after buying lead-glass"
     expect advice(rework_for(ann, lines, ["silica", "lead-glass", "kaolin"])) == "exact"
   })
@@ -413,6 +416,69 @@ fn with_kiln_catalog(scenario: fn()) {
 fn base() -> List<(Str, Int)> { [("silica", 500), ("kaolin", 250), ("whiting", 250)] }
 
 fn shelf_w() -> List<Str> { ["silica", "kaolin", "wollastonite"] }
+
+fn green() -> List<(Str, Int)> {
+  [("silica", 500), ("kaolin", 250), ("whiting", 246), ("chrome", 4)]
+}
+
+test "a glaze isn't close without its colorant, whatever the tolerance" with scenarios {
+  with_kiln_catalog(() => {
+    (supplier, ann, shelf) = (log_in("supplier"), sign_up("ann"), ["silica", "kaolin", "whiting"])
+    for formula in samples.colorants {
+      _ = enter(supplier, "chrome", "\{\"{formula}\":100}")
+      expect advice(rework_for(ann, green(), shelf)) == "exact after buying chrome"
+
+      shown = rework_for(ann, green(), shelf, tolerance: 100)
+      expect advice(shown) == "exact after buying chrome"
+      expect shown.text_at("substitute.oxides.3.oxide") == formula
+      expect shown.json_at("substitute.oxides.3.within") == "false"
+      note = shown.text_at("note")
+      expect note.contains("isn't close") and note.contains("{formula} is low")
+      expect not note.contains("outside your tolerance")
+    }
+
+    _ = enter(supplier, "chrome", `{"Fe2O3":100}`)
+    expect advice(rework_for(ann, green(), shelf)) == "close"
+  })
+}
+
+test "a colorant may be just at its margin, up or down" with scenarios {
+  with_kiln_catalog(() => {
+    (supplier, ann) = (log_in("supplier"), sign_up("ann"))
+    cases: List<(Int, Percent, Percent, Bool)> = [
+      (20, 2.2, 0.5, true),
+      (20, 1.8, 0.5, true),
+      (20, 2.21, 0.5, false),
+      (20, 1.79, 0.5, false),
+      (20, 2.2, 0.19, false),
+      (0, 0.06, 0.5, true),
+      (0, 0.07, 0.5, false),
+    ]
+
+    for (chrome, in_glass, tolerance, is_close) in cases {
+      _ = enter(supplier, "green-glass", "\{\"SiO2\":{100 - in_glass},\"Cr2O3\":{in_glass}}")
+      lines = [("silica", 1_000 - chrome), ("chrome", chrome)].filter(line => line.1 > 0)
+      shown = rework_for(ann, lines, ["green-glass"], tolerance)
+      expect (advice(shown) == "close") == is_close
+      expect shown.json_at("search_cut_short") == "false"
+    }
+  })
+}
+
+test "a close substitute may have less lead, but not more than the margin allows" with scenarios {
+  with_kiln_catalog(() => {
+    (ann, lines) = (sign_up("ann"), [("silica", 982), ("lead-glass", 8), ("kaolin", 10)])
+    strict = rework_for(ann, lines, ["silica", "lead-glass"], tolerance: 0.39)
+    expect advice(strict) == "exact after buying kaolin"
+
+    unleaded = rework_for(ann, lines, ["silica", "kaolin"])
+    expect advice(unleaded) == "close" and not mixes(unleaded, "lead-glass")
+
+    all_glass = rework_for(ann, lines, ["lead-glass"], tolerance: 100)
+    expect all_glass.json_at("substitute.close") == "false"
+    expect all_glass.text_at("note").contains("PbO is high by more than its margin.")
+  })
+}
 
 test "a substitute has just the gum that was posted, or none if the reader has none"
     with scenarios {

@@ -1,6 +1,7 @@
 // What a reader is promised of a report, stated only in terms of what's saved and what's sent.
 // None of this shares any arithmetic with the code that makes a report.
 import ./chemistry { oxide_count, share_in }
+import ./closeness
 import ./hazards { is_hazardous }
 import ./report { Report }
 import ./state { Catalog, Line, Recipe, State, Stock }
@@ -36,7 +37,7 @@ pub spec fn are_kept(
         and grams(shown.ingredients) == grams(recipe.lines)
         and keeps_gum(recipe.lines, shown.ingredients, stock, catalog)
         and shown.close == (report.standing is :close)
-        and shown.close == is_within_tolerance(recipe.lines, shown.ingredients, stock, catalog)
+        and shown.close == is_close(recipe.lines, shown.ingredients, stock, catalog)
     }
 }
 
@@ -113,16 +114,22 @@ proof fn lacking_oxide_stays_out(report: Report, recipe: Recipe, oxide: Int, cat
   prove every line in recipe.lines { share(line.material, oxide, catalog) == 0 }
 }
 
-pub spec fn is_within_tolerance(
+pub spec fn is_close(original: [Line], substitute: [Line], stock: Stock, catalog: Catalog) -> Bool {
+  every oxide in 0..oxide_count { is_within(oxide, original, substitute, stock, catalog) }
+}
+
+// The oxide meets the reader's tolerance, and any margin that applies to it.
+pub spec fn is_within(
+  oxide: Int,
   original: [Line],
   substitute: [Line],
   stock: Stock,
   catalog: Catalog,
 ) -> Bool {
-  allowed = stock.tolerance.units * grams(original)
-  every oxide in 0..oxide_count {
-    -allowed <= amount(substitute, oxide, catalog) - amount(original, oxide, catalog) <= allowed
-  }
+  require 0 <= oxide < oxide_count
+
+  (before, after) = (amount(original, oxide, catalog), amount(substitute, oxide, catalog))
+  closeness.oxide_is_within(oxide, before, after, grams(original), stock.tolerance)
 }
 
 pub spec fn grams(lines: [Line]) -> Int { lines.sum(line => Int(line.grams)) }

@@ -2,6 +2,7 @@
 // of how close the chemistry comes.
 import json { Json }
 import ./chemistry { Hundredths, Ingredient, Percent }
+import ./closeness { Shares }
 import ./recipes { RecipeView }
 import ./rework { Rework, Standing }
 import ./state { Line }
@@ -27,7 +28,13 @@ pub data Substitute {
 }
 
 // One oxide's percentage of each batch.
-pub data Comparison { oxide: Text, original: Hundredths, substitute: Hundredths, gap: Hundredths }
+pub data Comparison {
+  oxide: Text,
+  original: Hundredths,
+  substitute: Hundredths,
+  gap: Hundredths,
+  within: Bool,
+}
 
 pub data PurchaseView { material: Text, name: Text, would_be: Standing }
 
@@ -47,7 +54,7 @@ pub fn Report.new(
       untested: true,
       close: reworked.standing is :close,
       ingredients: blend.map(each => Line { material: each.material.code, grams: each.grams }),
-      oxides: compare(original, blend),
+      oxides: oxide_table(closeness.compare(original, blend), tolerance),
     }),
     purchase: reworked.purchase.map(purchase => PurchaseView {
       material: purchase.material.code,
@@ -75,12 +82,13 @@ pub spec fn Report.shows(self, reworked: Rework) -> Bool {
     and @purchase?.would_be == reworked.purchase?.would_be
 }
 
-fn compare(original: [Ingredient], substitute: [Ingredient]) -> List<Comparison> {
-  chemistry.oxides_in(original + substitute).map(oxide => Comparison {
-    oxide: chemistry.formulas[oxide],
-    original: chemistry.percent(original, oxide),
-    substitute: chemistry.percent(substitute, oxide),
-    gap: chemistry.gap(original, substitute, oxide),
+fn oxide_table(oxides: [Shares], tolerance: Percent) -> List<Comparison> {
+  oxides.filter(each => each.original > 0 or each.substitute > 0).map(each => Comparison {
+    oxide: chemistry.formulas[each.oxide],
+    original: each.points(each.original, :half_up),
+    substitute: each.points(each.substitute, :half_up),
+    gap: each.gap(),
+    within: each.is_within(tolerance),
   })
 }
 
@@ -91,11 +99,9 @@ fn note(original: [Ingredient], reworked: Rework, tolerance: Percent) -> Text {
 
   var sentences = List<Text>()
   if reworked.substitute is some(blend) {
-    verdict = if reworked.standing is :close { "within" } else { "outside" }
-    sentences.push(
-      "This substitute is untested, and is {verdict} your tolerance of {tolerance} points."
-    )
-    sentences.append(differences(original, blend))
+    oxides = closeness.compare(original, blend)
+    sentences.push("This substitute is untested, and {verdict(oxides, tolerance)}.")
+    sentences.append(differences(oxides))
   } else {
     sentences.push("Nothing on your shelf suits this recipe.")
   }
@@ -112,31 +118,40 @@ fn note(original: [Ingredient], reworked: Rework, tolerance: Percent) -> Text {
   sentences.join(" ")
 }
 
+fn verdict(oxides: [Shares], tolerance: Percent) -> Text {
+  if not oxides.all(each => each.meets(tolerance)) {
+    "is outside your tolerance of {tolerance} points"
+  } else if oxides.any(each => each.is_past_margin()) {
+    "isn't close"
+  } else {
+    "is within your tolerance of {tolerance} points"
+  }
+}
+
 // Even a trace of an oxide can color a glaze or make it unsafe, so any that's lost or gained is
 // named, however small its gap.
-fn differences(original: [Ingredient], substitute: [Ingredient]) -> List<Text> {
-  (before, after) = (chemistry.oxides_in(original), chemistry.oxides_in(substitute))
+fn differences(oxides: [Shares]) -> List<Text> {
+  posted = oxides.filter(each => each.original > 0)
+  lost = posted.filter(each => each.substitute == 0)
+  gained = oxides.filter(each => each.original == 0 and each.substitute > 0)
 
   // This doesn't go by the gaps, since unequal ones can round alike.
-  furthest =
-    (before + after).max_by(oxide => excess(original, substitute, oxide).abs()) else return []
-  gap = chemistry.gap(original, substitute, furthest)
-  if gap == 0 { return ["Its oxide totals are the same."] }
+  furthest = (posted + gained).max_by(each => each.distance()) else return []
+  if furthest.distance() == 0 { return ["Its oxide totals are the same."] }
 
-  direction = if excess(original, substitute, furthest) > 0 { "high" } else { "low" }
   var sentences: List<Text> = [
-    "The furthest oxide is {names([furthest])}, {gap} points {direction}.",
+    "The furthest oxide is {names([furthest])}, {furthest.gap()} points {furthest.direction().name}.",
   ]
 
-  lost = before.filter(oxide => not after.has(oxide))
+  for each in oxides.filter(shares => shares.is_past_margin()) {
+    sentences.push("{names([each])} is {each.direction().name} by more than its margin.")
+  }
+
   if not lost.is_empty() { sentences.push("It lacks the original's {names(lost)}.") }
-  gained = after.filter(oxide => not before.has(oxide))
   if not gained.is_empty() { sentences.push("It adds {names(gained)}.") }
   sentences
 }
 
-fn excess(original: [Ingredient], substitute: [Ingredient], oxide: Int) -> Int {
-  chemistry.total(substitute, oxide) - chemistry.total(original, oxide)
+fn names(oxides: [Shares]) -> Text {
+  oxides.map(each => chemistry.formulas[each.oxide]).join(", ")
 }
-
-fn names(oxides: [Int]) -> Text { oxides.map(oxide => chemistry.formulas[oxide]).join(", ") }

@@ -43,17 +43,28 @@ data Amounts { formula: Text, before: Int, after: Int }
 
 fn Amounts.distance(self) -> Int { (@after - @before).abs() }
 
+fn Amounts.direction(self) -> Str {
+  if @after > @before { "high" } else { "low" }
+}
+
+fn Amounts.is_past_margin(self, batch: Int) -> Bool {
+  applies =
+    samples.colorants.has(@formula) or (samples.hazardous.has(@formula) and @after > @before)
+  applies and @distance() > max(@before / 10, 6 * batch)
+}
+
 fn amount(makeups: Makeups, lines: [Line], formula: Str) -> Int {
   lines.sum(line => line.grams * (makeups[line.material].get(formula)?.units else 0))
 }
 
-fn expect_table(shown: [Comparison], amounts: [Amounts], batch: Int) {
+fn expect_table(shown: [Comparison], amounts: [Amounts], batch: Int, tolerance: Percent) {
   expect shown.map(row => row.oxide) == amounts.map(each => each.formula)
   for at, row in shown {
     // A percentage is the nearest hundredth, and a gap is rounded up.
     expect -batch < 2 * (row.original.units * batch - amounts[at].before) <= batch
     expect -batch < 2 * (row.substitute.units * batch - amounts[at].after) <= batch
     expect 0 <= row.gap.units * batch - amounts[at].distance() < batch
+    expect row.within == (row.gap <= tolerance and not amounts[at].is_past_margin(batch))
   }
 }
 
@@ -65,11 +76,16 @@ fn chemistry_in_words(amounts: [Amounts], batch: Int, note: Str) -> Text {
 
   points = Hundredths.units((most + batch - 1) / batch)
   choices = amounts.filter(each => each.distance() == most).map(each => {
-    direction = if each.after > each.before { "high" } else { "low" }
-    " The furthest oxide is {each.formula}, {points} points {direction}."
+    " The furthest oxide is {each.formula}, {points} points {each.direction()}."
   })
 
   var words = choices.first_where(choice => note.contains(choice)) else choices[0]
+  for each in amounts {
+    if each.is_past_margin(batch) {
+      words.add(" {each.formula} is {each.direction()} by more than its margin.")
+    }
+  }
+
   lost = amounts.filter(each => each.after == 0).map(each => each.formula)
   if not lost.is_empty() { words.add(" It lacks the original's {lost.join(", ")}.") }
   gained = amounts.filter(each => each.before == 0).map(each => each.formula)
@@ -120,13 +136,18 @@ fn checked_note(makeups: Makeups, stock: Stock, lines: [Line]) -> Text {
         after: amount(makeups, shown.ingredients, formula),
       })
       .filter(each => each.before + each.after > 0)
-    expect_table(shown.oxides, amounts, batch)
+    expect_table(shown.oxides, amounts, batch, stock.tolerance)
 
-    is_close = amounts.all(each => each.distance() <= stock.tolerance.units * batch)
+    is_close = shown.oxides.all(row => row.within)
     expect shown.close == is_close and (sent.standing == "close") == is_close
-    verdict = if is_close { "within" } else { "outside" }
-    note = "This substitute is untested, and is {verdict} your tolerance of {stock.tolerance} "
-      + "points.{chemistry_in_words(amounts, batch, sent.note)}"
+    side = if is_close { "within" } else { "outside" }
+    var judged = "is {side} your tolerance of {stock.tolerance} points"
+    if not is_close and shown.oxides.all(row => row.gap <= stock.tolerance) {
+      judged = "isn't close"
+    }
+
+    note =
+      "This substitute is untested, and {judged}.{chemistry_in_words(amounts, batch, sent.note)}"
   } else {
     expect not stock.materials.any(
       code => suits(makeups, lines, code) and not is_gum(makeups[code])
@@ -194,6 +215,9 @@ test "the drawn reports have every kind of sentence" {
     "Nothing on your shelf",
     "is within",
     "is outside",
+    "isn't close",
+    "high by more",
+    "low by more",
     "are the same",
     "high.",
     "low.",

@@ -1,5 +1,6 @@
 // Decides where a recipe stands for one reader, and what they could mix in its place.
-import ./chemistry { Blend, every_oxide_is_within, Ingredient, Material, Percent, weight }
+import ./chemistry { Blend, Ingredient, Material, Percent, weight }
+import ./closeness { every_oxide_is_within }
 import ./fit { Fit, is_mixable, Obstacle }
 import ./hazards
 
@@ -53,7 +54,7 @@ pub fn from_shelf(original: [Ingredient], shelf: Shelf) -> Rework {
 
   Fit { blend, was_cut_short, obstacle, steps } =
     fit.fit(original, shelf.materials, shelf.tolerance)
-  is_close = blend is some(found) and chemistry.is_close(original, found, shelf.tolerance)
+  is_close = blend is some(found) and closeness.is_close(original, found, shelf.tolerance)
   Rework {
     standing: if is_close { :close } else { :out_of_reach },
     substitute: blend,
@@ -137,8 +138,8 @@ fn shopping_order(original: [Ingredient], for_sale: [Material]) -> List<Int> {
 }
 
 // A recipe is exact just when the reader has all of its materials. A substitute can be mixed from
-// their shelf, and is close just when every oxide is within their tolerance. Neither it nor the
-// purchase has a material that hazards.stet keeps out.
+// their shelf, and is close just when every oxide is within their tolerance and any margin. Neither
+// it nor the purchase has a material that hazards.stet keeps out.
 pub spec fn is_truthful(reworked: Rework, original: [Ingredient], shelf: Shelf) -> Bool {
   owns_everything = every each in original { shelf.materials.has(each.material) }
   (reworked.standing is :exact) == owns_everything

@@ -70,9 +70,15 @@ test "gum that would spoil a blend doesn't rule out another purchase" {
 }
 
 test "a purchase is found just when trying each material finds one" {
+  has_margins = each(false, true)
   var rng = random.new(4), purchases = 0, hopeless = 0
   for _ in 0..300 {
-    catalog = samples.random_materials(edit rng, 30, oxides: 6)
+    catalog = if has_margins {
+      samples.tinted_materials(edit rng, 30, oxides: 6)
+    } else {
+      samples.random_materials(edit rng, 30, oxides: 6)
+    }
+
     original = samples.random_blend(edit rng, catalog[26..], 1_000)
     shelf = Shelf {
       materials: copy catalog[..rng.below(8)],

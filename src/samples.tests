@@ -41,6 +41,7 @@ pub const hard_shelf: List<Text> = [
 ]
 
 pub const hazardous: List<Text> = ["PbO", "BaO", "CdO", "BeO", "As2O3", "Sb2O3", "U3O8"]
+pub const colorants: List<Text> = ["CoO", "Cr2O3", "CuO", "Cu2O", "MnO", "MnO2", "NiO", "V2O5"]
 
 pub fn material(code: Str) -> Material {
   known = analyses + more_analyses
@@ -73,6 +74,18 @@ pub fn random_materials(edit rng: random.Rng, count: Size, oxides: Size) -> List
     for at, part in parts { shares[harmless[at]] = u16(fired * part / parts.sum()) }
     Material { code: "m{number.zero_pad(4)}", name: "Powder", shares }
   })
+}
+
+// The same, but the first oxide is a colorant, and the second is lead, so both have margins.
+pub fn tinted_materials(edit rng: random.Rng, count: Size, oxides: Size) -> List<Material> {
+  var materials = random_materials(edit rng, count, oxides)
+  for edit each in materials {
+    for at, formula in ["CuO", "PbO"] {
+      each.shares.swap(at, chemistry.formulas.find(formula) else panic("it's a known oxide"))
+    }
+  }
+
+  materials
 }
 
 pub fn random_blend(edit rng: random.Rng, materials: [Material], batch: Grams) -> Blend {

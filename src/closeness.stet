@@ -1,0 +1,100 @@
+// How far apart two blends are, and whether that's close. All of the arithmetic here is exact.
+import ./chemistry { formulas, Hundredths, Ingredient, oxide_count, Percent, supplied, total }
+import ./hazards
+
+// Iron and titanium are left out, since clays carry them.
+const colorant_formulas: List<Text> = ["CoO", "Cr2O3", "CuO", "Cu2O", "MnO", "MnO2", "NiO", "V2O5"]
+
+pub const colorants: List<Int> =
+  colorant_formulas.map(formula => formulas.find(formula) else panic("it's a known oxide"))
+
+// An oxide's margin is a tenth of its share in the original, or 0.06 points if that's more.
+pub const margin_divisor = 10
+pub const least_margin: Percent = 0.06
+
+pub type Direction = high | low
+
+fn has_margin(oxide: Int, direction: Direction) -> Bool {
+  colorants.has(oxide) or (direction is :high and hazards.hazardous_oxides.has(oxide))
+}
+
+// One oxide's share of each blend. Divided by `scale`, they're in hundredths of a percent.
+pub data Shares { oxide: Int, original: i128, substitute: i128, scale: i128 }
+
+// Returns the shares of every known oxide, in order.
+pub fn compare(original: [Ingredient], substitute: [Ingredient]) -> List<Shares> {
+  batch = chemistry.weight(original)
+  List.filled_by(oxide_count, oxide => Shares {
+    oxide,
+    original: total(original, oxide),
+    substitute: total(substitute, oxide),
+    scale: batch,
+  })
+}
+
+pub fn Shares.distance(self) -> i128 { (@substitute - @original).abs() }
+
+pub fn Shares.direction(self) -> Direction {
+  if @substitute > @original { :high } else { :low }
+}
+
+// Turns a share or a distance into percentage points.
+pub fn Shares.points(self, scaled: i128, rounding: Round) -> Hundredths {
+  Hundredths.units(Int(scaled.div_round(@scale, rounding) else panic("both blends have a weight")))
+}
+
+// It's rounded up, so that a gap never looks as if it's within a tolerance when it isn't.
+pub fn Shares.gap(self) -> Hundredths { @points(@distance(), :up) }
+
+pub fn Shares.meets(self, tolerance: Percent) -> Bool { @distance() <= tolerance.units * @scale }
+
+pub fn Shares.is_past_margin(self) -> Bool {
+  margin_divisor * @distance() > @original
+    and not @meets(least_margin)
+    and has_margin(@oxide, @direction())
+}
+
+pub fn Shares.is_within(self, tolerance: Percent) -> Bool {
+  @meets(tolerance) and not @is_past_margin()
+}
+
+pub fn is_close(original: [Ingredient], substitute: [Ingredient], tolerance: Percent) -> Bool {
+  claim result == every_oxide_is_within(original, substitute, tolerance)
+
+  compare(original, substitute).all(shares => shares.is_within(tolerance))
+}
+
+// What "close" means. These share no code, lists or numbers with `is_close`, so that one slip can't
+// change both.
+pub spec fn every_oxide_is_within(
+  original: [Ingredient],
+  substitute: [Ingredient],
+  tolerance: Percent,
+) -> Bool {
+  batch = original.sum(each => Int(each.grams))
+  every oxide in 0..oxide_count {
+    oxide_is_within(oxide, supplied(original, oxide), supplied(substitute, oxide), batch, tolerance)
+  }
+}
+
+// The oxide's share goes from `before / scale` to `after / scale` hundredths of a percent.
+pub spec fn oxide_is_within(
+  oxide: Int,
+  before: Int,
+  after: Int,
+  scale: Int,
+  tolerance: Percent,
+) -> Bool {
+  require 0 <= oxide < oxide_count
+
+  (rise, ten_margins) = (after - before, max(before, 60 * scale))
+  -tolerance.units * scale <= rise <= tolerance.units * scale
+    and (if is_colorant(oxide) { -ten_margins <= 10 * rise <= ten_margins })
+    and (if hazards.is_hazardous(oxide) { 10 * rise <= ten_margins })
+}
+
+spec fn is_colorant(oxide: Int) -> Bool {
+  require 0 <= oxide < oxide_count
+
+  formulas[oxide] is "CoO" | "Cr2O3" | "CuO" | "Cu2O" | "MnO" | "MnO2" | "NiO" | "V2O5"
+}

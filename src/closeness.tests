@@ -1,0 +1,19 @@
+import ./samples { blend }
+
+fn gap(original: [Ingredient], substitute: [Ingredient], formula: Str) -> Hundredths {
+  compare(original, substitute)[formulas.find(formula) else panic("no such oxide")].gap()
+}
+
+test "a gap is in points of the batch, and may be just at the tolerance" {
+  original = blend([("silica", 500), ("whiting", 500)])
+  substitute = blend([("silica", 490), ("whiting", 510)])
+  expect gap(original, substitute, "SiO2") == 1
+  expect gap(original, substitute, "CaO") == 0.57  // 0.561, rounded up
+  expect is_close(original, substitute, 1) and not is_close(original, substitute, 0.99)
+}
+
+test "a trace of an oxide counts, whichever blend has it" {
+  (plain, tinted) = (blend([("silica", 1_000_000)]), blend([("silica", 999_999), ("cobalt", 1)]))
+  expect gap(plain, tinted, "CoO") == 0.01 and gap(tinted, plain, "CoO") == 0.01
+  expect not is_close(plain, tinted, 0) and is_close(tinted, tinted, 0)
+}
