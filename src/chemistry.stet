@@ -69,6 +69,9 @@ pub spec fn share_in(makeup: Makeup, oxide: Int) -> Int {
   makeup.get(formulas[oxide])?.units else 0
 }
 
+// How much of it is left after the kiln, in hundredths of a percent.
+pub fn Material.fired_share(self) -> Int { @shares.sum(share => Int(share)) }
+
 // A material with none, such as gum, leaves nothing in the glaze.
 pub fn Material.has_oxides(self) -> Bool { @shares.any(share => share > 0) }
 
@@ -91,6 +94,14 @@ pub fn total(blend: [Ingredient], oxide: Int) -> Int {
   blend.sum(ingredient => ingredient.grams * Int(ingredient.material.shares[oxide]))
 }
 
+// How much all of the blend's oxides weigh, in ten-thousandths of a gram.
+pub fn fired_weight(blend: [Ingredient]) -> Int {
+  blend.sum(ingredient => ingredient.grams * ingredient.material.fired_share())
+}
+
+// What an oxide's share is a share of: the dry batch, or what's left of it after the kiln.
+pub type Basis = dry | fired
+
 pub fn oxides_in(blend: [Ingredient]) -> List<Int> {
   List.filled_by(oxide_count, oxide => Int(oxide)).filter(oxide => total(blend, oxide) > 0)
 }
@@ -100,4 +111,8 @@ pub spec fn supplied(blend: [Ingredient], oxide: Int) -> Int {
   require 0 <= oxide < oxide_count
 
   blend.sum(each => each.grams * Int(each.material.shares[oxide]))
+}
+
+pub spec fn all_supplied(blend: [Ingredient]) -> Int {
+  range_list(0, oxide_count).sum(oxide => supplied(blend, oxide))
 }

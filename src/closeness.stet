@@ -1,5 +1,7 @@
 // How far apart two blends are, and whether that's close. All of the arithmetic here is exact.
-import ./chemistry { formulas, Hundredths, Ingredient, oxide_count, Percent, supplied, total }
+import ./chemistry {
+  Basis, formulas, Hundredths, Ingredient, oxide_count, Percent, supplied, total,
+}
 import ./hazards
 
 // Iron and titanium are left out, since clays carry them.
@@ -19,16 +21,25 @@ fn has_margin(oxide: Int, direction: Direction) -> Bool {
 }
 
 // One oxide's share of each blend. Divided by `scale`, they're in hundredths of a percent.
-pub data Shares { oxide: Int, original: i128, substitute: i128, scale: i128 }
+pub data Shares { oxide: Int, original: i128, substitute: i128, scale: i128 } where scale > 0
 
-// Returns the shares of every known oxide, in order.
-pub fn compare(original: [Ingredient], substitute: [Ingredient]) -> List<Shares> {
-  batch = chemistry.weight(original)
+// Returns the shares of every known oxide, in order. Dry, both are shares of the original's batch,
+// so it makes no difference on either basis if the substitute's gum is left out.
+pub fn compare(original: [Ingredient], substitute: [Ingredient], basis: Basis) -> List<Shares> {
+  (original_factor, substitute_factor, scale) = match basis {
+    :dry => (i128(1), i128(1), i128(chemistry.weight(original)))
+    :fired => {
+      before = i128(chemistry.fired_weight(original))
+      after = i128(chemistry.fired_weight(substitute))
+      (10_000 * after, 10_000 * before, before * after)
+    }
+  }
+
   List.filled_by(oxide_count, oxide => Shares {
     oxide,
-    original: total(original, oxide),
-    substitute: total(substitute, oxide),
-    scale: batch,
+    original: total(original, oxide) * original_factor,
+    substitute: total(substitute, oxide) * substitute_factor,
+    scale,
   })
 }
 
@@ -40,7 +51,7 @@ pub fn Shares.direction(self) -> Direction {
 
 // Turns a share or a distance into percentage points.
 pub fn Shares.points(self, scaled: i128, rounding: Round) -> Hundredths {
-  Hundredths.units(Int(scaled.div_round(@scale, rounding) else panic("both blends have a weight")))
+  Hundredths.units(Int(scaled.div_round(@scale, rounding) else panic("a scale isn't 0")))
 }
 
 // It's rounded up, so that a gap never looks as if it's within a tolerance when it isn't.
@@ -58,10 +69,15 @@ pub fn Shares.is_within(self, tolerance: Percent) -> Bool {
   @meets(tolerance) and not @is_past_margin()
 }
 
-pub fn is_close(original: [Ingredient], substitute: [Ingredient], tolerance: Percent) -> Bool {
-  claim result == every_oxide_is_within(original, substitute, tolerance)
+pub fn is_close(
+  original: [Ingredient],
+  substitute: [Ingredient],
+  tolerance: Percent,
+  basis: Basis,
+) -> Bool {
+  claim result == every_oxide_is_within(original, substitute, tolerance, basis)
 
-  compare(original, substitute).all(shares => shares.is_within(tolerance))
+  compare(original, substitute, basis).all(shares => shares.is_within(tolerance))
 }
 
 // What "close" means. These share no code, lists or numbers with `is_close`, so that one slip can't
@@ -70,15 +86,34 @@ pub spec fn every_oxide_is_within(
   original: [Ingredient],
   substitute: [Ingredient],
   tolerance: Percent,
+  basis: Basis,
 ) -> Bool {
-  batch = original.sum(each => Int(each.grams))
   every oxide in 0..oxide_count {
-    oxide_is_within(oxide, supplied(original, oxide), supplied(substitute, oxide), batch, tolerance)
+    oxide_is_within(oxide, original, substitute, tolerance, basis)
   }
 }
 
-// The oxide's share goes from `before / scale` to `after / scale` hundredths of a percent.
 pub spec fn oxide_is_within(
+  oxide: Int,
+  original: [Ingredient],
+  substitute: [Ingredient],
+  tolerance: Percent,
+  basis: Basis,
+) -> Bool {
+  require 0 <= oxide < oxide_count
+
+  (before, after) = (supplied(original, oxide), supplied(substitute, oxide))
+  match basis {
+    :dry => may_change(oxide, before, after, original.sum(each => Int(each.grams)), tolerance)
+    :fired => {
+      (was, now) = (chemistry.all_supplied(original), chemistry.all_supplied(substitute))
+      may_change(oxide, before * (10_000 * now), after * (10_000 * was), was * now, tolerance)
+    }
+  }
+}
+
+// The oxide's share may go from `before / scale` to `after / scale` hundredths of a percent.
+pub spec fn may_change(
   oxide: Int,
   before: Int,
   after: Int,
@@ -88,7 +123,8 @@ pub spec fn oxide_is_within(
   require 0 <= oxide < oxide_count
 
   (rise, ten_margins) = (after - before, max(before, 60 * scale))
-  -tolerance.units * scale <= rise <= tolerance.units * scale
+  scale > 0
+    and -tolerance.units * scale <= rise <= tolerance.units * scale
     and (if is_colorant(oxide) { -ten_margins <= 10 * rise <= ten_margins })
     and (if hazards.is_hazardous(oxide) { 10 * rise <= ten_margins })
 }

@@ -2,7 +2,7 @@
 //
 // A linear program proposes weights, which are rounded to whole grams. Nothing here decides what's
 // close: each proposal goes to `closeness.is_close`, which is exact.
-import ./chemistry { Blend, Grams, Ingredient, Material, oxide_count, Percent, weight }
+import ./chemistry { Basis, Blend, Grams, Ingredient, Material, oxide_count, Percent, weight }
 import ./closeness
 import ./hazards
 import ./linear { Program, Term }
@@ -31,7 +31,7 @@ pub spec fn keeps_gum(blend: [Ingredient], materials: [Material], original: [Ing
 // blue, whatever the tolerance says. NOTES.md has what this rule costs.
 pub fn is_useful(material: Material, original: [Ingredient], oxides: [Int]) -> Bool {
   wanted = oxides.sum(oxide => Int(material.shares[oxide]))
-  2 * wanted > material.shares.sum(share => Int(share)) or material.is_in(original)
+  2 * wanted > material.fired_share() or material.is_in(original)
 }
 
 // About what it takes to copy a material and see whether it's useful.
@@ -45,7 +45,7 @@ pub data Fit {
 }
 
 // Returns a close blend if it finds one, and otherwise the nearest.
-pub fn fit(original: [Ingredient], materials: [Material], tolerance: Percent) -> Fit {
+pub fn fit(original: [Ingredient], materials: [Material], tolerance: Percent, basis: Basis) -> Fit {
   require 1 <= weight(original) <= chemistry.max_batch_grams
   claim if result.blend is some(blend) { is_mixable(blend, materials, original) }
   claim if result.blend is some(blend) { keeps_gum(blend, materials, original) }
@@ -65,7 +65,7 @@ pub fn fit(original: [Ingredient], materials: [Material], tolerance: Percent) ->
 
   // Gum keeps its posted weight, or the fit would use it as filler.
   gum = original.filter(each => not each.material.has_oxides() and materials.has(each.material))
-  found = fit_minerals(original, useful, weight(original) - weight(gum), tolerance)
+  found = fit_minerals(original, useful, weight(original) - weight(gum), tolerance, basis)
   blend = found.blend.map(minerals => (minerals + gum).sorted_by(each => each.material.code[..]))
   Fit { ..found, blend, steps: steps + found.steps }
 }
@@ -76,21 +76,24 @@ fn fit_minerals(
   materials: [Material],
   grams: Grams,
   tolerance: Percent,
+  basis: Basis,
 ) -> Fit {
   claim if result.blend is some(blend) { is_made_of(blend, materials, grams) }
 
   // With no tolerance there's always a solution, and even a stalled attempt rounds to a blend.
-  var model = Model(original, materials, grams), steps = 0
+  var model = Model(original, materials, F64(grams), basis), steps = 0
   _ = model.program.solve(edit steps)
-  nearest = weigh_out(model.program, materials, grams)
-  if closeness.is_close(original, nearest, tolerance) { return Fit { blend: nearest, steps } }
+  nearest = weigh_out(model.dry_weights(model.program), materials, grams)
+  if closeness.is_close(original, nearest, tolerance, basis) {
+    return Fit { blend: nearest, steps }
+  }
 
   model.limit_gaps(materials, tolerance)
   if model.program.solve(edit steps) is :impossible(weights) {
     return Fit { blend: nearest, obstacle: model.obstacle(weights), steps }
   }
 
-  found = search(model.program, original, materials, grams, tolerance)
+  found = search(model, original, materials, grams, tolerance)
   Fit { ..found, blend: found.blend else nearest, steps: steps + found.steps }
 }
 
@@ -105,7 +108,7 @@ const steps_per_blend = 10_000
 // such as 12.4 g, and tries both at most 12 and at least 13. It goes breadth first, since a half
 // with no close blend can go on trading one feldspar for another, a gram at a time.
 fn search(
-  start: Program,
+  model: Model,
   original: [Ingredient],
   materials: [Material],
   grams: Grams,
@@ -114,7 +117,7 @@ fn search(
   claim if result.blend is some(blend) { is_made_of(blend, materials, grams) }
 
   var waiting = Deque<Program>(), steps = 0, has_stalled = false
-  waiting.push_back(start)
+  waiting.push_back(model.program)
   while steps < max_search_steps {
     var program = waiting.pop_front() else break
     steps += steps_per_blend
@@ -122,9 +125,10 @@ fn search(
     if outcome is :stalled { has_stalled = true }
     if outcome is not :solved { continue }
 
-    blend = weigh_out(program, materials, grams)
-    if closeness.is_close(original, blend, tolerance) { return Fit { blend, steps } }
-    for half in branches(program, materials.size) { waiting.push_back(half) }
+    weights = model.dry_weights(program)
+    blend = weigh_out(weights, materials, grams)
+    if closeness.is_close(original, blend, tolerance, model.basis) { return Fit { blend, steps } }
+    for half in model.branches(program, weights) { waiting.push_back(half) }
   }
 
   Fit { was_cut_short: has_stalled or not waiting.is_empty(), steps }
@@ -132,16 +136,43 @@ fn search(
 
 // Splits the program at a weight that's far from whole. It prefers a small one, which has fewer
 // values to try. The likelier half comes first.
-fn branches(take program: Program, material_count: Int) -> List<Program> {
-  weights = List.filled_by(material_count, at => program.value(at))
+fn Model.branches(self, take program: Program, weights: [F64]) -> List<Program> {
   at = weights.find_max_by(grams => (grams - grams.round()).abs() / (grams + 1).sqrt())
     else panic("there's a material")
   floor = weights[at].floor()
 
   var less = copy program, more = program
-  _ = less.at_most([(at, 1.0)], floor)
-  _ = more.at_least([(at, 1.0)], floor + 1)
+  match @basis {
+    :dry => {
+      _ = less.at_most([(at, 1.0)], floor)
+      _ = more.at_least([(at, 1.0)], floor + 1)
+    }
+    :fired => {
+      _ = less.at_most(@dry_excess(at, floor), 0)
+      _ = more.at_least(@dry_excess(at, floor + 1), 0)
+    }
+  }
+
   if weights[at] - floor < 0.5 { [less, more] } else { [more, less] }
+}
+
+// How many grams of each material a solution calls for.
+fn Model.dry_weights(self, solved: Program) -> List<F64> {
+  weights = List.filled_by(@wholes.size, at => solved.value(at) * @dry_per_gram(at))
+  if @basis is :dry { return weights }
+
+  scale = @mineral_grams / weights.sum()
+  weights.map(grams => grams * scale)
+}
+
+fn Model.dry_per_gram(self, material: Int) -> F64 { 10_000 / @wholes[material] }
+
+// As fired, these add up to more than 0 just when `dry_weights` gives the material over `grams`.
+fn Model.dry_excess(self, material: Int, grams: F64) -> List<Term> {
+  List.filled_by(@wholes.size, at => {
+    own = if at == material { 1.0 } else { 0.0 }
+    (Int(at), (own - grams / @mineral_grams) * @dry_per_gram(at))
+  })
 }
 
 // The numbers of the two constraints that hold a sum from below and from above.
@@ -151,9 +182,15 @@ type Bounds { low: Int, high: Int }
 type Balance { oxide: Int, target: F64, gap: Int, bounds: Bounds }
 
 // The program's variables are the grams of each material, then the gaps, and then `cushion_used`.
+//
+// As fired, they're the grams that each leaves in a fixed weight of glaze. That keeps the shares
+// linear, and gives no advantage to a blend that mostly burns off.
 type Model {
   program: Program,
-  grams: F64,  // The weight that's 100%.
+  basis: Basis,
+  wholes: List<F64>,   // Each material's `whole`.
+  mineral_grams: F64,  // What the materials add up to.
+  grams: F64,          // The weight that's 100%.
   batch: Bounds,
   balances: List<Balance>,
   ceilings: List<(Int, Int)> = [],  // A hazardous oxide, and the constraint that holds it down.
@@ -173,9 +210,19 @@ const cost_of_cushion = 10.0
 // doubles 0.1% of iron.
 fn cost_of_gap(percent_in_original: F64) -> F64 { 1.0 / (percent_in_original + 0.25).sqrt() }
 
-fn Model.new(original: [Ingredient], materials: [Material], mineral_grams: Grams) -> Model {
-  grams = F64(weight(original))
-  targets = List.filled_by(oxide_count, oxide => F64(chemistry.total(original, oxide)) / 10_000)
+fn Model.new(
+  original: [Ingredient],
+  materials: [Material],
+  mineral_grams: F64,
+  basis: Basis,
+) -> Model {
+  // `gram` is how much of one of the original's totals is a gram in the program.
+  (grams, gram) = match basis {
+    :dry => (F64(weight(original)), 10_000.0)
+    :fired => (mineral_grams, F64(chemistry.fired_weight(original)) / mineral_grams)
+  }
+
+  targets = List.filled_by(oxide_count, oxide => F64(chemistry.total(original, oxide)) / gram)
   oxides = List
     .filled_by(oxide_count, oxide => Int(oxide))
     .filter(oxide => targets[oxide] > 0 or materials.any(material => material.shares[oxide] > 0))
@@ -187,14 +234,15 @@ fn Model.new(original: [Ingredient], materials: [Material], mineral_grams: Grams
 
   everything: List<Term> = List.filled_by(materials.size, at => (Int(at), 1.0))
   batch = Bounds {
-    low: program.at_least(everything, F64(mineral_grams)),
-    high: program.at_most(everything, F64(mineral_grams)),
+    low: program.at_least(everything, mineral_grams),
+    high: program.at_most(everything, mineral_grams),
   }
 
+  wholes = materials.map(material => whole(material, basis))
   var balances = List<Balance>()
   for oxide in oxides {
     gap = materials.size + balances.size
-    supplied = supply(materials, oxide)
+    supplied = supply(materials, wholes, oxide)
     bounds = Bounds {
       low: program.at_least(supplied + [(gap, 1.0)], targets[oxide]),
       high: program.at_most(supplied + [(gap, -1.0)], targets[oxide]),
@@ -203,14 +251,24 @@ fn Model.new(original: [Ingredient], materials: [Material], mineral_grams: Grams
     balances.push(Balance { oxide, target: targets[oxide], gap, bounds })
   }
 
-  Model { program, grams, batch, balances, cushion_used: materials.size + oxides.size }
+  Model {
+    program,
+    basis,
+    wholes,
+    mineral_grams,
+    grams,
+    batch,
+    balances,
+    cushion_used: materials.size + oxides.size,
+  }
 }
 
 // Holds each oxide to the tolerance, and to any margin that it has.
 fn Model.limit_gaps(edit self, materials: [Material], tolerance: Percent) {
-  // Totals are whole ten-thousandths of a gram, so half of one lets in no other blend, and keeps
-  // rounding errors from shutting one out.
-  tolerated = Limit { grams: F64(tolerance) / 100 * @grams, slack: 0.00005 }
+  // Dry totals are whole ten-thousandths of a gram, so half of one lets in no other blend, and
+  // keeps rounding errors from shutting one out.
+  slack = if @basis is :dry { 0.00005 } else { slack_per_gram * @grams }
+  tolerated = Limit { grams: F64(tolerance) / 100 * @grams, slack }
   cushion = tolerated.cushion()
   _ = @program.at_most([(@cushion_used, 1.0)], cushion)
   for Balance { oxide, target, gap, .. } in copy @balances {
@@ -226,7 +284,7 @@ fn Model.limit_gaps(edit self, materials: [Material], tolerance: Percent) {
     either_way = if is_tighter and closeness.colorants.has(oxide) { margin } else { tolerated }
     _ = @hold([(gap, 1.0)], 0, either_way, cushion)
     if is_tighter and hazards.hazardous_oxides.has(oxide) {
-      @ceilings.push((oxide, @hold(supply(materials, oxide), target, margin, cushion)))
+      @ceilings.push((oxide, @hold(supply(materials, @wholes, oxide), target, margin, cushion)))
     }
   }
 }
@@ -250,10 +308,11 @@ fn Model.hold(edit self, terms: [Term], base: F64, limit: Limit, largest_cushion
 
 // A way to score materials, by which a close blend would score above 0 though none of those tried
 // does. Adding another material that doesn't is no help, which rules out most of a catalog cheaply.
-pub type Obstacle { base_score: F64, oxide_scores: List<(Int, F64)> }
+pub type Obstacle { basis: Basis, base_score: F64, oxide_scores: List<(Int, F64)> }
 
 fn Model.obstacle(self, weights: [F64]) -> Obstacle {
   Obstacle {
+    basis: @basis,
     base_score: @batch.net(weights),
     oxide_scores: @balances.map(balance => (balance.oxide, balance.bounds.net(weights)))
       + @ceilings.map(((oxide, ceiling)) => (oxide, -weights[ceiling])),
@@ -263,19 +322,29 @@ fn Model.obstacle(self, weights: [F64]) -> Obstacle {
 fn Bounds.net(self, weights: [F64]) -> F64 { weights[@low] - weights[@high] }
 
 pub fn Obstacle.rules_out(self, material: Material) -> Bool {
-  total = @base_score + @oxide_scores.sum(((oxide, score)) => score * fraction(material, oxide))
+  counted = whole(material, @basis)
+  if counted == 0 { return true }  // As fired, gum changes no share.
+
+  total = @base_score
+    + @oxide_scores.sum(((oxide, score)) => score * (F64(material.shares[oxide]) / counted))
   total < -1e-7  // A score that may be a rounding error gets the benefit of the doubt.
 }
 
-fn supply(materials: [Material], oxide: Int) -> List<Term> {
-  List.filled_by(materials.size, at => (Int(at), fraction(materials[at], oxide)))
+// How much of the material counts on this basis, in hundredths of a percent.
+fn whole(material: Material, basis: Basis) -> F64 {
+  match basis {
+    :dry => 10_000
+    :fired => F64(material.fired_share())
+  }
 }
 
-fn fraction(material: Material, oxide: Int) -> F64 { F64(material.shares[oxide]) / 10_000 }
+fn supply(materials: [Material], wholes: [F64], oxide: Int) -> List<Term> {
+  List.filled_by(materials.size, at => (Int(at), F64(materials[at].shares[oxide]) / wholes[at]))
+}
 
-// Rounds the program's weights down, and gives each gram that's left to the material that's
-// furthest short. The sum is right whatever the program holds.
-fn weigh_out(program: Program, materials: [Material], batch: Grams) -> Blend {
+// Rounds the proposed weights down, and gives each gram that's left to the material that's furthest
+// short. The sum is right whatever is proposed.
+fn weigh_out(proposed: [F64], materials: [Material], batch: Grams) -> Blend {
   require not materials.is_empty()
   claim result.sum(each => Int(each.grams)) == batch
   claim every each in result { materials.has(each.material) }
@@ -284,12 +353,12 @@ fn weigh_out(program: Program, materials: [Material], batch: Grams) -> Blend {
   for at in 0..materials.size {
     invariant left >= 0 and weights.sum() + left == batch
 
-    grams = program.value(at).to_int_clamped(0, left)
+    grams = proposed[at].to_int_clamped(0, left)
     weights.push(grams)
     left -= grams
   }
 
-  var shortfalls = List.filled_by(weights.size, at => program.value(at) - F64(weights[at]))
+  var shortfalls = List.filled_by(weights.size, at => proposed[at] - F64(weights[at]))
   while left > 0 {
     invariant left >= 0 and weights.sum() + left == batch
 

@@ -6,53 +6,62 @@ fn shelf(codes: [Str]) -> List<Material> { codes.map(code => material(code)) }
 
 // The 40 g of potash from Custer feldspar take 372 g of G200. Silica makes up the weight.
 test "one feldspar stands in for another" {
-  expect fit(leach_4321(), shelf(["g200", "kaolin", "silica", "whiting"]), 1).blend
+  expect fit(leach_4321(), shelf(["g200", "kaolin", "silica", "whiting"]), 1, :dry).blend
     == blend([("g200", 372), ("kaolin", 98), ("silica", 333), ("whiting", 197)])
 }
 
 test "a recipe's own materials are found again among others" {
+  basis = each(Basis.all)
   all = samples.analyses.map(((code, _)) => material(code))
-  expect fit(leach_4321(), all, 1).blend
+  expect fit(leach_4321(), all, 1, basis).blend
     == blend([("custer", 400), ("kaolin", 100), ("silica", 300), ("whiting", 200)])
 }
 
 test "there's no blend without a useful material" {
-  expect fit(leach_4321(), [], 1).blend is none
-  expect fit(leach_4321(), shelf(["cobalt"]), 1).blend is none
+  basis = each(Basis.all)
+  expect fit(leach_4321(), [], 1, basis).blend is none
+  expect fit(leach_4321(), shelf(["cobalt"]), 1, basis).blend is none
 }
 
 test "a batch of one gram goes to one material" {
-  expect fit(blend([("custer", 1)]), shelf(["g200", "silica"]), 1).blend == blend([("g200", 1)])
+  basis = each(Basis.all)
+  expect fit(blend([("custer", 1)]), shelf(["g200", "silica"]), 1, basis).blend
+    == blend([("g200", 1)])
 }
 
 test "a tighter tolerance spreads the gap over more oxides" {
-  found = fit(leach_4321(), shelf(["g200", "kaolin", "silica", "whiting"]), 0.15)
-  expect found.is_close(leach_4321(), 0.15)
+  found = fit(leach_4321(), shelf(["g200", "kaolin", "silica", "whiting"]), 0.15, :dry)
+  expect found.is_close(leach_4321(), 0.15, :dry)
 }
 
 // Wollastonite loses nothing in the kiln, so it gives too much of both oxides unless it's padded.
 test "a batch isn't padded with a colorant to make it close" {
   original = blend([("silica", 390), ("wollastonite", 250), ("whiting", 360)])
   padded = blend([("silica", 180), ("wollastonite", 760), ("cobalt", 60)])
-  expect closeness.compare(original, padded).all(shares => shares.meets(6))
-  found = fit(original, shelf(["cobalt", "silica", "wollastonite"]), 6)
+  expect closeness.compare(original, padded, :dry).all(shares => shares.meets(6))
+  found = fit(original, shelf(["cobalt", "silica", "wollastonite"]), 6, :dry)
   expect found.blend is some(nearest) and nearest.all(each => each.material.code != "cobalt")
 }
 
 test "dolomite isn't used for magnesia in a glaze with no lime, though that would be close" {
   original = blend([("silica", 800), ("alumina", 175), ("talc", 25)])
   by_hand = blend([("silica", 813), ("alumina", 172), ("dolomite", 15)])
-  expect closeness.is_close(original, by_hand, 0.5)
-  found = fit(original, shelf(["alumina", "dolomite", "silica"]), 0.5)
-  expect not found.is_close(original, 0.5) and not found.was_cut_short
+  expect closeness.is_close(original, by_hand, 0.5, :dry)
+  found = fit(original, shelf(["alumina", "dolomite", "silica"]), 0.5, :dry)
+  expect not found.is_close(original, 0.5, :dry) and not found.was_cut_short
 }
 
-fn Fit.is_close(self, original: [Ingredient], tolerance: Percent) -> Bool {
-  @blend is some(found) and closeness.is_close(original, found, tolerance)
+fn Fit.is_close(self, original: [Ingredient], tolerance: Percent, basis: Basis) -> Bool {
+  @blend is some(found) and closeness.is_close(original, found, tolerance, basis)
 }
 
 // Tries every blend of three materials.
-fn has_close_blend(original: [Ingredient], materials: [Material], tolerance: Percent) -> Bool {
+fn has_close_blend(
+  original: [Ingredient],
+  materials: [Material],
+  tolerance: Percent,
+  basis: Basis,
+) -> Bool {
   (batch, barred) = (weight(original), hazards.barred_oxides(original))
   for a in 0..=batch {
     for b in 0..=batch - a {
@@ -60,7 +69,7 @@ fn has_close_blend(original: [Ingredient], materials: [Material], tolerance: Per
       tried = List.filled_by(3, at => Ingredient { material: materials[at], grams: weights[at] })
       is_allowed =
         tried.all(each => each.grams == 0 or hazards.allows(each.material, original, barred))
-      if is_allowed and closeness.is_close(original, tried, tolerance) { return true }
+      if is_allowed and closeness.is_close(original, tried, tolerance, basis) { return true }
     }
   }
 
@@ -68,6 +77,7 @@ fn has_close_blend(original: [Ingredient], materials: [Material], tolerance: Per
 }
 
 test "a small batch is close just when trying every blend finds one" {
+  basis = each(Basis.all)
   var rng = random.new(1), close_count = 0
   for _ in 0..300 {
     materials = samples.random_materials(edit rng, 6, oxides: 3)
@@ -75,9 +85,9 @@ test "a small batch is close just when trying every blend finds one" {
     original = samples.random_blend(edit rng, materials[3..], batch)
     tolerance = Hundredths.units(rng.below(1_500))
 
-    exists = has_close_blend(original, materials[..3], tolerance)
-    found = fit(original, materials[..3], tolerance)
-    expect found.is_close(original, tolerance) == exists and not found.was_cut_short
+    exists = has_close_blend(original, materials[..3], tolerance, basis)
+    found = fit(original, materials[..3], tolerance, basis)
+    expect found.is_close(original, tolerance, basis) == exists and not found.was_cut_short
     if exists { close_count += 1 }
   }
 
@@ -85,15 +95,16 @@ test "a small batch is close just when trying every blend finds one" {
 }
 
 test "a small batch keeps its margins just when trying every blend finds one that does" {
+  basis = each(Basis.all)
   var rng = random.new(6), close_count = 0
   for _ in 0..300 {
     materials = samples.tinted_materials(edit rng, 6, oxides: 3)
     original = samples.random_blend(edit rng, materials[3..], 1 + rng.below(20))
     tolerance = Hundredths.units(rng.below(4_000))
 
-    exists = has_close_blend(original, materials[..3], tolerance)
-    found = fit(original, materials[..3], tolerance)
-    expect found.is_close(original, tolerance) == exists and not found.was_cut_short
+    exists = has_close_blend(original, materials[..3], tolerance, basis)
+    found = fit(original, materials[..3], tolerance, basis)
+    expect found.is_close(original, tolerance, basis) == exists and not found.was_cut_short
     if exists { close_count += 1 }
   }
 
@@ -101,6 +112,7 @@ test "a small batch keeps its margins just when trying every blend finds one tha
 }
 
 test "a blend that's known to exist is found, at any batch size and tolerance" {
+  basis = each(Basis.all)
   batch = each(100, 1_000, 1_000_000)
   tolerance = Hundredths.units(each(0, 5, 100))
   var rng = random.new(2)
@@ -108,35 +120,38 @@ test "a blend that's known to exist is found, at any batch size and tolerance" {
     materials = samples.random_materials(edit rng, 20, oxides: 14)
     original = samples.random_blend(edit rng, materials[..6], batch)
     renamed = materials.reversed().map(each => Material { ..each, code: "other-{each.code}" })
-    expect fit(original, renamed, tolerance).is_close(original, tolerance)
+    expect fit(original, renamed, tolerance, basis).is_close(original, tolerance, basis)
   }
 }
 
 // Each tolerance is the least that some blend of the shelf is known to meet.
 test "a close blend of quite different materials is found" {
+  basis = each(Basis.all)
   batch = each(100, 1_000, 1_000_000)
   var rng = random.new(3)
   for _ in 0..30 {
     materials = samples.random_materials(edit rng, 30, oxides: 8)
     original = samples.random_blend(edit rng, materials[..6], batch)
-    nearest = fit(original, materials[6..20], 100).blend else panic("the materials are useful")
-    gaps = closeness.compare(original, nearest).map(shares => shares.gap())
+    nearest =
+      fit(original, materials[6..20], 100, basis).blend else panic("the materials are useful")
+    gaps = closeness.compare(original, nearest, basis).map(shares => shares.gap())
     tolerance = gaps.max() else panic("there are oxides")
-    expect fit(original, materials[6..], tolerance).is_close(original, tolerance)
+    expect fit(original, materials[6..], tolerance, basis).is_close(original, tolerance, basis)
   }
 }
 
 // With many more materials than oxides, countless blends tie, and few of them are in whole grams.
 test "a search that misses a perfect blend on a rich shelf says so" {
+  basis = each(Basis.all)
   var rng = random.new(2), missed = 0
   for _ in 0..50 {
     materials = samples.random_materials(edit rng, 40, oxides: 14)
     original = samples.random_blend(edit rng, materials[..6], 1_000_000)
     renamed = materials.reversed().map(each => Material { ..each, code: "other-{each.code}" })
-    expect fit(original, renamed, 0.01).is_close(original, 0.01)
+    expect fit(original, renamed, 0.01, basis).is_close(original, 0.01, basis)
 
-    perfect = fit(original, renamed, 0)
-    expect perfect.is_close(original, 0) != perfect.was_cut_short
+    perfect = fit(original, renamed, 0, basis)
+    expect perfect.is_close(original, 0, basis) != perfect.was_cut_short
     if perfect.was_cut_short { missed += 1 }
   }
 
@@ -150,7 +165,7 @@ test "a close blend is found among many materials that are nearly alike" {
     "minspar", "silica", "talc", "wollastonite",
   ])
 
-  expect fit(original, owned, 0.5).is_close(original, 0.5)
+  expect fit(original, owned, 0.5, :dry).is_close(original, 0.5, :dry)
 }
 
 // A lot of one of the real minerals, with up to a twentieth less of each oxide.
@@ -165,16 +180,24 @@ fn draw_lot(edit rng: random.Rng, code: Str) -> Material {
 // lots under other codes, so there's always a close blend.
 test "among lots that are nearly alike, 7 searches in 8 find a close blend, and the rest say so" {
   set_time_limit(120s)
+  basis = each(Basis.all)
   var rng = random.new(5), missed = 0
   for _ in 0..200 {
     lots = List.filled_by(30, number => draw_lot(edit rng, "lot-{number}"))
     original = samples.random_blend(edit rng, lots[..5], batch: [100, 1_000][rng.below(2)])
     renamed = lots.reversed().map(each => Material { ..each, code: "other-{each.code}" })
 
-    found = fit(original, renamed, 0.05)
-    expect found.is_close(original, 0.05) != found.was_cut_short
+    found = fit(original, renamed, 0.05, basis)
+    expect found.is_close(original, 0.05, basis) != found.was_cut_short
     if found.was_cut_short { missed += 1 }
   }
 
   expect missed <= 25
+}
+
+// A batch of fluff is only 11 g short of lime, but that's over half of the 20 g that it leaves.
+test "as fired, a blend that mostly burns off isn't taken for the nearest" {
+  materials = [samples.made_of("fluff", `{"SiO2":2}`), material("wollastonite")]
+  expect fit(blend([("silica", 300), ("whiting", 700)]), materials, 0.5, :fired).blend
+    == blend([("wollastonite", 1_000)])
 }

@@ -129,7 +129,7 @@ pub spec fn is_within(
   require 0 <= oxide < oxide_count
 
   (before, after) = (amount(original, oxide, catalog), amount(substitute, oxide, catalog))
-  closeness.oxide_is_within(oxide, before, after, grams(original), stock.tolerance)
+  closeness.may_change(oxide, before, after, grams(original), stock.tolerance)
 }
 
 pub spec fn grams(lines: [Line]) -> Int { lines.sum(line => Int(line.grams)) }

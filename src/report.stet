@@ -54,7 +54,7 @@ pub fn Report.new(
       untested: true,
       close: reworked.standing is :close,
       ingredients: blend.map(each => Line { material: each.material.code, grams: each.grams }),
-      oxides: oxide_table(closeness.compare(original, blend), tolerance),
+      oxides: oxide_table(closeness.compare(original, blend, :dry), tolerance),
     }),
     purchase: reworked.purchase.map(purchase => PurchaseView {
       material: purchase.material.code,
@@ -99,7 +99,7 @@ fn note(original: [Ingredient], reworked: Rework, tolerance: Percent) -> Text {
 
   var sentences = List<Text>()
   if reworked.substitute is some(blend) {
-    oxides = closeness.compare(original, blend)
+    oxides = closeness.compare(original, blend, :dry)
     sentences.push("This substitute is untested, and {verdict(oxides, tolerance)}.")
     sentences.append(differences(oxides))
   } else {

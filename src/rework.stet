@@ -1,11 +1,11 @@
 // Decides where a recipe stands for one reader, and what they could mix in its place.
-import ./chemistry { Blend, Ingredient, Material, Percent, weight }
+import ./chemistry { Basis, Blend, Ingredient, Material, Percent, weight }
 import ./closeness { every_oxide_is_within }
 import ./fit { Fit, is_mixable, Obstacle }
 import ./hazards
 
 // What a reader owns, in the order of the materials' codes, and how close is close to them.
-pub data Shelf { materials: List<Material>, tolerance: Percent }
+pub data Shelf { materials: List<Material>, tolerance: Percent, basis: Basis }
 
 pub fn Shelf.has_all(self, original: [Ingredient]) -> Bool {
   original.all(each => @materials.has(each.material))
@@ -19,11 +19,11 @@ pub fn Shelf.plus(self, material: Material) -> Shelf {
   }
 
   claim is_permutation(result.materials, @materials + [material])
-  claim result.tolerance == @tolerance
+  claim result.tolerance == @tolerance and result.basis == @basis
 
   var materials = copy @materials
   materials.insert(@materials.count(each => each.code < material.code), material)
-  Shelf { materials, tolerance: @tolerance }
+  Shelf { materials, tolerance: @tolerance, basis: @basis }
 }
 
 pub spec fn is_in_order(materials: [Material]) -> Bool {
@@ -53,8 +53,9 @@ pub fn from_shelf(original: [Ingredient], shelf: Shelf) -> Rework {
   if shelf.has_all(original) { return Rework { standing: :exact } }
 
   Fit { blend, was_cut_short, obstacle, steps } =
-    fit.fit(original, shelf.materials, shelf.tolerance)
-  is_close = blend is some(found) and closeness.is_close(original, found, shelf.tolerance)
+    fit.fit(original, shelf.materials, shelf.tolerance, shelf.basis)
+  is_close =
+    blend is some(found) and closeness.is_close(original, found, shelf.tolerance, shelf.basis)
   Rework {
     standing: if is_close { :close } else { :out_of_reach },
     substitute: blend,
@@ -151,6 +152,7 @@ pub spec fn is_truthful(reworked: Rework, original: [Ingredient], shelf: Shelf) 
         and is_mixable(blend, shelf.materials, original)
         and fit.keeps_gum(blend, shelf.materials, original)
         and (every each in blend { hazards.is_allowed(each.material, original) })
-        and (reworked.standing is :close) == every_oxide_is_within(original, blend, shelf.tolerance)
+        and (reworked.standing is :close)
+          == every_oxide_is_within(original, blend, shelf.tolerance, shelf.basis)
     }
 }

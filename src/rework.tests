@@ -3,7 +3,7 @@ import ./chemistry { Hundredths }
 import ./samples { blend, leach_4321, made_of, material }
 
 fn shelf_of(codes: [Str], tolerance: Percent = 1) -> Shelf {
-  Shelf { materials: codes.map(code => material(code)), tolerance }
+  Shelf { materials: codes.map(code => material(code)), tolerance, basis: :dry }
 }
 
 test "a recipe whose materials are all on the shelf needs no substitute" {
@@ -21,7 +21,8 @@ test "the reader's tolerance decides what's close" {
 
 test "the same chemistry from another material is still a substitute" {
   flint = Material { ..material("silica"), code: "flint" }
-  reworked = from_shelf(blend([("silica", 100)]), Shelf { materials: [flint], tolerance: 0 })
+  reworked =
+    from_shelf(blend([("silica", 100)]), Shelf { materials: [flint], tolerance: 0, basis: :dry })
   expect reworked.standing is :close
 }
 
@@ -65,12 +66,13 @@ test "gum that would spoil a blend doesn't rule out another purchase" {
   (grit, sand) = (made_of("grit", `{"SiO2":90}`), made_of("sand", `{"SiO2":70}`))
   gum = made_of("gum", `{}`)
   original = blend([("silica", 800)]) + [Ingredient { material: gum, grams: 200 }]
-  reworked = with_shopping(original, Shelf { materials: [grit], tolerance: 1 }, [gum, sand])
+  reworked =
+    with_shopping(original, Shelf { materials: [grit], tolerance: 1, basis: :dry }, [gum, sand])
   expect reworked.purchase == Purchase { material: sand, would_be: :close }
 }
 
 test "a purchase is found just when trying each material finds one" {
-  has_margins = each(false, true)
+  (has_margins, basis) = (each(false, true), each(Basis.all))
   var rng = random.new(4), purchases = 0, hopeless = 0
   for _ in 0..300 {
     catalog = if has_margins {
@@ -83,6 +85,7 @@ test "a purchase is found just when trying each material finds one" {
     shelf = Shelf {
       materials: copy catalog[..rng.below(8)],
       tolerance: Hundredths.units(50 + rng.below(400)),
+      basis,
     }
 
     for_sale = catalog[shelf.materials.size..]

@@ -59,7 +59,7 @@ pub fn Studio.new(state: State, stock: Stock) -> Studio {
   all = read_materials(state.materials)
   owned = all.filter(material => stock.materials.has(material.code))
   Studio {
-    shelf: Shelf { materials: owned, tolerance: stock.tolerance },
+    shelf: Shelf { materials: owned, tolerance: stock.tolerance, basis: :dry },
     for_sale: all.filter(material => not stock.materials.has(material.code)),
     catalog: Map.of(all, material => (material.code, material)),
     saved: proof_only(state.materials),
