@@ -27,7 +27,7 @@ pub fn Viewer.id(self) -> Str { @reader.owner }
 // What's on the viewer's shelf. A new member has no row, and an empty shelf.
 pub fn stock(state: State, viewer: Viewer) -> Stock {
   claim match state.shelves.row(viewer.reader.owner) {
-    none => result.materials.is_empty() and result.tolerance == 0.5
+    none => result.materials.is_empty() and result.tolerance == 0.5 and result.basis is :dry
     some(row) => row.read(viewer.reader) is some(saved) and identical(result, saved)
   }
 

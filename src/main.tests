@@ -9,7 +9,7 @@ import server/scenarios {
 }
 import server/two_worlds
 import ./samples
-import ./chemistry { Percent }
+import ./chemistry { Basis, Percent }
 import ./state { Line }
 
 fn with_server(scenario: fn()) {
@@ -84,7 +84,7 @@ test "an impossible makeup is refused" with scenarios {
 test "a potter lists what's on their shelf" with scenarios {
   with_catalog(() => {
     ann = sign_up("ann")
-    expect ann.get("/shelf").body == `{"materials":[],"tolerance":0.50}`
+    expect ann.get("/shelf").body == `{"materials":[],"tolerance":0.50,"basis":"dry"}`
     expect ann.patch("/shelf", `{"materials":["whiting","silica","silica"]}`).status() == 200
     expect ann.patch("/shelf", `{"tolerance":2}`).status() == 200
     expect ann.put("/shelf/kaolin", "").status() == 200
@@ -96,7 +96,67 @@ test "a potter lists what's on their shelf" with scenarios {
     unknown = ann.patch("/shelf", `{"materials":["silica","moon-dust"],"tolerance":9}`)
     expect unknown.status() == 400 and unknown.text_at("field") == "materials[1]"
 
-    expect ann.get("/shelf").body == `{"materials":["kaolin","silica"],"tolerance":2.00}`
+    expect ann.get("/shelf").body
+      == `{"materials":["kaolin","silica"],"tolerance":2.00,"basis":"dry"}`
+  })
+}
+
+fn choose_basis(potter: TestClient, basis: Basis) {
+  expect potter.patch("/shelf", "\{\"basis\":\"{basis.name}\"}").text_at("basis") == basis.name
+}
+
+fn sign_up_on(basis: Basis, name: Str) -> TestClient {
+  potter = sign_up(name)
+  choose_basis(potter, basis)
+  potter
+}
+
+test "the basis outlasts other changes and a crash, and is nobody else's" with scenarios {
+  with_kiln_catalog(() => {
+    bo = sign_up("bo")
+    before = rework_for(bo, base(), shelf_w())
+    ann = sign_up_on(:fired, "ann")
+    stock(ann, ["silica", "gum"])
+    _ = ann.patch("/shelf", `{"tolerance":1}`)
+    _ = ann.put("/shelf/kaolin", "")
+    _ = ann.delete("/shelf/gum")
+
+    kill()
+    start([])
+    expect ann.get("/shelf").body
+      == `{"materials":["kaolin","silica"],"tolerance":1.00,"basis":"fired"}`
+    expect bo.get("/recipes/{before.text_at("original.id")}/rework").body == before.body
+  })
+}
+
+test "any other basis is refused, and changes nothing" with scenarios {
+  with_server(() => {
+    ann = sign_up_on(:fired, "ann")
+    for basis in [
+      `"wet"`,
+      "null",
+      `"Dry"`,
+      `""`,
+      "0",
+      "false",
+      `["dry"]`,
+      `{"dry":null}`,
+      `{"dry":[]}`,
+    ] {
+      expect ann.patch("/shelf", "\{\"tolerance\":2,\"basis\":{basis}}").status() == 400
+    }
+
+    expect ann.get("/shelf").body == `{"materials":[],"tolerance":0.50,"basis":"fired"}`
+  })
+}
+
+test "a basis, a tolerance and materials that are set at the same time are all kept"
+    with scenarios {
+  with_catalog(() => {
+    ann = sign_up("ann")
+    changes = [`{"basis":"fired"}`, `{"tolerance":2}`, `{"materials":["silica"]}`]
+    _ = simulate(only: [], () => tasks.map_index(3, at => ann.patch("/shelf", changes[at])))
+    expect ann.get("/shelf").body == `{"materials":["silica"],"tolerance":2.00,"basis":"fired"}`
   })
 }
 
@@ -298,6 +358,12 @@ fn substitute_grams(shown: Reply) -> Int {
   json.decode<List<Line>>(shown.json_at("substitute.ingredients")).sum(line => Int(line.grams))
 }
 
+// One field of each row of the oxide table, as JSON.
+fn column(shown: Reply, field: Str) -> List<Text> {
+  rows = shown.int_at("substitute.oxides.size")
+  List.filled_by(rows, at => shown.json_at("substitute.oxides.{at}.{field}"))
+}
+
 fn advice(shown: Reply) -> Text {
   if shown.text_at("standing") != "one_purchase" { return shown.text_at("standing") }
   "{shown.text_at("purchase.would_be")} after buying {shown.text_at("purchase.material")}"
@@ -417,13 +483,60 @@ fn base() -> List<(Str, Int)> { [("silica", 500), ("kaolin", 250), ("whiting", 2
 
 fn shelf_w() -> List<Str> { ["silica", "kaolin", "wollastonite"] }
 
+test "wollastonite stands in for whiting as fired, but not dry" with scenarios {
+  with_kiln_catalog(() => {
+    dry = rework_for(sign_up("ann"), base(), shelf_w())
+    expect dry.text_at("basis") == "dry" and advice(dry) == "exact after buying whiting"
+
+    fired = rework_for(sign_up_on(:fired, "bo"), base(), shelf_w())
+    expect fired.text_at("basis") == "fired" and advice(fired) == "close"
+    expect substitute_grams(fired) == 1_000
+    expect fired.text_at("note").contains("is within your tolerance of 0.50 points as fired.")
+    expect column(fired, "oxide") == [`"SiO2"`, `"Al2O3"`, `"CaO"`]
+    expect column(fired, "original") == ["72.14", "11.44", "16.42"]
+  })
+}
+
+test "fired shares are compared exactly" with scenarios {
+  with_kiln_catalog(() => {
+    (ann, shelf) = (sign_up_on(:fired, "ann"), ["wollastonite"])
+    same = rework_for(ann, [("silica", 91), ("whiting", 150)], shelf, tolerance: 0)
+    expect advice(same) == "close"
+    expect same.json_at("substitute.ingredients") == `[{"material":"wollastonite","grams":241}]`
+
+    lines = [("silica", 53), ("whiting", 84)]
+    near = rework_for(ann, lines, shelf, tolerance: 0.98)
+    expect advice(near) == "close" and column(near, "gap") == ["0.98", "0.98"]
+    expect advice(rework_for(ann, lines, shelf, tolerance: 0.97)) == "close after buying silica"
+  })
+}
+
+test "the basis decides the purchase and the feed's order" with scenarios {
+  with_kiln_catalog(() => {
+    ann = sign_up("ann")
+    _ = post(ann, "Base", base())
+    expect advice(rework_for(ann, green(), shelf_w())) == "out_of_reach"
+    _ = post(ann, "Lime", [("whiting", 100)])
+    expect headlines(ann.get("/feed"))
+      == ["Lime: one_purchase", "Base: one_purchase", "Glaze: out_of_reach"]
+
+    choose_basis(ann, :fired)
+    expect headlines(ann.get("/feed"))
+      == ["Base: close", "Lime: one_purchase", "Glaze: one_purchase"]
+    expect advice(rework_for(ann, green(), shelf_w())) == "close after buying chrome"
+    expect advice(rework_for(ann, green(), shelf_w() + ["chrome"])) == "close"
+  })
+}
+
 fn green() -> List<(Str, Int)> {
   [("silica", 500), ("kaolin", 250), ("whiting", 246), ("chrome", 4)]
 }
 
 test "a glaze isn't close without its colorant, whatever the tolerance" with scenarios {
+  basis = each(Basis.all)
   with_kiln_catalog(() => {
-    (supplier, ann, shelf) = (log_in("supplier"), sign_up("ann"), ["silica", "kaolin", "whiting"])
+    (supplier, ann, shelf) =
+      (log_in("supplier"), sign_up_on(basis, "ann"), ["silica", "kaolin", "whiting"])
     for formula in samples.colorants {
       _ = enter(supplier, "chrome", "\{\"{formula}\":100}")
       expect advice(rework_for(ann, green(), shelf)) == "exact after buying chrome"
@@ -443,8 +556,9 @@ test "a glaze isn't close without its colorant, whatever the tolerance" with sce
 }
 
 test "a colorant may be just at its margin, up or down" with scenarios {
+  basis = each(Basis.all)
   with_kiln_catalog(() => {
-    (supplier, ann) = (log_in("supplier"), sign_up("ann"))
+    (supplier, ann) = (log_in("supplier"), sign_up_on(basis, "ann"))
     cases: List<(Int, Percent, Percent, Bool)> = [
       (20, 2.2, 0.5, true),
       (20, 1.8, 0.5, true),
@@ -480,22 +594,35 @@ test "a close substitute may have less lead, but not more than the margin allows
   })
 }
 
+test "lead is let in by its share of the dry batch, even as fired" with scenarios {
+  with_kiln_catalog(() => {
+    lines = [("silica", 491), ("whiting", 500), ("lead-glass", 9)]
+    shown = rework_for(sign_up_on(:fired, "ann"), lines, ["silica", "whiting", "litharge"])
+    expect column(shown, "original").last() == "0.58"
+    expect advice(shown) == "exact after buying lead-glass" and not mixes(shown, "litharge")
+  })
+}
+
 test "a substitute has just the gum that was posted, or none if the reader has none"
     with scenarios {
+  basis = each(Basis.all)
   with_kiln_catalog(() => {
-    (ann, lines) = (sign_up("ann"), base() + [("gum", 10)])
+    (ann, lines) = (sign_up_on(basis, "ann"), base() + [("gum", 10)])
     shown = rework_for(ann, lines, shelf_w() + ["gum"])
     expect shown.json_at("substitute.ingredients.0") == `{"material":"gum","grams":10}`
-    expect substitute_grams(shown) == 1_010 and advice(shown) == "exact after buying whiting"
+    expect substitute_grams(shown) == 1_010
+    expect advice(shown) == if basis is :fired { "close" } else { "exact after buying whiting" }
 
     without = rework_for(ann, lines, shelf_w())
     expect substitute_grams(without) == 1_010 and not mixes(without, "gum")
+    expect (advice(without) == "close") == (basis is :fired)
   })
 }
 
 test "gum alone is no substitute, and has none" with scenarios {
+  basis = each(Basis.all)
   with_kiln_catalog(() => {
-    ann = sign_up("ann")
+    ann = sign_up_on(basis, "ann")
     bare = rework_for(ann, base() + [("gum", 10)], ["gum"])
     expect advice(bare) == "out_of_reach" and bare.json_at("substitute") == "null"
 
@@ -824,6 +951,7 @@ test "nobody else can tell what's on Ann's shelf, or her tolerance" with scenari
     ("PUT", "/shelf/whiting", ""),
     ("DELETE", "/shelf/silica", ""),
     ("PATCH", "/shelf", `{"tolerance":50}`),
+    ("PATCH", "/shelf", `{"basis":"fired"}`),
   )
 
   two_worlds.run(with_server, worlds => {
@@ -871,13 +999,15 @@ test "no route that reads or edits a shelf lets its materials or tolerance reach
     for (method, pattern) in served_routes() {
       if method != "GET" and not pattern.starts_with("/shelf") { continue }
       for path in fill_in_path(pattern, [id, "g200", "moon-dust"]) {
-        _ = ann.patch("/shelf", `{"materials":["g200"],"tolerance":73.09}`)
+        _ = ann.patch("/shelf", `{"materials":["g200"],"tolerance":73.09,"basis":"fired"}`)
         _ = ann.call(method, path, if method == "GET" { "" } else { `{"materials":["moon-dust"]}` })
       }
     }
 
     wait(1m)
-    for secret in ["g200", "moon-dust", "73.09"] { expect since.places_reached(secret) == [] }
+    for secret in ["g200", "moon-dust", "73.09", "fired"] {
+      expect since.places_reached(secret) == []
+    }
 
     // What staff do to the catalog is no secret.
     _ = enter(log_in("supplier"), "g200", `{"SiO2":66}`)

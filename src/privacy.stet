@@ -23,7 +23,8 @@ fn outcome_of(state: State, viewer: Viewer, get: Get) -> Outcome {
   }
 }
 
-// Setting, changing or removing someone else's materials or tolerance changes no reply or refusal.
+// Setting, changing or removing someone else's materials, tolerance or basis changes no reply or
+// refusal.
 pub fn other_shelf_changes_no_reply(
   edit state: State,
   viewer: Viewer,

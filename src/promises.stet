@@ -1,7 +1,7 @@
 // What a reader is promised of a report, stated only in terms of what's saved and what's sent.
 // None of this shares any arithmetic with the code that makes a report.
 import ./chemistry { oxide_count, share_in }
-import ./closeness
+import ./closeness { may_change }
 import ./hazards { is_hazardous }
 import ./report { Report }
 import ./state { Catalog, Line, Recipe, State, Stock }
@@ -23,6 +23,7 @@ pub spec fn are_kept(
   owns_everything = every line in recipe.lines { stock.materials.has(line.material) }
 
   report.original.shows(id, recipe)
+    and report.basis == stock.basis
     and (report.standing is :exact) == owns_everything
     and (report.standing is :one_purchase) == (report.purchase is not none)
     and adds_no_hazard(report, recipe.lines, catalog)
@@ -129,10 +130,23 @@ pub spec fn is_within(
   require 0 <= oxide < oxide_count
 
   (before, after) = (amount(original, oxide, catalog), amount(substitute, oxide, catalog))
-  closeness.may_change(oxide, before, after, grams(original), stock.tolerance)
+  match stock.basis {
+    :dry => may_change(oxide, before, after, grams(original), stock.tolerance)
+
+    // Each amount is over its own blend's fired weight, so this brings them to one denominator.
+    :fired => {
+      (was, now) = (fired(original, catalog), fired(substitute, catalog))
+      may_change(oxide, before * (10_000 * now), after * (10_000 * was), was * now, stock.tolerance)
+    }
+  }
 }
 
 pub spec fn grams(lines: [Line]) -> Int { lines.sum(line => Int(line.grams)) }
+
+// How much all of the lines' oxides weigh, in ten-thousandths of a gram.
+pub spec fn fired(lines: [Line], catalog: Catalog) -> Int {
+  range_list(0, oxide_count).sum(oxide => amount(lines, oxide, catalog))
+}
 
 // How much of an oxide the lines supply, in ten-thousandths of a gram.
 pub spec fn amount(lines: [Line], oxide: Int, catalog: Catalog) -> Int {

@@ -1,5 +1,5 @@
 import tasks
-import ./chemistry { Makeup }
+import ./chemistry { Basis, Makeup }
 import ./samples
 import ./state { Analysis, Line, Recipe, Stock }
 
@@ -38,10 +38,16 @@ test "however a feed is cut into pages, it's every recipe reworked and then sort
   drafts: [[(Sample, Part); 3]; 8],
   owned: [Sample; 7],
   limit: Limit,
+  basis: Basis,
 ) {
   max_steps = each(0, 30_000, 1_000_000_000)
   state = board(drafts)
-  mine = Studio(state, Stock { materials: Set.of(owned.map(sample => code(sample))), tolerance: 2 })
+  mine = Studio(state, Stock {
+    materials: Set.of(owned.map(sample => code(sample))),
+    tolerance: 2,
+    basis,
+  })
+
   ids = state.recipes.all().reversed().keys()
 
   expected = state.recipes.all().reversed().map(row => {
@@ -63,14 +69,15 @@ test "however a feed is cut into pages, it's every recipe reworked and then sort
 test "a purchase does what was promised once it's on the saved shelf" (
   drafts: [[(Sample, Part); 3]; 8],
   owned: [Sample; 5],
+  basis: Basis,
 ) {
   state = board(drafts)
   codes = owned.map(sample => code(sample))
-  mine = Studio(state, Stock { materials: Set.of(codes) })
+  mine = Studio(state, Stock { materials: Set.of(codes), basis })
   for recipe in state.recipes.all().values() {
     original = mine.ingredients(recipe)
     purchase = rework.with_shopping(original, mine.shelf, mine.for_sale).purchase else continue
-    richer = Studio(state, Stock { materials: Set.of(codes + [purchase.material.code]) })
+    richer = Studio(state, Stock { materials: Set.of(codes + [purchase.material.code]), basis })
     expect rework.from_shelf(original, richer.shelf).standing == purchase.would_be
   }
 }
@@ -95,9 +102,10 @@ fn crowded_board(used: Size) -> State {
 
 // Reads a page that's allowed a hundredth of the usual work, and fails if it takes much more. A
 // test's CPU time is a count of calls and loop passes, so it's the same on every machine.
-fn timed_page(used: Size, owned: Size, standing: Standing) -> Page {
+fn timed_page(used: Size, owned: Size, standing: Standing, basis: Basis) -> Page {
   state = crowded_board(used)
-  mine = Studio(state, Stock { materials: Set.of(List.filled_by(owned, at => numbered(at))) })
+  mine =
+    Studio(state, Stock { materials: Set.of(List.filled_by(owned, at => numbered(at))), basis })
   ids = state.recipes.all().reversed().keys()
   tasks.isolated(limits: tasks.Limits { cpu: :total(200ms) }, () => {
     page(state, mine, ids, Cursor { standing, id: ids[0] }, limit: 20, max_steps: 3_000_000)
@@ -105,11 +113,11 @@ fn timed_page(used: Size, owned: Size, standing: Standing) -> Page {
 }
 
 test "a page ends on time though nothing on a large shelf suits the recipes" {
-  expect timed_page(used: 50, owned: 950, standing: :close).next is not none
+  expect timed_page(used: 50, owned: 950, standing: :close, basis: each(Basis.all)).next is not none
 }
 
 test "a page ends on time in every pass, whatever the sizes of the recipes and the shelf" {
   set_time_limit(120s)
-  timed = timed_page(each(1, 50), each(0, 30, 950, 999, 1_000), each(Standing.all))
+  timed = timed_page(each(1, 50), each(0, 30, 950, 999, 1_000), each(Standing.all), each(Basis.all))
   expect timed.entries.size <= 20
 }

@@ -1,15 +1,16 @@
 // What a reader is shown of a reworked recipe: the original, the substitute beside it, and a note
 // of how close the chemistry comes.
 import json { Json }
-import ./chemistry { Hundredths, Ingredient, Percent }
+import ./chemistry { Basis, Hundredths, Ingredient, Percent }
 import ./closeness { Shares }
 import ./recipes { RecipeView }
-import ./rework { Rework, Standing }
+import ./rework { Rework, Shelf, Standing }
 import ./state { Line }
 
 // A substitute is only sent inside one of these, which can't be made without the original.
 pub type Report {
   pub readonly standing: Standing,
+  pub readonly basis: Basis,
   note: Text,
   pub readonly original: RecipeView,
   pub readonly substitute: Substitute?,
@@ -27,7 +28,7 @@ pub data Substitute {
   oxides: List<Comparison>,
 }
 
-// One oxide's percentage of each batch.
+// One oxide's percentage of each blend, on the reader's basis.
 pub data Comparison {
   oxide: Text,
   original: Hundredths,
@@ -42,19 +43,20 @@ pub fn Report.new(
   take posted: RecipeView,
   original: [Ingredient],
   reworked: Rework,
-  tolerance: Percent,
+  shelf: Shelf,
 ) -> Report {
   claim result.shows(reworked) and result.original == old posted
 
   Report {
     standing: reworked.standing,
-    note: note(original, reworked, tolerance),
+    basis: shelf.basis,
+    note: note(original, reworked, shelf),
     original: posted,
     substitute: reworked.substitute.map(blend => Substitute {
       untested: true,
       close: reworked.standing is :close,
       ingredients: blend.map(each => Line { material: each.material.code, grams: each.grams }),
-      oxides: oxide_table(closeness.compare(original, blend, :dry), tolerance),
+      oxides: oxide_table(closeness.compare(original, blend, shelf.basis), shelf.tolerance),
     }),
     purchase: reworked.purchase.map(purchase => PurchaseView {
       material: purchase.material.code,
@@ -92,15 +94,16 @@ fn oxide_table(oxides: [Shares], tolerance: Percent) -> List<Comparison> {
   })
 }
 
-fn note(original: [Ingredient], reworked: Rework, tolerance: Percent) -> Text {
+fn note(original: [Ingredient], reworked: Rework, shelf: Shelf) -> Text {
   if reworked.standing is :exact {
     return "You have every material, so you can mix it as posted."
   }
 
   var sentences = List<Text>()
   if reworked.substitute is some(blend) {
-    oxides = closeness.compare(original, blend, :dry)
-    sentences.push("This substitute is untested, and {verdict(oxides, tolerance)}.")
+    oxides = closeness.compare(original, blend, shelf.basis)
+    as_fired = if shelf.basis is :fired { " as fired" } else { "" }
+    sentences.push("This substitute is untested, and {verdict(oxides, shelf.tolerance)}{as_fired}.")
     sentences.append(differences(oxides))
   } else {
     sentences.push("Nothing on your shelf suits this recipe.")

@@ -8,6 +8,7 @@ import ./studio { Studio }
 
 data Sent is Json {
   standing: Text,
+  basis: Text,
   note: Text,
   original: RecipeView,
   substitute: Substitute?,
@@ -38,50 +39,59 @@ fn send(makeups: Makeups, stock: Stock, lines: [Line]) -> Sent {
   json.decode<Sent>(json.encode(mine.report("1", recipe, reworked)))
 }
 
-// How much of an oxide each batch has, in grams times hundredths of a percent.
-data Amounts { formula: Text, before: Int, after: Int }
+// An oxide's share of each blend. Divided by `scale`, they're in hundredths of a percent.
+data Amounts { formula: Text, before: i128, after: i128, scale: i128 }
 
-fn Amounts.distance(self) -> Int { (@after - @before).abs() }
+fn Amounts.distance(self) -> i128 { (@after - @before).abs() }
 
 fn Amounts.direction(self) -> Str {
   if @after > @before { "high" } else { "low" }
 }
 
-fn Amounts.is_past_margin(self, batch: Int) -> Bool {
+fn Amounts.is_past_margin(self) -> Bool {
   applies =
     samples.colorants.has(@formula) or (samples.hazardous.has(@formula) and @after > @before)
-  applies and @distance() > max(@before / 10, 6 * batch)
+  applies and @distance() > max(@before / 10, 6 * @scale)
 }
 
 fn amount(makeups: Makeups, lines: [Line], formula: Str) -> Int {
   lines.sum(line => line.grams * (makeups[line.material].get(formula)?.units else 0))
 }
 
-fn expect_table(shown: [Comparison], amounts: [Amounts], batch: Int, tolerance: Percent) {
+// What the shares are shares of, in the units of `amount`.
+fn whole(makeups: Makeups, lines: [Line], basis: Basis) -> i128 {
+  match basis {
+    :dry => 10_000 * lines.sum(line => Int(line.grams))
+    :fired => formulas.sum(formula => amount(makeups, lines, formula))
+  }
+}
+
+fn expect_table(shown: [Comparison], amounts: [Amounts], tolerance: Percent) {
   expect shown.map(row => row.oxide) == amounts.map(each => each.formula)
   for at, row in shown {
     // A percentage is the nearest hundredth, and a gap is rounded up.
-    expect -batch < 2 * (row.original.units * batch - amounts[at].before) <= batch
-    expect -batch < 2 * (row.substitute.units * batch - amounts[at].after) <= batch
-    expect 0 <= row.gap.units * batch - amounts[at].distance() < batch
-    expect row.within == (row.gap <= tolerance and not amounts[at].is_past_margin(batch))
+    Amounts { before, after, scale, .. } = amounts[at]
+    expect -scale < 2 * (row.original.units * scale - before) <= scale
+    expect -scale < 2 * (row.substitute.units * scale - after) <= scale
+    expect 0 <= row.gap.units * scale - amounts[at].distance() < scale
+    expect row.within == (row.gap <= tolerance and not amounts[at].is_past_margin())
   }
 }
 
 // Returns the sentences that are due about the oxides. Of those that tie for furthest, the note may
 // name any.
-fn chemistry_in_words(amounts: [Amounts], batch: Int, note: Str) -> Text {
+fn chemistry_in_words(amounts: [Amounts], note: Str) -> Text {
   most = amounts.map(each => each.distance()).max() else return ""
   if most == 0 { return " Its oxide totals are the same." }
 
-  points = Hundredths.units((most + batch - 1) / batch)
+  points = Hundredths.units(Int((most - 1) / amounts[0].scale) + 1)
   choices = amounts.filter(each => each.distance() == most).map(each => {
     " The furthest oxide is {each.formula}, {points} points {each.direction()}."
   })
 
   var words = choices.first_where(choice => note.contains(choice)) else choices[0]
   for each in amounts {
-    if each.is_past_margin(batch) {
+    if each.is_past_margin() {
       words.add(" {each.formula} is {each.direction()} by more than its margin.")
     }
   }
@@ -115,6 +125,7 @@ fn checked_note(makeups: Makeups, stock: Stock, lines: [Line]) -> Text {
   sent = send(makeups, stock, lines)
   batch = lines.sum(line => Int(line.grams))
   expect sent.original.ingredients == lines and sent.original.batch_grams == batch
+  expect sent.basis == stock.basis.name
 
   var note: Text = "Nothing on your shelf suits this recipe."
   if lines.all(line => stock.materials.has(line.material)) {
@@ -129,14 +140,17 @@ fn checked_note(makeups: Makeups, stock: Stock, lines: [Line]) -> Text {
       expect shown.ingredients.has(line) == stock.materials.has(line.material)
     }
 
+    was = whole(makeups, lines, stock.basis)
+    now = whole(makeups, shown.ingredients, stock.basis)
     amounts = formulas
       .map(formula => Amounts {
         formula,
-        before: amount(makeups, lines, formula),
-        after: amount(makeups, shown.ingredients, formula),
+        before: 10_000 * now * amount(makeups, lines, formula),
+        after: 10_000 * was * amount(makeups, shown.ingredients, formula),
+        scale: was * now,
       })
       .filter(each => each.before + each.after > 0)
-    expect_table(shown.oxides, amounts, batch, stock.tolerance)
+    expect_table(shown.oxides, amounts, stock.tolerance)
 
     is_close = shown.oxides.all(row => row.within)
     expect shown.close == is_close and (sent.standing == "close") == is_close
@@ -146,8 +160,9 @@ fn checked_note(makeups: Makeups, stock: Stock, lines: [Line]) -> Text {
       judged = "isn't close"
     }
 
-    note =
-      "This substitute is untested, and {judged}.{chemistry_in_words(amounts, batch, sent.note)}"
+    if stock.basis is :fired { judged.add(" as fired") }
+
+    note = "This substitute is untested, and {judged}.{chemistry_in_words(amounts, sent.note)}"
   } else {
     expect not stock.materials.any(
       code => suits(makeups, lines, code) and not is_gum(makeups[code])
@@ -184,7 +199,7 @@ fn draw_makeup(edit rng: random.Rng, oxides: [Text]) -> Makeup {
   makeup
 }
 
-fn check_drawn_case(edit rng: random.Rng) -> Text {
+fn check_drawn_case(edit rng: random.Rng, basis: Basis) -> Text {
   var oxides = copy formulas, makeups = Makeups()
   rng.shuffle(edit oxides)
   for number in 0..7 { makeups["m{number}"] = draw_makeup(edit rng, oxides[..4]) }
@@ -199,17 +214,18 @@ fn check_drawn_case(edit rng: random.Rng) -> Text {
 
   rng.shuffle(edit codes)
   tolerance = Hundredths.units([0, 1, 50, 500, 10_000][rng.below(5)])
-  checked_note(makeups, Stock { materials: Set.of(codes[..rng.below(9)]), tolerance }, lines)
+  checked_note(makeups, Stock { materials: Set.of(codes[..rng.below(9)]), tolerance, basis }, lines)
 }
 
 test "a report's table and note follow from its weights" (seed: u64) {
   var rng = random.new(seed)
-  _ = check_drawn_case(edit rng)
+  _ = check_drawn_case(edit rng, each(Basis.all))
 }
 
 test "the drawn reports have every kind of sentence" {
+  basis = each(Basis.all)
   var rng = random.new(1)
-  notes = List.filled_by(500, _ => check_drawn_case(edit rng))
+  notes = List.filled_by(500, _ => check_drawn_case(edit rng, basis))
   for words in [
     "every material",
     "Nothing on your shelf",

@@ -1,11 +1,11 @@
-// The routes for each potter's shelf and tolerance.
+// The routes for each potter's shelf, tolerance and basis.
 import error
 import json { Json }
 import server/http { Request, Response, SignedIn }
 import server/private_rows { Private }
 import server/verbs { Verbs }
 import ./access { Viewer }
-import ./chemistry { Code, Percent }
+import ./chemistry { Basis, Code, Percent }
 import ./materials
 import ./state { database, State, Stock }
 
@@ -16,10 +16,14 @@ pub fn add_routes(edit router: http.Router<Text>) {
   router.write("DELETE /shelf/:code", remove)
 }
 
-pub data ShelfView is Json { materials: List<Text>, tolerance: Percent }
+pub data ShelfView is Json { materials: List<Text>, tolerance: Percent, basis: Basis }
 
 fn view(stock: Stock) -> ShelfView {
-  ShelfView { materials: stock.materials.keys().sorted(), tolerance: stock.tolerance }
+  ShelfView {
+    materials: stock.materials.keys().sorted(),
+    tolerance: stock.tolerance,
+    basis: stock.basis,
+  }
 }
 
 fn show(caller: SignedIn<Text>, request: Request) -> ShelfView {
@@ -28,12 +32,13 @@ fn show(caller: SignedIn<Text>, request: Request) -> ShelfView {
 
 pub fn own_shelf(state: State, viewer: Viewer) -> ShelfView { view(access.stock(state, viewer)) }
 
-data Changes { materials: List<Code>?, tolerance: Percent? }
+data Changes { materials: List<Code>?, tolerance: Percent?, basis: Basis? }
 Changes is Json { null_is_none = false }
 
 fn change(caller: SignedIn<Text>, request: Request, changes: Changes) -> Response {
   edit_stock(caller, request, (state, stock) => {
     if changes.tolerance is some(tolerance) { stock.tolerance = tolerance }
+    if changes.basis is some(basis) { stock.basis = basis }
     if changes.materials is some(codes) {
       stock.materials = Set()
       for at, code in codes {

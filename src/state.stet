@@ -3,7 +3,7 @@ import json { Json }
 import server/private_rows { Private }
 import server/saved_state { Tx }
 import server/store
-import ./chemistry { Code, Grams, Makeup, Percent }
+import ./chemistry { Basis, Code, Grams, Makeup, Percent }
 
 pub const staff_role = 1
 pub const admin_role = 2
@@ -17,8 +17,9 @@ pub type Name = Text
 
 pub data Analysis { name: Name, oxides: Makeup }
 
-// The codes of the materials on a shelf, and its owner's tolerance in percentage points.
-pub data Stock { materials: Set<Text> = Set(), tolerance: Percent = 0.5 }
+// The codes of the materials on a shelf, its owner's tolerance in percentage points, and what
+// those are points of.
+pub data Stock { materials: Set<Text> = Set(), tolerance: Percent = 0.5, basis: Basis = :dry }
 
 pub type Notes = Text where it.size <= 4_000
 

@@ -1,6 +1,8 @@
 // These tests break each rule in `State.rules` on purpose. The routes never do, so nothing else
 // would notice if a rule were weakened or removed.
 
+import bytes
+
 fn sample_state() -> State {
   var state = State {}
   add_material(edit state, "silica")
@@ -116,4 +118,14 @@ test "a removed member takes all of their recipes and follows, and leaves the re
   state.remove_member(edit tx, "ann")
   expect state.recipes.all().keys() == ["by an", "by anna", "by cy"]
   expect state.follows.all().keys() == [("an", "bo"), ("anna", "bo"), ("cy", "bo")]
+}
+
+data OldStock { materials: Set<Text>, tolerance: Percent }
+data OldRow is bytes.Bytes { stock: OldStock }
+data NewRow is bytes.Bytes { stock: Stock }
+
+test "a shelf that was saved without a basis is dry" {
+  saved = bytes.encode(OldRow { stock: OldStock { materials: Set.of(["silica"]), tolerance: 2 } })
+  expect bytes.try_decode<NewRow>(saved)?.stock
+    == Stock { materials: Set.of(["silica"]), tolerance: 2, basis: :dry }
 }

@@ -17,7 +17,8 @@ pub type Studio {
   pub readonly saved: ProofOnly<Catalog>,
   pub readonly stock: ProofOnly<Stock>,
 }
-  claim @shelf.tolerance == @stock.tolerance and rework.is_in_order(@shelf.materials)
+  claim @shelf.tolerance == @stock.tolerance and @shelf.basis == @stock.basis
+  claim rework.is_in_order(@shelf.materials)
   claim every material in @shelf.materials {
     is_as_saved(material, @saved) and @stock.materials.has(material.code)
   }
@@ -59,7 +60,7 @@ pub fn Studio.new(state: State, stock: Stock) -> Studio {
   all = read_materials(state.materials)
   owned = all.filter(material => stock.materials.has(material.code))
   Studio {
-    shelf: Shelf { materials: owned, tolerance: stock.tolerance, basis: :dry },
+    shelf: Shelf { materials: owned, tolerance: stock.tolerance, basis: stock.basis },
     for_sale: all.filter(material => not stock.materials.has(material.code)),
     catalog: Map.of(all, material => (material.code, material)),
     saved: proof_only(state.materials),
@@ -99,7 +100,7 @@ pub fn Studio.report(self, id: Str, recipe: Recipe, reworked: Rework) -> Report 
   claim promises.are_kept(result, id, recipe, @stock, @saved)
 
   original = @ingredients(recipe)
-  made = Report(recipes.view(id, recipe), original, reworked, @shelf.tolerance)
+  made = Report(recipes.view(id, recipe), original, reworked, @shelf)
   prove (every each in original { @shelf.materials.has(each.material) })
     == (every line in recipe.lines { @stock.materials.has(line.material) })
   proof same_totals(original, recipe.lines, @saved)
