@@ -99,6 +99,11 @@ pub fn fired_weight(blend: [Ingredient]) -> Int {
   blend.sum(ingredient => ingredient.grams * ingredient.material.fired_share())
 }
 
+// How much of the dry batch burns off, to the nearest hundredth of a percent.
+pub fn loss(blend: [Ingredient]) -> Hundredths {
+  Hundredths.units(10_000 * weight(blend) - fired_weight(blend)).div(weight(blend), :half_up)
+}
+
 // What an oxide's share is a share of: the dry batch, or what's left of it after the kiln.
 pub type Basis = dry | fired
 

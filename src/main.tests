@@ -494,6 +494,7 @@ test "wollastonite stands in for whiting as fired, but not dry" with scenarios {
     expect fired.text_at("note").contains("is within your tolerance of 0.50 points as fired.")
     expect column(fired, "oxide") == [`"SiO2"`, `"Al2O3"`, `"CaO"`]
     expect column(fired, "original") == ["72.14", "11.44", "16.42"]
+    for shown in [dry, fired] { expect shown.json_at("substitute.loss.original") == "14.75" }
   })
 }
 
@@ -503,6 +504,7 @@ test "fired shares are compared exactly" with scenarios {
     same = rework_for(ann, [("silica", 91), ("whiting", 150)], shelf, tolerance: 0)
     expect advice(same) == "close"
     expect same.json_at("substitute.ingredients") == `[{"material":"wollastonite","grams":241}]`
+    expect same.json_at("substitute.loss") == `{"original":27.39,"substitute":0.00}`
 
     lines = [("silica", 53), ("whiting", 84)]
     near = rework_for(ann, lines, shelf, tolerance: 0.98)

@@ -26,7 +26,11 @@ pub data Substitute {
   close: Bool,
   ingredients: List<Line>,
   oxides: List<Comparison>,
+  loss: Loss,
 }
+
+// The percentage of each dry batch that burns off.
+pub data Loss { original: Hundredths, substitute: Hundredths }
 
 // One oxide's percentage of each blend, on the reader's basis.
 pub data Comparison {
@@ -57,6 +61,7 @@ pub fn Report.new(
       close: reworked.standing is :close,
       ingredients: blend.map(each => Line { material: each.material.code, grams: each.grams }),
       oxides: oxide_table(closeness.compare(original, blend, shelf.basis), shelf.tolerance),
+      loss: Loss { original: chemistry.loss(original), substitute: chemistry.loss(blend) },
     }),
     purchase: reworked.purchase.map(purchase => PurchaseView {
       material: purchase.material.code,

@@ -78,6 +78,11 @@ fn expect_table(shown: [Comparison], amounts: [Amounts], tolerance: Percent) {
   }
 }
 
+fn expect_loss(shown: Hundredths, makeups: Makeups, lines: [Line]) {
+  (dry, fired) = (whole(makeups, lines, :dry), whole(makeups, lines, :fired))
+  expect -dry < 2 * (shown.units * dry - 10_000 * (dry - fired)) <= dry
+}
+
 // Returns the sentences that are due about the oxides. Of those that tie for furthest, the note may
 // name any.
 fn chemistry_in_words(amounts: [Amounts], note: Str) -> Text {
@@ -151,6 +156,8 @@ fn checked_note(makeups: Makeups, stock: Stock, lines: [Line]) -> Text {
       })
       .filter(each => each.before + each.after > 0)
     expect_table(shown.oxides, amounts, stock.tolerance)
+    expect_loss(shown.loss.original, makeups, lines)
+    expect_loss(shown.loss.substitute, makeups, shown.ingredients)
 
     is_close = shown.oxides.all(row => row.within)
     expect shown.close == is_close and (sent.standing == "close") == is_close
