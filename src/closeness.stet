@@ -7,7 +7,7 @@ import ./hazards
 // Iron and titanium are left out, since clays carry them.
 const colorant_formulas: List<Text> = ["CoO", "Cr2O3", "CuO", "Cu2O", "MnO", "MnO2", "NiO", "V2O5"]
 
-pub const colorants: List<Int> =
+const colorants: List<Int> =
   colorant_formulas.map(formula => formulas.find(formula) else panic("it's a known oxide"))
 
 // An oxide's margin is a tenth of its share in the original, or 0.06 points if that's more.
@@ -16,7 +16,7 @@ pub const least_margin: Percent = 0.06
 
 pub type Direction = high | low
 
-fn has_margin(oxide: Int, direction: Direction) -> Bool {
+pub fn has_margin(oxide: Int, direction: Direction) -> Bool {
   colorants.has(oxide) or (direction is :high and hazards.hazardous_oxides.has(oxide))
 }
 

@@ -129,6 +129,11 @@ fn search(
     blend = weigh_out(weights, materials, grams)
     if closeness.is_close(original, blend, tolerance, model.basis) { return Fit { blend, steps } }
     for half in model.branches(program, weights) { waiting.push_back(half) }
+
+    // As fired, each half's constraint adds up a row for every material in the blend.
+    if model.basis is :fired {
+      steps += 2 * blend.size * (materials.size + model.balances.size)
+    }
   }
 
   Fit { was_cut_short: has_stalled or not waiting.is_empty(), steps }
@@ -269,24 +274,33 @@ fn Model.limit_gaps(edit self, materials: [Material], tolerance: Percent) {
   // keeps rounding errors from shutting one out.
   slack = if @basis is :dry { 0.00005 } else { slack_per_gram * @grams }
   tolerated = Limit { grams: F64(tolerance) / 100 * @grams, slack }
-  cushion = tolerated.cushion()
-  _ = @program.at_most([(@cushion_used, 1.0)], cushion)
-  for Balance { oxide, target, gap, .. } in copy @balances {
-    margin = Limit {
-      grams: max(
-        target / F64(closeness.margin_divisor),
-        F64(closeness.least_margin) / 100 * @grams,
-      ),
-      slack: slack_per_gram * @grams,
+
+  // Margins pull hard against each other, and would use up a cushion at its usual price.
+  has_margins = @balances.any(balance => @margin(balance, tolerated) is not none)
+  all_used = tolerated.cushion() * (if has_margins { 100.0 } else { 1.0 })
+  _ = @program.at_most([(@cushion_used, 1.0)], all_used)
+
+  for balance in copy @balances {
+    var either_way = tolerated
+    if @margin(balance, tolerated) is some(margin) {
+      if closeness.has_margin(balance.oxide, :low) {
+        either_way = margin
+      } else {
+        supplied = supply(materials, @wholes, balance.oxide)
+        @ceilings.push((balance.oxide, @hold(supplied, balance.target, margin, all_used)))
+      }
     }
 
-    is_tighter = margin.grams < tolerated.grams
-    either_way = if is_tighter and closeness.colorants.has(oxide) { margin } else { tolerated }
-    _ = @hold([(gap, 1.0)], 0, either_way, cushion)
-    if is_tighter and hazards.hazardous_oxides.has(oxide) {
-      @ceilings.push((oxide, @hold(supply(materials, @wholes, oxide), target, margin, cushion)))
-    }
+    _ = @hold([(balance.gap, 1.0)], 0, either_way, all_used)
   }
+}
+
+// Returns the oxide's margin, if it has one that's tighter than the tolerance.
+fn Model.margin(self, balance: Balance, tolerated: Limit) -> Limit? {
+  least = F64(closeness.least_margin) / 100 * @grams
+  grams = max(balance.target / F64(closeness.margin_divisor), least)
+  if grams >= tolerated.grams or not closeness.has_margin(balance.oxide, :high) { return none }
+  Limit { grams, slack: slack_per_gram * @grams }
 }
 
 // Rounding errors grow with the batch. This covers them, and very seldom lets in another blend.
@@ -299,10 +313,10 @@ type Limit { grams: F64, slack: F64 }
 fn Limit.cushion(self) -> F64 { min(@grams / 2, cushion_grams) }
 
 // Keeps the terms from passing `base` by more than the limit, and returns the constraint's number.
-// Its cushion is all used when `cushion_used` reaches `largest_cushion`.
-fn Model.hold(edit self, terms: [Term], base: F64, limit: Limit, largest_cushion: F64) -> Int {
+// Its cushion is gone when `cushion_used` reaches `all_used`.
+fn Model.hold(edit self, terms: [Term], base: F64, limit: Limit, all_used: F64) -> Int {
   cushion = limit.cushion()
-  rate = if cushion < largest_cushion { cushion / largest_cushion } else { 1.0 }
+  rate = if cushion < all_used { cushion / all_used } else { 1.0 }
   @program.at_most(terms + [(@cushion_used, -rate)], base + limit.grams + limit.slack - cushion)
 }
 

@@ -201,3 +201,23 @@ test "as fired, a blend that mostly burns off isn't taken for the nearest" {
   expect fit(blend([("silica", 300), ("whiting", 700)]), materials, 0.5, :fired).blend
     == blend([("wollastonite", 1_000)])
 }
+
+// Every material has 0%, 1% or 2% of every oxide, so all 15 margins are hard to keep.
+test "the search doesn't give up where many margins bind at once" {
+  set_time_limit(120s)
+  (basis, grams) = (each(Basis.all), each(20, 20_000))
+  var rng = random.new(1), close_count = 0
+  for _ in 0..20 {
+    var materials = samples.random_materials(edit rng, 70, oxides: 1)
+    for edit drawn in materials {
+      for edit share in drawn.shares { share = u16(100 * rng.below(3)) }
+    }
+
+    original = materials[20..].map(drawn => Ingredient { material: drawn, grams })
+    found = fit(original, materials[..20], 1, basis)
+    expect not found.was_cut_short
+    if found.is_close(original, 1, basis) { close_count += 1 }
+  }
+
+  expect close_count >= 5
+}

@@ -97,11 +97,15 @@ fn main() {
   _ = exec.stop(server, :kill, 0s)
   server = start()
 
-  for owned in [20, 100, 950] {
-    check_feed(api, owned, tolerance: 1, standing: "close")
+  for basis in ["dry", "fired"] {
+    choice = json.object().put("basis", basis).finish()
+    _ = api.request("/shelf", web.Request { method: "PATCH", body: :json(choice) })
+    for owned in [20, 100, 950] {
+      check_feed(api, owned, tolerance: 1, standing: "close")
 
-    // Only the smallest shelf can be searched in full.
-    check_feed(api, owned, tolerance: 0, standing: "out_of_reach", is_cut_short: owned > 20)
+      // Only the smallest shelf can be searched in full.
+      check_feed(api, owned, tolerance: 0, standing: "out_of_reach", is_cut_short: owned > 20)
+    }
   }
 
   if exec.stop(server, :term, 10s) is not :exited(0) { panic("the server didn't stop cleanly") }
