@@ -96,6 +96,9 @@ pub fn total(blend: [Ingredient], oxide: Int) -> Int {
 
 // How much all of the blend's oxides weigh, in ten-thousandths of a gram.
 pub fn fired_weight(blend: [Ingredient]) -> Int {
+  claim result == all_supplied(blend)
+
+  proof adds_up_by_material(blend)
   blend.sum(ingredient => ingredient.grams * ingredient.material.fired_share())
 }
 
@@ -120,4 +123,26 @@ pub spec fn supplied(blend: [Ingredient], oxide: Int) -> Int {
 
 pub spec fn all_supplied(blend: [Ingredient]) -> Int {
   range_list(0, oxide_count).sum(oxide => supplied(blend, oxide))
+}
+
+proof fn adds_up_by_material(blend: [Ingredient]) {
+  claim all_supplied(blend) == blend.sum(each => each.grams * each.material.fired_share())
+
+  last = blend.last() else return
+  (rest, shares) = (blend[..blend.size - 1], last.material.shares)
+  adds_up_by_material(rest)
+  adds_up_by_oxide(blend, oxide_count)
+  prove shares[..oxide_count].sum(share => Int(share)) == last.material.fired_share()
+}
+
+// The last ingredient adds its own part of the first `count` oxides.
+proof fn adds_up_by_oxide(blend: [Ingredient], count: Int) {
+  require blend.size > 0, 0 <= count <= oxide_count
+  claim range_list(0, count).sum(oxide => supplied(blend, oxide))
+    == range_list(0, count).sum(oxide => supplied(blend[..blend.size - 1], oxide))
+      + blend[blend.size - 1].grams * blend[blend.size - 1].material.shares[..count].sum(
+        share => Int(share)
+      )
+
+  if count > 0 { adds_up_by_oxide(blend, count - 1) }
 }

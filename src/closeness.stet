@@ -17,6 +17,10 @@ pub const least_margin: Percent = 0.06
 pub type Direction = high | low
 
 pub fn has_margin(oxide: Int, direction: Direction) -> Bool {
+  claim if 0 <= oxide < oxide_count {
+    result == (is_colorant(oxide) or (direction is :high and hazards.is_hazardous(oxide)))
+  }
+
   colorants.has(oxide) or (direction is :high and hazards.hazardous_oxides.has(oxide))
 }
 
@@ -26,6 +30,14 @@ pub data Shares { oxide: Int, original: i128, substitute: i128, scale: i128 } wh
 // Returns the shares of every known oxide, in order. Dry, both are shares of the original's batch,
 // so it makes no difference on either basis if the substitute's gum is left out.
 pub fn compare(original: [Ingredient], substitute: [Ingredient], basis: Basis) -> List<Shares> {
+  claim result.size == oxide_count
+  claim every oxide, shares in result {
+    shares.oxide == oxide and every tolerance: Percent {
+      may_change(oxide, shares.original, shares.substitute, shares.scale, tolerance)
+        == oxide_is_within(oxide, original, substitute, tolerance, basis)
+    }
+  }
+
   (original_factor, substitute_factor, scale) = match basis {
     :dry => (i128(1), i128(1), i128(chemistry.weight(original)))
     :fired => {
@@ -66,6 +78,10 @@ pub fn Shares.is_past_margin(self) -> Bool {
 }
 
 pub fn Shares.is_within(self, tolerance: Percent) -> Bool {
+  claim if 0 <= @oxide < oxide_count {
+    result == may_change(@oxide, @original, @substitute, @scale, tolerance)
+  }
+
   @meets(tolerance) and not @is_past_margin()
 }
 

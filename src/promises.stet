@@ -1,6 +1,6 @@
 // What a reader is promised of a report, stated only in terms of what's saved and what's sent.
 // None of this shares any arithmetic with the code that makes a report.
-import ./chemistry { oxide_count, share_in }
+import ./chemistry { Grams, oxide_count, share_in }
 import ./closeness { may_change }
 import ./hazards { is_hazardous }
 import ./report { Report }
@@ -50,9 +50,15 @@ pub spec fn keeps_gum(
   catalog: Catalog,
 ) -> Bool {
   is_permutation(
-    substitute.filter(line => is_gum(line.material, catalog)),
-    original.filter(line => is_gum(line.material, catalog) and stock.materials.has(line.material)),
+    weights(substitute.filter(line => is_gum(line.material, catalog))),
+    weights(
+      original.filter(line => is_gum(line.material, catalog) and stock.materials.has(line.material))
+    ),
   )
+}
+
+pub spec fn weights(lines: [Line]) -> List<(Text, Grams)> {
+  lines.map(line => (line.material, line.grams))
 }
 
 pub spec fn is_gum(code: Str, catalog: Catalog) -> Bool {

@@ -1,6 +1,8 @@
 // The catalog as one reader sees it, split into what they own and what they could buy. It's read
 // afresh for each request, so a rework never outlives a change to a shelf or a material.
 import ./chemistry { Blend, Ingredient, Material, oxide_count, share_in }
+import ./closeness
+import ./fit
 import ./hazards
 import ./promises
 import ./recipes
@@ -106,6 +108,8 @@ pub fn Studio.report(self, id: Str, recipe: Recipe, reworked: Rework) -> Report 
   proof same_totals(original, recipe.lines, @saved)
   if reworked.substitute is some(blend) and made.substitute is some(shown) {
     proof same_totals(blend, shown.ingredients, @saved)
+    proof same_closeness(original, blend, recipe.lines, shown.ingredients, @stock, @saved)
+    proof same_gum(original, blend, recipe.lines, shown.ingredients, self)
     prove every at, line in shown.ingredients {
       promises.is_allowed(line.material, recipe.lines, @saved)
     } by {
@@ -126,6 +130,83 @@ proof fn same_totals(blend: [Ingredient], lines: [Line], saved: Catalog) {
   claim blend.sum(each => Int(each.grams)) == promises.grams(lines)
   claim every oxide in 0..oxide_count {
     chemistry.supplied(blend, oxide) == promises.amount(lines, oxide, saved)
+  }
+
+  claim chemistry.all_supplied(blend) == promises.fired(lines, saved)
+}
+
+proof fn same_closeness(
+  original: [Ingredient],
+  blend: [Ingredient],
+  posted: [Line],
+  shown: [Line],
+  stock: Stock,
+  saved: Catalog,
+) {
+  require is_weighed_from(original, posted, saved), is_weighed_from(blend, shown, saved)
+  claim closeness.every_oxide_is_within(original, blend, stock.tolerance, stock.basis)
+    == promises.is_close(posted, shown, stock, saved)
+
+  same_totals(original, posted, saved)
+  same_totals(blend, shown, saved)
+  prove every oxide in 0..oxide_count {
+    closeness.oxide_is_within(oxide, original, blend, stock.tolerance, stock.basis)
+      == promises.is_within(oxide, posted, shown, stock, saved)
+  }
+}
+
+proof fn same_gum(
+  original: [Ingredient],
+  blend: [Ingredient],
+  posted: [Line],
+  shown: [Line],
+  mine: Studio,
+) {
+  require is_weighed_from(original, posted, mine.saved), is_weighed_from(blend, shown, mine.saved)
+  require fit.keeps_gum(blend, mine.shelf.materials, original)
+  require every each in original {
+    mine.shelf.materials.has(each.material) == mine.stock.materials.has(each.material.code)
+  }
+
+  claim promises.keeps_gum(posted, shown, mine.stock, mine.saved)
+
+  kept = blend.filter(each => not each.material.has_oxides())
+  owned = original.filter(
+    each => not each.material.has_oxides() and mine.shelf.materials.has(each.material)
+  )
+  same_lines(
+    blend,
+    shown,
+    each => not each.material.has_oxides(),
+    line => promises.is_gum(line.material, mine.saved),
+  )
+  same_lines(
+    original,
+    posted,
+    each => not each.material.has_oxides() and mine.shelf.materials.has(each.material),
+    line => promises.is_gum(line.material, mine.saved) and mine.stock.materials.has(line.material),
+  )
+  permutation_map(kept, owned, each => (each.material.code, each.grams))
+}
+
+proof fn same_lines(
+  blend: [Ingredient],
+  lines: [Line],
+  picks: fn(Ingredient) -> Bool,
+  picks_line: fn(Line) -> Bool,
+) {
+  require blend.size == lines.size
+  require every at, each in blend {
+    each.material.code == lines[at].material
+      and each.grams == lines[at].grams
+      and picks(each) == picks_line(lines[at])
+  }
+
+  claim blend.filter(picks).map(each => (each.material.code, each.grams))
+    == promises.weights(lines.filter(picks_line))
+
+  if blend.size > 0 {
+    same_lines(blend[..blend.size - 1], lines[..lines.size - 1], picks, picks_line)
   }
 }
 
