@@ -145,6 +145,21 @@ pub spec fn may_change(
     and (if hazards.is_hazardous(oxide) { 10 * rise <= ten_margins })
 }
 
+// Whatever the tolerance, a chrome green isn't close with no chrome or with twice as much, and nor
+// is a glaze with twice the lead, unless the original has only a trace.
+pub proof fn never_lost_or_doubled(
+  oxide: Int,
+  before: Int,
+  after: Int,
+  scale: Int,
+  tolerance: Percent,
+) {
+  require 0 <= oxide < oxide_count, before > 6 * scale
+  require may_change(oxide, before, after, scale, tolerance)
+  claim if is_colorant(oxide) { 0 < after < 2 * before }
+  claim if hazards.is_hazardous(oxide) { after < 2 * before }
+}
+
 spec fn is_colorant(oxide: Int) -> Bool {
   require 0 <= oxide < oxide_count
 

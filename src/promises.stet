@@ -3,7 +3,7 @@
 import ./chemistry { Grams, oxide_count, share_in }
 import ./closeness { may_change }
 import ./hazards { is_hazardous }
-import ./report { Report }
+import ./report { Report, Substitute }
 import ./state { Catalog, Line, Recipe, State, Stock }
 
 // The report shows a recipe that's on the board, and keeps the promises below for this shelf.
@@ -39,7 +39,22 @@ pub spec fn are_kept(
         and keeps_gum(recipe.lines, shown.ingredients, stock, catalog)
         and shown.close == (report.standing is :close)
         and shown.close == is_close(recipe.lines, shown.ingredients, stock, catalog)
+        and rows_are_judged_rightly(recipe.lines, shown, stock, catalog)
     }
+}
+
+pub spec fn rows_are_judged_rightly(
+  original: [Line],
+  shown: Substitute,
+  stock: Stock,
+  catalog: Catalog,
+) -> Bool {
+  every row in shown.oxides {
+    any oxide in 0..oxide_count {
+      row.oxide == chemistry.formulas[oxide]
+        and row.within == is_within(oxide, original, shown.ingredients, stock, catalog)
+    }
+  }
 }
 
 // The substitute's lines that have no oxides are just those of the original that the reader owns.

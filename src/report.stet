@@ -50,6 +50,9 @@ pub fn Report.new(
   shelf: Shelf,
 ) -> Report {
   claim result.shows(reworked) and result.original == old posted
+  claim if result.substitute is some(shown) and reworked.substitute is some(blend) {
+    are_judged_rightly(shown.oxides, original, blend, shelf)
+  }
 
   Report {
     standing: reworked.standing,
@@ -60,7 +63,7 @@ pub fn Report.new(
       untested: true,
       close: reworked.standing is :close,
       ingredients: blend.map(each => Line { material: each.material.code, grams: each.grams }),
-      oxides: oxide_table(closeness.compare(original, blend, shelf.basis), shelf.tolerance),
+      oxides: oxide_table(original, blend, shelf),
       loss: Loss { original: chemistry.loss(original), substitute: chemistry.loss(blend) },
     }),
     purchase: reworked.purchase.map(purchase => PurchaseView {
@@ -89,13 +92,31 @@ pub spec fn Report.shows(self, reworked: Rework) -> Bool {
     and @purchase?.would_be == reworked.purchase?.would_be
 }
 
-fn oxide_table(oxides: [Shares], tolerance: Percent) -> List<Comparison> {
+pub spec fn are_judged_rightly(
+  rows: [Comparison],
+  original: [Ingredient],
+  substitute: [Ingredient],
+  shelf: Shelf,
+) -> Bool {
+  every row in rows {
+    any oxide in 0..chemistry.oxide_count {
+      row.oxide == chemistry.formulas[oxide]
+        and row.within
+          == closeness.oxide_is_within(oxide, original, substitute, shelf.tolerance, shelf.basis)
+    }
+  }
+}
+
+fn oxide_table(original: [Ingredient], substitute: [Ingredient], shelf: Shelf) -> List<Comparison> {
+  claim are_judged_rightly(result, original, substitute, shelf)
+
+  oxides = closeness.compare(original, substitute, shelf.basis)
   oxides.filter(each => each.original > 0 or each.substitute > 0).map(each => Comparison {
     oxide: chemistry.formulas[each.oxide],
     original: each.points(each.original, :half_up),
     substitute: each.points(each.substitute, :half_up),
     gap: each.gap(),
-    within: each.is_within(tolerance),
+    within: each.is_within(shelf.tolerance),
   })
 }
 

@@ -146,13 +146,13 @@ proof fn same_closeness(
   require is_weighed_from(original, posted, saved), is_weighed_from(blend, shown, saved)
   claim closeness.every_oxide_is_within(original, blend, stock.tolerance, stock.basis)
     == promises.is_close(posted, shown, stock, saved)
-
-  same_totals(original, posted, saved)
-  same_totals(blend, shown, saved)
-  prove every oxide in 0..oxide_count {
+  claim every oxide in 0..oxide_count {
     closeness.oxide_is_within(oxide, original, blend, stock.tolerance, stock.basis)
       == promises.is_within(oxide, posted, shown, stock, saved)
   }
+
+  same_totals(original, posted, saved)
+  same_totals(blend, shown, saved)
 }
 
 proof fn same_gum(
