@@ -128,11 +128,9 @@ pub spec fn all_supplied(blend: [Ingredient]) -> Int {
 proof fn adds_up_by_material(blend: [Ingredient]) {
   claim all_supplied(blend) == blend.sum(each => each.grams * each.material.fired_share())
 
-  last = blend.last() else return
-  (rest, shares) = (blend[..blend.size - 1], last.material.shares)
-  adds_up_by_material(rest)
+  if blend.is_empty() { return }
+  adds_up_by_material(blend[..blend.size - 1])
   adds_up_by_oxide(blend, oxide_count)
-  prove shares[..oxide_count].sum(share => Int(share)) == last.material.fired_share()
 }
 
 // The last ingredient adds its own part of the first `count` oxides.

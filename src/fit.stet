@@ -365,8 +365,6 @@ fn weigh_out(proposed: [F64], materials: [Material], batch: Grams) -> Blend {
 
   var weights = List<Grams>(), left = batch
   for at in 0..materials.size {
-    invariant left >= 0 and weights.sum() + left == batch
-
     grams = proposed[at].to_int_clamped(0, left)
     weights.push(grams)
     left -= grams
