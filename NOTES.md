@@ -1,7 +1,7 @@
 # Notes
 
 ## Open questions about the spec
-- **Should a material with next to no oxides count as gum?** Here it doesn't, since the rule is for those with none. If staff enter a gum's ash, such as Na2O 0.5%, it's fitted like any mineral, and can be used as filler again on the dry basis. The alternative is a threshold, or a mark that staff set.
+- **Should a material with next to no oxides count as gum?** Here it doesn't, since the rule is for those with none. If staff enter a gum's ash, such as Na2O 0.5%, it's fitted like any mineral, and can be used as filler again on the dry basis, where 10 g came back as 99 g. The alternative is a threshold, or a mark that staff set.
 
 ## What must always hold
 Each of these holds on both bases, dry and fired.
@@ -33,7 +33,7 @@ Each of these holds on both bases, dry and fired.
 - A blend of other materials is a substitute, and untested, even if its oxide totals are identical.
 - Apart from the recipe's own materials, only those that mostly supply oxides the original has are used or suggested, even where that hides a close blend, and there's no warning. So a potter who has dolomite is told to buy talc for a glaze with no lime, and starch, which has no oxides, never stands in for gum.
 - A fit tries hardest to match the oxides that the original has least of, and prefers the author's materials in a tie.
-- The search may give up, after a few milliseconds for each shelf that it tries, and the reply then says so. With real minerals at 0.5 points and about 1 kg, it misses a close blend in about 1 fit in 3,000. On a shelf of 30 lots that are nearly alike, at 0.05 points, that's about 1 in 10.
+- The search may give up, after a few milliseconds for each shelf that it tries, and the reply then says so. With real minerals at 0.5 points and about 1 kg, it misses a close blend in about 1 fit in 3,000. On a shelf of 30 lots that are nearly alike, at 0.05 points, that's about 1 in 10. With colorants or barium, about 1 reply in 1,000 is cut short at 1 kg, and 1 in 100 at 100 g, where a gram can be more than a margin.
 - The suggested purchase is the first that works, trying the recipe's own materials before the rest, each in order of code.
 - Reworks aren't saved: they go by the shelf and the catalog at the time of reading. If those change between pages, a recipe may be repeated or missed in that reading. One that's posted between pages may be missed too, so the next `since` should be when the reading began.
 - Members follow potters, but may open any recipe on the board, reworked for their shelf. Recipes that are out of reach come last in a feed.

@@ -32,6 +32,25 @@ The last line prints:
     "This substitute is untested, and is within your tolerance of 0.25 points. The furthest oxide is Al2O3, 0.11 points high."
     [{"material":"g200","grams":465},{"material":"silica","grams":335},{"material":"whiting","grams":200}]
 
+## Dry or fired
+
+A shelf's `basis` says what an oxide's percentage is a share of. It starts as `"dry"`, the powder that you weigh out. As `"fired"`, it's all of the oxides in that blend, which is the glaze that leaves the kiln.
+
+Choose fired to swap materials that lose different amounts in the kiln. Whiting loses 44% of its weight and wollastonite almost none, so two blends can be far apart dry and still fire to the same oxides. To go on from above:
+
+```sh
+api $staff PUT /materials/wollastonite '{"name": "Wollastonite", "oxides": {"SiO2": 51.7, "CaO": 48.3}}'
+api $bo PATCH /shelf '{"materials": ["g200", "silica", "wollastonite"], "basis": "fired"}'
+api $bo GET /feed | jq -c '.entries[] | .note, .substitute.loss'
+```
+
+Dry, Bo would be told to buy whiting. Now the last line prints:
+
+    "This substitute is untested, and is within your tolerance of 0.25 points as fired. The furthest oxide is Al2O3, 0.11 points high."
+    {"original":9.53,"substitute":0.72}
+
+The substitute's dry grams still add up to the recipe's batch, so one with a smaller `loss` makes more glaze.
+
 ## Routes
 
 Bodies are JSON. All but `/join`, `/login` and `/healthz` need a bearer token.
@@ -43,7 +62,7 @@ Bodies are JSON. All but `/join`, `/login` and `/healthz` need a bearer token.
 | `PUT`, `DELETE /staff/:name` | The admin appoints or dismisses staff |
 | `GET /materials` | The catalog, and the oxides that a makeup may list |
 | `PUT /materials/:code` | Staff enter or correct a material's `name` and `oxides` |
-| `GET`, `PATCH /shelf` | Your `materials` and `tolerance` |
+| `GET`, `PATCH /shelf` | Your `materials`, `tolerance` and `basis` |
 | `PUT`, `DELETE /shelf/:code` | Add or remove one material |
 | `POST /recipes` | Post a `name`, `ingredients` and optional `notes` |
 | `GET /recipes`, `GET /recipes/:id` | The board as posted, newest first |
@@ -59,26 +78,39 @@ A reworked recipe has these fields:
 | Field | What it says |
 |-|-|
 | `standing` | In the feed's order: `exact` (you own all of its materials), `close`, `one_purchase` or `out_of_reach` |
-| `note` | How close the chemistry comes, in words |
+| `basis` | Your shelf's, `dry` or `fired` |
+| `note` | How close the chemistry comes, in words. It names each oxide that's past its margin |
 | `original` | The recipe as posted, with its `batch_grams` |
-| `substitute` | A blend of your materials: `untested`, whether it's `close`, its `ingredients`, and each of its `oxides` beside the original's, as a percentage of the dry batch. If it isn't close, it's the nearest that was found. It's null if the recipe is exact, or nothing on your shelf suits it |
+| `substitute` | A blend of your materials: `untested`, whether it's `close`, its `ingredients`, its `oxides` and its `loss`. If it isn't close, it's the nearest that was found. It's null if the recipe is exact, or nothing on your shelf that has oxides suits it |
+| `substitute.oxides` | Each oxide's percentage of the `original` and the `substitute` on your basis, the `gap`, and whether that's `within` your tolerance and any margin |
+| `substitute.loss` | The percentage of each dry batch that burns off, for the `original` and the `substitute` |
 | `purchase` | For `one_purchase`, the `material` to buy, and what the standing `would_be` |
 | `search_cut_short` | True if the search ran out of its allowance of work, so a better standing wasn't ruled out. The reader may then be told to buy what they don't need. That's common at a tolerance of 0, and rare at 0.5 points |
+
+## Margins and gum
+
+An oxide's margin is a tenth of its share in the original, on your basis, or 0.06 points if that's more. A close substitute meets your tolerance in every oxide, and also:
+- has each colorant within its margin, up or down. Those are CoO, Cr2O3, CuO, Cu2O, MnO, MnO2, NiO and V2O5, but not iron or titanium.
+- has no hazardous oxide above the original's by more than its margin. It may have less.
+
+A material with no oxides, such as gum, is never filler. If the recipe uses one and you own it, a substitute has just its posted grams. If you don't own it, it's left out.
 
 ## Hazardous oxides
 
 These are PbO, BaO, CdO, BeO, As2O3, Sb2O3 and U3O8. A material carries one if its makeup has any of it above 0, however little.
 
-A material that carries any goes into a substitute, or is suggested as a purchase, only if the recipe itself uses that material, or the original has at least 0.5% of each hazardous oxide that it carries. That's 0.5% of the dry batch, unrounded, whatever your tolerance, and whether or not the substitute is close. The standing goes by the materials that are left. Such materials can still be entered, shelved and posted, and a recipe is exact if you own all of its materials.
+A material that carries any goes into a substitute, or is suggested as a purchase, only if the recipe itself uses that material, or the original has at least 0.5% of each hazardous oxide that it carries. That's 0.5% of the dry batch, unrounded, whatever your tolerance or basis, and whether or not the substitute is close. The standing goes by the materials that are left. Such materials can still be entered, shelved and posted, and a recipe is exact if you own all of its materials.
 
-**This doesn't make a glaze safe for food.** The original may be unsafe, and a substitute may have more of a hazardous oxide than the original does.
+**This doesn't make a glaze safe for food.** The original may be unsafe, and a close substitute may have more of a hazardous oxide, up to its margin. One that isn't close may have far more, and its note says so.
 
 ## What's proved, and what isn't
 
-Proved of every reworked recipe that either route returns, in terms of the saved recipe, shelf and makeups (src/promises.stet):
+Proved of every reworked recipe that either route returns, on both bases, in terms of the saved recipe, shelf and makeups (src/promises.stet):
 - The original that's shown is the saved recipe that was reworked.
 - A substitute is marked `untested`, and uses only materials on the reader's shelf, in nonnegative whole grams that add up to the original's weight.
-- It's called close just when every oxide is within the reader's tolerance. A recipe is called exact just when the shelf has all of its materials.
+- It's called close just when every oxide meets the reader's tolerance, on their basis, and any margin that applies. Each row's `within` says the same of its own oxide, and the `basis` shown is the shelf's.
+- Its materials that have no oxides are just those of the recipe that the reader owns, in their posted grams.
+- A recipe is called exact just when the shelf has all of its materials.
 - A hazardous oxide that the original lacks is in neither the substitute nor the suggested purchase. Both keep to the rule above on which materials may be offered.
 - Adding a suggested purchase to the shelf gives the standing that was promised, if nothing else changes (`studio.purchase_works`).
 - If the search of the reader's own shelf reports that it gave up, a reply that suggests a purchase, or says that it's out of reach, has `search_cut_short`.
@@ -94,7 +126,7 @@ Proved of every route that saves, and checked again on each change (`State.rules
 
 Proved of shelves (src/access.stet and src/privacy.stet):
 - A saved shelf is only read for its owner.
-- Someone else's materials and tolerance make no difference to the reply or the refusal from a GET of `/shelf`, `/feed` or `/recipes/:id/rework`. This says nothing of timing.
+- Someone else's materials, tolerance and basis make no difference to the reply or the refusal from a GET of `/shelf`, `/feed` or `/recipes/:id/rework`. This says nothing of timing.
 
 Proved of accounts (src/main.stet): only `DELETE /me` removes one, and it never asks the library to delete an admin's.
 
@@ -104,15 +136,15 @@ Checked on every change, but not proved: the quotas on materials, recipes and fo
 
 Only tested:
 - That a close blend or a purchase is found when there is one, or else that `search_cut_short` is set. That's only among the recipe's own materials and those that mostly supply its oxides and aren't kept out as hazardous: a blend that needs any other is missed with no warning (see NOTES.md). The proofs would pass a search that never found a substitute. It uses floating point, and is compared with trying everything on small cases.
-- That a substitute is null only if the recipe is exact, or nothing on the shelf suits it.
-- The note's words, and the percentages and gaps shown. A test draws catalogs, recipes and shelves, and works them all out from the weights in the reply.
+- That a substitute is null only if the recipe is exact, or nothing on the shelf that has oxides suits it.
+- The note's words, including the oxides that it names as past their margins, which rows the table has, and the percentages, gaps and losses shown. A test draws catalogs, recipes and shelves, and works them all out from the weights in the reply.
 - That each handler passes on its real caller and query, that a cursor reads back as it was sent, and that ids are in order of posting. Feeds from the whole server are compared with a plain model.
 - That a valid write is accepted and saves what was sent, and that a member who leaves takes their rows.
-- That no other route gives away a shelf, a tolerance or whether a member has either.
-- That the log doesn't give away a shelf's materials or tolerance. It does say who changed their shelf, and when.
+- That no other route gives away a shelf's materials, tolerance or basis, or whether a member has a shelf.
+- That the log doesn't give away a shelf's materials, tolerance or basis. It does say who changed their shelf, and when.
 - That an admin who tries to leave gets 403 and loses nothing, and that nobody can lower an admin's role.
 - That only the admin appoints staff, and that the name shown on a recipe is its author's.
 - That a feed's page keeps to its allowance of work, and a member to their limit on idempotency keys.
-- That what's acknowledged survives a crash.
+- That what's acknowledged survives a crash, and that a shelf that was saved without a basis reads as dry.
 
 NOTES.md has the open questions, the limits and the smaller rules.
