@@ -1,32 +1,37 @@
 # Notes
 
 ## Open questions about the spec
-- **Should a material with next to no oxides count as gum?** Here it doesn't, since the rule is for those with none. If staff enter a gum's ash, such as Na2O 0.5%, it's fitted like any mineral, and can be used as filler again on the dry basis, where 10 g came back as 99 g. The alternative is a threshold, or a mark that staff set.
+None.
 
 ## What must always hold
-Each of these holds on both bases, dry and fired.
+Each of these holds on both bases, dry and fired, and at any batch size.
 1. A substitute never asks me for a material that isn't on my shelf.
-2. Its weights are whole grams, none is negative, and they add up to the batch size.
+2. Its weights are whole grams, none is negative, and they add up to the batch size that I ask for, or else the recipe's.
 3. It's called close just when every oxide meets my tolerance, on the basis that I chose, and any margin that applies. That includes oxides that the original doesn't have.
 4. A substitute is always labeled as untested, and I always see the original beside it.
 5. My feed has exact recipes first, then close substitutes, then those that are one purchase away.
-6. If I buy what I'm told to, I get the standing that was promised.
+6. If I buy what I'm told to, I get the standing that was promised, at that batch size.
 7. Only I can see or change my shelf, with its tolerance and basis, and only staff can change a material's makeup.
 8. No substitute has a hazardous oxide that the original lacks, whatever my tolerance, and whether or not it's close.
 9. I'm never told to buy a material that carries a hazardous oxide that the original lacks.
 10. An admin can't delete their own account.
-11. A material with no oxides, such as gum, is never filler. If the recipe uses one and I own it, every substitute has exactly its posted grams, and otherwise none.
+11. A material with no oxides, such as gum, is never filler. If the recipe uses one and I own it, every substitute has its posted grams, times my batch, over the recipe's batch, to the nearest gram, halves up. Otherwise, or if that's 0, it has none. If gum would leave nothing for the other materials, there's no substitute.
 12. A substitute's note names each oxide that's past its margin, as high or low.
+13. Asking for a size saves nothing, and changes no later reply.
+14. Asking for the recipe's own batch size is the same as asking for none.
 
 ## Other rules
 - A makeup lists only known oxides, to two decimal places, and adds up to at most 100%. The rest is taken to burn off.
 - A material's code is 1 to 40 lower-case letters, digits or hyphens. A material can be corrected, but never removed.
 - A recipe is posted in whole grams, so one with 0.5% of cobalt is posted as 5 g in 1,000 g. It lists each material once, and can't be edited.
-- A substitute has the recipe's batch size, which is the total of its weights as posted.
+- A recipe's batch size is the total of its weights as posted.
+- A substitute is fitted and judged in whole grams at the size that's asked for, against the original as posted. So the standing, the purchase and the feed's order can differ from one size to another.
+- An empty `grams=` gets 400, though an empty `since=` or `from=` counts as left out.
 - Oxides are compared exactly, as shares of the dry batch or, on the fired basis, of all the oxides in the same blend. The basis governs the fit, the table, the note, the standing, the purchase and the feed's order, but not the 0.5% that lets a hazardous material in.
 - An oxide's margin is a tenth of its share in the original, or 0.06 points if that's more. A close substitute has each colorant within its margin, and no hazardous oxide above the original's by more than its margin. A margin never widens the tolerance.
 - A close substitute can still lose or gain a trace of an oxide. Its note names each one that's lost or gained.
-- A makeup whose shares are all 0 has no oxides. If the reader lacks a recipe's gum, the other materials make up its weight. A substitute is null if nothing on the shelf that has oxides suits the recipe.
+- Only a material with no oxides at all counts as gum, and a makeup whose shares are all 0 has none. If the reader lacks a recipe's gum, the other materials make up its weight. A substitute is null if nothing on the shelf that has oxides suits the recipe.
+- Each gum is rounded by itself. If together they leave nothing for the other materials, the note says so, and a purchase that makes the recipe exact is still suggested.
 - A new member has an empty shelf, a tolerance of 0.5 points and the dry basis. A shelf that was saved without a basis is dry. A tolerance is 0 to 100, and a gap that equals a tolerance or a margin is within it.
 - A gap is shown rounded up to a hundredth of a point, so it may be 0.01 more than the two percentages beside it suggest.
 - The note's furthest oxide goes by the gaps before they're rounded.
