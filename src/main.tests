@@ -231,6 +231,7 @@ test "a substitute is labeled as untested, and shown beside the original" with s
     shown = bo.get("/recipes/{posted.text_at("id")}/rework")
     expect shown.text_at("standing") == "close" and shown.json_at("original") == posted.body
     expect shown.json_at("substitute.untested") == "true"
+    expect shown.int_at("substitute.batch_grams") == 1_000
     expect shown.json_at("substitute.ingredients.0") == `{"material":"g200","grams":372}`
     expect shown.json_at("substitute.oxides.0")
       == `{"oxide":"SiO2","original":61.97,"substitute":62.44,"gap":0.48,"within":true}`

@@ -36,6 +36,7 @@ pub spec fn are_kept(
           stock.materials.has(line.material) and line.grams >= 0
         })
         and grams(shown.ingredients) == grams(recipe.lines)
+        and shown.batch_grams == grams(shown.ingredients)
         and keeps_gum(recipe.lines, shown.ingredients, stock, catalog)
         and shown.close == (report.standing is :close)
         and shown.close == is_close(recipe.lines, shown.ingredients, stock, catalog)

@@ -24,6 +24,7 @@ pub Report is Json { writes_null = true }
 pub data Substitute {
   untested: Bool,
   close: Bool,
+  batch_grams: Int,
   ingredients: List<Line>,
   oxides: List<Comparison>,
   loss: Loss,
@@ -62,6 +63,7 @@ pub fn Report.new(
     substitute: reworked.substitute.map(blend => Substitute {
       untested: true,
       close: reworked.standing is :close,
+      batch_grams: chemistry.weight(blend),
       ingredients: blend.map(each => Line { material: each.material.code, grams: each.grams }),
       oxides: oxide_table(original, blend, shelf),
       loss: Loss { original: chemistry.loss(original), substitute: chemistry.loss(blend) },
@@ -79,6 +81,7 @@ pub fn Report.new(
 pub spec fn Report.shows(self, reworked: Rework) -> Bool {
   same_weights = match (@substitute, reworked.substitute) {
     (some(shown), some(blend)) => shown.ingredients.size == blend.size
+      and shown.batch_grams == blend.sum(each => Int(each.grams))
       and every at, line in shown.ingredients {
         line.material == blend[at].material.code and line.grams == blend[at].grams
       }

@@ -141,6 +141,7 @@ fn checked_note(makeups: Makeups, stock: Stock, lines: [Line]) -> Text {
     expect shown.ingredients.all(line => suits(makeups, lines, line.material))
     expect Set.of(shown.ingredients.map(line => line.material)).size == shown.ingredients.size
     expect shown.ingredients.sum(line => Int(line.grams)) == batch and shown.untested
+    expect shown.batch_grams == batch
     for line in lines.filter(each => is_gum(makeups[each.material])) {
       expect shown.ingredients.has(line) == stock.materials.has(line.material)
     }
