@@ -27,8 +27,7 @@ pub fn has_margin(oxide: Int, direction: Direction) -> Bool {
 // One oxide's share of each blend. Divided by `scale`, they're in hundredths of a percent.
 pub data Shares { oxide: Int, original: i128, substitute: i128, scale: i128 } where scale > 0
 
-// Returns the shares of every known oxide, in order. Dry, both are shares of the original's batch,
-// so it makes no difference on either basis if the substitute's gum is left out.
+// Returns the shares of every known oxide, in order. The blends needn't weigh the same.
 pub fn compare(original: [Ingredient], substitute: [Ingredient], basis: Basis) -> List<Shares> {
   claim result.size == oxide_count
   claim every oxide, shares in result {
@@ -39,7 +38,10 @@ pub fn compare(original: [Ingredient], substitute: [Ingredient], basis: Basis) -
   }
 
   (original_factor, substitute_factor, scale) = match basis {
-    :dry => (i128(1), i128(1), i128(chemistry.weight(original)))
+    :dry => {
+      (before, after) = (i128(chemistry.weight(original)), i128(chemistry.weight(substitute)))
+      (after, before, before * after)
+    }
     :fired => {
       before = i128(chemistry.fired_weight(original))
       after = i128(chemistry.fired_weight(substitute))
@@ -120,7 +122,10 @@ pub spec fn oxide_is_within(
 
   (before, after) = (supplied(original, oxide), supplied(substitute, oxide))
   match basis {
-    :dry => may_change(oxide, before, after, original.sum(each => Int(each.grams)), tolerance)
+    :dry => {
+      (was, now) = (original.sum(each => Int(each.grams)), substitute.sum(each => Int(each.grams)))
+      may_change(oxide, before * now, after * was, was * now, tolerance)
+    }
     :fired => {
       (was, now) = (chemistry.all_supplied(original), chemistry.all_supplied(substitute))
       may_change(oxide, before * (10_000 * now), after * (10_000 * was), was * now, tolerance)

@@ -27,3 +27,11 @@ test "as fired, each blend has its own weight, however large the batch" {
   expect is_close(original, substitute, 0.93, :fired)
   expect not is_close(original, substitute, 0.92, :fired)
 }
+
+test "dry, each blend has its own weight too" {
+  (before, after) = (each(1, 7, 10_000), each(1, 3, 10_000))
+  original = blend([("silica", 50 * before), ("whiting", 50 * before)])
+  substitute = blend([("silica", 49 * after), ("whiting", 51 * after)])
+  expect gap(original, substitute, "SiO2") == 1 and gap(original, substitute, "CaO") == 0.57
+  expect is_close(original, substitute, 1, :dry) and not is_close(original, substitute, 0.99, :dry)
+}

@@ -65,7 +65,7 @@ pub fn fit(original: [Ingredient], materials: [Material], tolerance: Percent, ba
 
   // Gum keeps its posted weight, or the fit would use it as filler.
   gum = original.filter(each => not each.material.has_oxides() and materials.has(each.material))
-  found = fit_minerals(original, useful, weight(original) - weight(gum), tolerance, basis)
+  found = fit_minerals(original, useful, gum, weight(original) - weight(gum), tolerance, basis)
   blend = found.blend.map(minerals => (minerals + gum).sorted_by(each => each.material.code[..]))
   Fit { ..found, blend, steps: steps + found.steps }
 }
@@ -74,6 +74,7 @@ pub fn fit(original: [Ingredient], materials: [Material], tolerance: Percent, ba
 fn fit_minerals(
   original: [Ingredient],
   materials: [Material],
+  gum: [Ingredient],
   grams: Grams,
   tolerance: Percent,
   basis: Basis,
@@ -84,7 +85,7 @@ fn fit_minerals(
   var model = Model(original, materials, F64(grams), basis), steps = 0
   _ = model.program.solve(edit steps)
   nearest = weigh_out(model.dry_weights(model.program), materials, grams)
-  if closeness.is_close(original, nearest, tolerance, basis) {
+  if closeness.is_close(original, nearest + gum, tolerance, basis) {
     return Fit { blend: nearest, steps }
   }
 
@@ -93,7 +94,7 @@ fn fit_minerals(
     return Fit { blend: nearest, obstacle: model.obstacle(weights), steps }
   }
 
-  found = search(model, original, materials, grams, tolerance)
+  found = search(model, original, materials, gum, grams, tolerance)
   Fit { ..found, blend: found.blend else nearest, steps: steps + found.steps }
 }
 
@@ -111,6 +112,7 @@ fn search(
   model: Model,
   original: [Ingredient],
   materials: [Material],
+  gum: [Ingredient],
   grams: Grams,
   tolerance: Percent,
 ) -> Fit {
@@ -127,7 +129,10 @@ fn search(
 
     weights = model.dry_weights(program)
     blend = weigh_out(weights, materials, grams)
-    if closeness.is_close(original, blend, tolerance, model.basis) { return Fit { blend, steps } }
+    if closeness.is_close(original, blend + gum, tolerance, model.basis) {
+      return Fit { blend, steps }
+    }
+
     for half in model.branches(program, weights) { waiting.push_back(half) }
 
     // As fired, each half's constraint adds up a row for every material in the blend.

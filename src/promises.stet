@@ -152,10 +152,13 @@ pub spec fn is_within(
   require 0 <= oxide < oxide_count
 
   (before, after) = (amount(original, oxide, catalog), amount(substitute, oxide, catalog))
-  match stock.basis {
-    :dry => may_change(oxide, before, after, grams(original), stock.tolerance)
 
-    // Each amount is over its own blend's fired weight, so this brings them to one denominator.
+  // Each amount is over its own blend's weight, so this brings them to one denominator.
+  match stock.basis {
+    :dry => {
+      (was, now) = (grams(original), grams(substitute))
+      may_change(oxide, before * now, after * was, was * now, stock.tolerance)
+    }
     :fired => {
       (was, now) = (fired(original, catalog), fired(substitute, catalog))
       may_change(oxide, before * (10_000 * now), after * (10_000 * was), was * now, stock.tolerance)
