@@ -77,6 +77,7 @@ pub fn Material.has_oxides(self) -> Bool { @shares.any(share => share > 0) }
 
 pub const max_batch_grams = 1_000_000
 pub type Grams = Int where 0 <= it <= max_batch_grams
+pub type BatchGrams = Int where 1 <= it <= max_batch_grams
 
 pub data Ingredient { material: Material, grams: Grams }
 pub type Blend = List<Ingredient>

@@ -2,28 +2,46 @@
 //
 // A linear program proposes weights, which are rounded to whole grams. Nothing here decides what's
 // close: each proposal goes to `closeness.is_close`, which is exact.
-import ./chemistry { Basis, Blend, Grams, Ingredient, Material, oxide_count, Percent, weight }
+import ./chemistry {
+  Basis, BatchGrams, Blend, Grams, Ingredient, Material, oxide_count, Percent, weight,
+}
 import ./closeness
 import ./hazards
 import ./linear { Program, Term }
 
-// The blend uses only these materials, and weighs just what the original does.
-pub spec fn is_mixable(blend: [Ingredient], materials: [Material], original: [Ingredient]) -> Bool {
-  is_made_of(blend, materials, original.sum(each => Int(each.grams)))
-}
-
-spec fn is_made_of(blend: [Ingredient], materials: [Material], grams: Int) -> Bool {
+// The blend uses only these materials, and weighs just this much.
+pub spec fn is_made_of(blend: [Ingredient], materials: [Material], grams: Int) -> Bool {
   blend.sum(each => Int(each.grams)) == grams
     and every each in blend { materials.has(each.material) }
 }
 
 // The blend's gum, or whatever else has no oxides, is just the original's that's among these
-// materials, in the same weights.
-pub spec fn keeps_gum(blend: [Ingredient], materials: [Material], original: [Ingredient]) -> Bool {
+// materials, in the same proportions of the batch.
+pub spec fn keeps_gum(
+  blend: [Ingredient],
+  materials: [Material],
+  original: [Ingredient],
+  batch: Int,
+) -> Bool {
+  posted = original.sum(each => Int(each.grams))
   is_permutation(
-    blend.filter(each => not each.material.has_oxides()),
-    original.filter(each => not each.material.has_oxides() and materials.has(each.material)),
+    blend
+      .filter(each => not each.material.has_oxides())
+      .map(each => (each.material.code, Int(each.grams))),
+    original
+      .filter(each => not each.material.has_oxides() and materials.has(each.material))
+      .map(each => (each.material.code, in_proportion(each.grams, batch, posted)))
+      .filter(due => due.1 > 0),
   )
+}
+
+// `grams` times `batch` over `posted`, to the nearest gram, halves up.
+pub spec fn in_proportion(grams: Int, batch: Int, posted: Int) -> Int {
+  if posted > 0 { (2 * grams * batch + posted) / (2 * posted) } else { 0 }
+}
+
+pub spec fn batch_for(original: [Ingredient], size: BatchGrams?) -> Int {
+  if size is some(grams) { grams } else { original.sum(each => Int(each.grams)) }
 }
 
 // Whether the original uses the material, or its `oxides` are most of what the material supplies.
@@ -39,16 +57,27 @@ pub fn steps_per_material(original: [Ingredient]) -> Int { 200 + 10 * original.s
 
 pub data Fit {
   blend: Blend? = none,         // It's none if nothing that has oxides is both useful and allowed.
+  has_no_room: Bool = false,    // It's also none if gum would fill the batch.
   was_cut_short: Bool = false,  // The blend isn't close, but one that is wasn't ruled out.
   obstacle: Obstacle? = none,   // Why none is close, if not even fractions of a gram would do.
   steps: Int = 0,               // The work that it took, as `linear` counts it.
 }
 
-// Returns a close blend if it finds one, and otherwise the nearest.
-pub fn fit(original: [Ingredient], materials: [Material], tolerance: Percent, basis: Basis) -> Fit {
+// Returns a close blend if it finds one, and otherwise the nearest. With no `size`, it weighs what
+// the original does.
+pub fn fit(
+  original: [Ingredient],
+  materials: [Material],
+  tolerance: Percent,
+  basis: Basis,
+  size: BatchGrams? = none,
+) -> Fit {
   require 1 <= weight(original) <= chemistry.max_batch_grams
-  claim if result.blend is some(blend) { is_mixable(blend, materials, original) }
-  claim if result.blend is some(blend) { keeps_gum(blend, materials, original) }
+  claim if result.blend is some(blend) { is_made_of(blend, materials, batch_for(original, size)) }
+  claim if result.blend is some(blend) {
+    keeps_gum(blend, materials, original, batch_for(original, size))
+  }
+
   claim if result.blend is some(blend) {
     every each in blend { hazards.is_allowed(each.material, original) }
   }
@@ -63,11 +92,25 @@ pub fn fit(original: [Ingredient], materials: [Material], tolerance: Percent, ba
   steps = steps_per_blend + materials.size * steps_per_material(original)
   if useful.is_empty() { return Fit { steps } }
 
-  // Gum keeps its posted weight, or the fit would use it as filler.
-  gum = original.filter(each => not each.material.has_oxides() and materials.has(each.material))
-  found = fit_minerals(original, useful, gum, weight(original) - weight(gum), tolerance, basis)
+  batch = size else weight(original)
+  gum = weigh_gum(original, materials, batch)
+  if weight(gum) >= batch { return Fit { has_no_room: true, steps } }
+
+  found = fit_minerals(original, useful, gum, batch - weight(gum), tolerance, basis)
   blend = found.blend.map(minerals => (minerals + gum).sorted_by(each => each.material.code[..]))
   Fit { ..found, blend, steps: steps + found.steps }
+}
+
+// Gum keeps its posted proportion, or the fit would use it as filler.
+fn weigh_gum(original: [Ingredient], materials: [Material], batch: BatchGrams) -> Blend {
+  posted = weight(original)
+  original
+    .filter(each => not each.material.has_oxides() and materials.has(each.material))
+    .map(each => Ingredient {
+      material: each.material,
+      grams: each.grams.mul_div(batch, posted, :half_up) else panic("a recipe weighs something"),
+    })
+    .filter(each => each.grams > 0)
 }
 
 // Shares out `grams`, which is what the gum leaves of the batch.
@@ -82,7 +125,7 @@ fn fit_minerals(
   claim if result.blend is some(blend) { is_made_of(blend, materials, grams) }
 
   // With no tolerance there's always a solution, and even a stalled attempt rounds to a blend.
-  var model = Model(original, materials, F64(grams), basis), steps = 0
+  var model = Model(original, materials, F64(grams), grams + weight(gum), basis), steps = 0
   _ = model.program.solve(edit steps)
   nearest = weigh_out(model.dry_weights(model.program), materials, grams)
   if closeness.is_close(original, nearest + gum, tolerance, basis) {
@@ -201,6 +244,7 @@ type Model {
   wholes: List<F64>,   // Each material's `whole`.
   mineral_grams: F64,  // What the materials add up to.
   grams: F64,          // The weight that's 100%.
+  slack: F64,          // How far past the tolerance a gap may go, in grams.
   batch: Bounds,
   balances: List<Balance>,
   ceilings: List<(Int, Int)> = [],  // A hazardous oxide, and the constraint that holds it down.
@@ -224,11 +268,12 @@ fn Model.new(
   original: [Ingredient],
   materials: [Material],
   mineral_grams: F64,
+  batch_grams: BatchGrams,
   basis: Basis,
 ) -> Model {
   // `gram` is how much of one of the original's totals is a gram in the program.
   (grams, gram) = match basis {
-    :dry => (F64(weight(original)), 10_000.0)
+    :dry => (F64(batch_grams), F64(10_000 * weight(original)) / F64(batch_grams))
     :fired => (mineral_grams, F64(chemistry.fired_weight(original)) / mineral_grams)
   }
 
@@ -267,6 +312,11 @@ fn Model.new(
     wholes,
     mineral_grams,
     grams,
+    slack: if basis is :dry {
+      dry_slack(weight(original), batch_grams)
+    } else {
+      slack_per_gram * grams
+    },
     batch,
     balances,
     cushion_used: materials.size + oxides.size,
@@ -275,10 +325,7 @@ fn Model.new(
 
 // Holds each oxide to the tolerance, and to any margin that it has.
 fn Model.limit_gaps(edit self, materials: [Material], tolerance: Percent) {
-  // Dry totals are whole ten-thousandths of a gram, so half of one lets in no other blend, and
-  // keeps rounding errors from shutting one out.
-  slack = if @basis is :dry { 0.00005 } else { slack_per_gram * @grams }
-  tolerated = Limit { grams: F64(tolerance) / 100 * @grams, slack }
+  tolerated = Limit { grams: F64(tolerance) / 100 * @grams, slack: @slack }
 
   // Margins pull hard against each other, and would use up a cushion at its usual price.
   has_margins = @balances.any(balance => @margin(balance, tolerated) is not none)
@@ -310,6 +357,12 @@ fn Model.margin(self, balance: Balance, tolerated: Limit) -> Limit? {
 
 // Rounding errors grow with the batch. This covers them, and very seldom lets in another blend.
 const slack_per_gram = 5e-11
+
+// At the posted size, dry gaps are whole ten-thousandths of a gram, and at others they go in finer
+// steps. Half a step lets in no other blend, and keeps rounding errors from shutting one out.
+fn dry_slack(posted: Int, batch: Int) -> F64 {
+  max(0.00005 / F64(posted / posted.gcd(batch)), slack_per_gram * F64(batch))
+}
 
 type Limit { grams: F64, slack: F64 }
 

@@ -61,8 +61,9 @@ fn has_close_blend(
   materials: [Material],
   tolerance: Percent,
   basis: Basis,
+  size: BatchGrams? = none,
 ) -> Bool {
-  (batch, barred) = (weight(original), hazards.barred_oxides(original))
+  (batch, barred) = (size else weight(original), hazards.barred_oxides(original))
   for a in 0..=batch {
     for b in 0..=batch - a {
       weights = [a, b, batch - a - b]
@@ -109,6 +110,62 @@ test "a small batch keeps its margins just when trying every blend finds one tha
   }
 
   expect 50 < close_count < 250
+}
+
+test "a recipe of any weight is close at a small size just when trying every blend finds one" {
+  (has_margins, basis) = (each(false, true), each(Basis.all))
+  var rng = random.new(7), close_count = 0
+  for _ in 0..300 {
+    materials = if has_margins {
+      samples.tinted_materials(edit rng, 6, oxides: 3)
+    } else {
+      samples.random_materials(edit rng, 6, oxides: 3)
+    }
+
+    posted = 1 + rng.below([10, 2_000, 1_000_000][rng.below(3)])
+    original = samples.random_blend(edit rng, materials[3..], posted)
+    (tolerance, size) = (Hundredths.units(rng.below(3_000)), 1 + rng.below(20))
+
+    exists = has_close_blend(original, materials[..3], tolerance, basis, size)
+    found = fit(original, materials[..3], tolerance, basis, size)
+    expect found.is_close(original, tolerance, basis) == exists and not found.was_cut_short
+    if found.blend is some(mixed) { expect weight(mixed) == size }
+    if exists { close_count += 1 }
+  }
+
+  expect 50 < close_count < 250
+}
+
+// Half and half is within 0.00003 g of each oxide in 100 g.
+test "a size at which whole grams just miss is ruled out, and not given up on" {
+  original = blend([("silica", 499_001), ("whiting", 499_001), ("wollastonite", 1)])
+  found = fit(original, shelf(["silica", "whiting"]), 0, :dry, size: 100)
+  expect not found.is_close(original, 0, :dry) and not found.was_cut_short
+}
+
+test "each gum is rounded by itself, halves up, and has to leave some room" {
+  basis = each(Basis.all)
+  (gum, starch) = (samples.made_of("gum", `{}`), samples.made_of("starch", `{"Na2O":0}`))
+  owned = [gum, material("silica"), starch]
+  original = blend([("custer", 20)])
+    + [Ingredient { material: gum, grams: 30 }, Ingredient { material: starch, grams: 50 }]
+
+  cases: List<(BatchGrams, Text)> = [
+    (1, ""),
+    (2, ""),
+    (3, ""),
+    (4, "gum 1, silica 1, starch 2"),
+    (5, ""),
+    (15, "gum 5, silica 2, starch 8"),
+    (1_000_000, "gum 300000, silica 200000, starch 500000"),
+  ]
+
+  for (size, expected) in cases {
+    found = fit(original, owned, 1, basis, size)
+    shown =
+      found.blend.map(mixed => mixed.map(each => "{each.material.code} {each.grams}").join(", "))
+    expect (shown else "") == expected and found.has_no_room == (shown is none)
+  }
 }
 
 test "a blend that's known to exist is found, at any batch size and tolerance" {

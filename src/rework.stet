@@ -1,11 +1,17 @@
 // Decides where a recipe stands for one reader, and what they could mix in its place.
-import ./chemistry { Basis, Blend, Ingredient, Material, Percent, weight }
+import ./chemistry { Basis, BatchGrams, Blend, Ingredient, Material, Percent, weight }
 import ./closeness { every_oxide_is_within }
-import ./fit { Fit, is_mixable, Obstacle }
+import ./fit { Fit, Obstacle }
 import ./hazards
 
-// What a reader owns, in the order of the materials' codes, and how close is close to them.
-pub data Shelf { materials: List<Material>, tolerance: Percent, basis: Basis }
+// What a reader owns, in the order of the materials' codes, how close is close to them, and how
+// much they want to mix. With no `size`, that's each recipe's own batch.
+pub data Shelf {
+  materials: List<Material>,
+  tolerance: Percent,
+  basis: Basis,
+  size: BatchGrams? = none,
+}
 
 pub fn Shelf.has_all(self, original: [Ingredient]) -> Bool {
   original.all(each => @materials.has(each.material))
@@ -19,11 +25,11 @@ pub fn Shelf.plus(self, material: Material) -> Shelf {
   }
 
   claim is_permutation(result.materials, @materials + [material])
-  claim result.tolerance == @tolerance and result.basis == @basis
+  claim result.tolerance == @tolerance and result.basis == @basis and result.size == @size
 
   var materials = copy @materials
   materials.insert(@materials.count(each => each.code < material.code), material)
-  Shelf { materials, tolerance: @tolerance, basis: @basis }
+  Shelf { materials, tolerance: @tolerance, basis: @basis, size: @size }
 }
 
 pub spec fn is_in_order(materials: [Material]) -> Bool {
@@ -38,6 +44,7 @@ pub data Purchase { material: Material, would_be: Standing }
 pub data Rework {
   standing: Standing,
   substitute: Blend? = none,  // Unless it's close, this is the nearest that the shelf comes.
+  has_no_room: Bool = false,  // There's no substitute, because gum would fill the batch.
   purchase: Purchase? = none,
   was_cut_short: Bool = false,  // A better standing wasn't ruled out.
   obstacle: Obstacle? = none,
@@ -52,13 +59,14 @@ pub fn from_shelf(original: [Ingredient], shelf: Shelf) -> Rework {
 
   if shelf.has_all(original) { return Rework { standing: :exact } }
 
-  Fit { blend, was_cut_short, obstacle, steps } =
-    fit.fit(original, shelf.materials, shelf.tolerance, shelf.basis)
+  Fit { blend, has_no_room, was_cut_short, obstacle, steps } =
+    fit.fit(original, shelf.materials, shelf.tolerance, shelf.basis, shelf.size)
   is_close =
     blend is some(found) and closeness.is_close(original, found, shelf.tolerance, shelf.basis)
   Rework {
     standing: if is_close { :close } else { :out_of_reach },
     substitute: blend,
+    has_no_room,
     was_cut_short,
     obstacle,
     steps,
@@ -143,14 +151,15 @@ fn shopping_order(original: [Ingredient], for_sale: [Material]) -> List<Int> {
 // it nor the purchase has a material that hazards.stet keeps out.
 pub spec fn is_truthful(reworked: Rework, original: [Ingredient], shelf: Shelf) -> Bool {
   owns_everything = every each in original { shelf.materials.has(each.material) }
+  batch = fit.batch_for(original, shelf.size)
   (reworked.standing is :exact) == owns_everything
     and (reworked.standing is :one_purchase) == (reworked.purchase is not none)
     and (if reworked.purchase is some(purchase) { hazards.is_allowed(purchase.material, original) })
     and match reworked.substitute {
       none => reworked.standing is not :close
       some(blend) => not owns_everything
-        and is_mixable(blend, shelf.materials, original)
-        and fit.keeps_gum(blend, shelf.materials, original)
+        and fit.is_made_of(blend, shelf.materials, batch)
+        and fit.keeps_gum(blend, shelf.materials, original, batch)
         and (every each in blend { hazards.is_allowed(each.material, original) })
         and (reworked.standing is :close)
           == every_oxide_is_within(original, blend, shelf.tolerance, shelf.basis)

@@ -163,7 +163,12 @@ proof fn same_gum(
   mine: Studio,
 ) {
   require is_weighed_from(original, posted, mine.saved), is_weighed_from(blend, shown, mine.saved)
-  require fit.keeps_gum(blend, mine.shelf.materials, original)
+  require fit.keeps_gum(
+    blend,
+    mine.shelf.materials,
+    original,
+    fit.batch_for(original, mine.shelf.size),
+  )
   require every each in original {
     mine.shelf.materials.has(each.material) == mine.stock.materials.has(each.material.code)
   }
