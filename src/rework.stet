@@ -110,13 +110,18 @@ pub fn with_shopping(
   var obstacles = List<Obstacle>(), was_cut_short = now.was_cut_short, steps = now.steps
   if now.obstacle is some(obstacle) { obstacles.push(obstacle) }
 
+  // The only material that's missing makes the recipe exact, even where rounding the gum is an
+  // obstacle to every blend.
+  lacks_one = original.count(each => not shelf.materials.has(each.material)) == 1
+
   (oxides, barred) = (chemistry.oxides_in(original), hazards.barred_oxides(original))
   steps += for_sale.size * fit.steps_per_material(original)
   for at in shopping_order(original, for_sale) {
     if steps > max_steps { return Rework { ..now, was_cut_short: true, steps } }
     material = for_sale[at]
     steps += steps_per_obstacle * obstacles.size
-    if obstacles.any(obstacle => obstacle.rules_out(material)) { continue }
+    completes = lacks_one and material.is_in(original)
+    if not completes and obstacles.any(obstacle => obstacle.rules_out(material)) { continue }
     if not fit.is_useful(material, original, oxides) { continue }
     if not hazards.allows(material, original, barred) { continue }
 

@@ -101,6 +101,49 @@ test "a purchase is found just when trying each material finds one" {
   expect purchases > 30 and hopeless > 30
 }
 
+// Where the gum rounds up, as to 3 g in 260, no blend has enough silica.
+test "the one material that's missing is suggested, though no blend of this size could be close" {
+  (flint, gum) = (made_of("flint", `{"SiO2":100}`), made_of("gum", `{}`))
+  original = blend([("silica", 690), ("whiting", 300)]) + [Ingredient { material: gum, grams: 10 }]
+  (missing, owned) = each(("silica", "whiting"), ("whiting", "silica"))
+  for size in 1..=300 {
+    shelf = Shelf { materials: [flint, gum, material(owned)], tolerance: 0, basis: :dry, size }
+    reworked = with_shopping(original, shelf, [material(missing)])
+    if missing == "silica" and size % 100 == 0 {
+      expect reworked.standing is :close  // Every weight is whole, so flint will do.
+    } else {
+      expect reworked.purchase == Purchase { material: material(missing), would_be: :exact }
+    }
+  }
+}
+
+test "at any size, a purchase for a recipe with gum is found just when trying each finds one" {
+  basis = each(Basis.all)
+  var rng = random.new(8), purchases = 0, hopeless = 0
+  for _ in 0..300 {
+    var catalog = samples.random_materials(edit rng, 8, oxides: 3) + [made_of("gum", `{}`)]
+    original = samples.random_blend(edit rng, catalog[6..].reversed(), 1_077)
+    rng.shuffle(edit catalog)
+    shelf = Shelf {
+      materials: catalog[..rng.below(6)].sorted_by(each => each.code[..]),
+      tolerance: Hundredths.units(rng.below(300)),
+      basis,
+      size: 1 + rng.below([10, 100, 5_000][rng.below(3)]),
+    }
+
+    for_sale = catalog[shelf.materials.size..]
+    reworked = with_shopping(original, shelf, for_sale)
+    if reworked.standing is :exact | :close { continue }
+
+    exists =
+      for_sale.any(each => from_shelf(original, shelf.plus(each)).standing is not :out_of_reach)
+    expect (reworked.standing is :one_purchase) == exists and not reworked.was_cut_short
+    if exists { purchases += 1 } else { hopeless += 1 }
+  }
+
+  expect purchases > 30 and hopeless > 30
+}
+
 test "a search for a purchase that runs out of work says so" {
   original = blend([("frit-3134", 500), ("custer", 250), ("kaolin", 150), ("silica", 100)])
   shelf = shelf_of(["kaolin", "silica"], 2)
