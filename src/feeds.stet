@@ -3,6 +3,7 @@ import error
 import server/http { Request, SignedIn }
 import server/verbs { Verbs }
 import ./access { Viewer }
+import ./chemistry { BatchGrams }
 import ./promises
 import ./ranking { Cursor, Page }
 import ./recipes { PageSize }
@@ -20,26 +21,30 @@ const max_page_steps = 300_000_000
 
 pub data Wanted is http.Query { from: Cursor?, limit: PageSize = 20, since: Moment? }
 
-fn show_feed(caller: SignedIn<Text>, request: Request, wanted: Wanted) -> Page {
-  database.read(request, state => feed(state, access.viewer_for(caller), wanted))
+// An empty `grams` is refused, unlike an empty `from` or `since`.
+data Batch { grams: BatchGrams? }
+Batch is http.Query { null_is_none = false }
+
+fn show_feed(caller: SignedIn<Text>, request: Request, wanted: Wanted, batch: Batch) -> Page {
+  database.read(request, state => feed(state, access.viewer_for(caller), wanted, batch.grams))
 }
 
-pub fn feed(state: State, viewer: Viewer, wanted: Wanted) -> Page {
+pub fn feed(state: State, viewer: Viewer, wanted: Wanted, size: BatchGrams?) -> Page {
   claim every entry in result.entries {
-    promises.is_true_to(entry, state, access.stock(state, viewer))
+    promises.is_true_to(entry, state, access.stock(state, viewer), size)
   }
 
   // The page has just those of the followed recipes that come from its cursor up to its `next`.
   claim every entry in result.entries {
     is_followed(state, viewer.id(), wanted.since else Moment.epoch(), entry.original.id)
       and ranking.is_between(wanted.from, ranking.place(entry), result.next)
-      and ranking.is_fully_reworked(entry, state, Studio(state, access.stock(state, viewer)))
+      and ranking.is_fully_reworked(entry, state, Studio(state, access.stock(state, viewer), size))
   }
 
   claim every at: Cursor {
     if is_followed(state, viewer.id(), wanted.since else Moment.epoch(), at.id)
         and ranking.is_between(wanted.from, at, result.next) {
-      ranking.is_filled(at, result.entries, state, Studio(state, access.stock(state, viewer)))
+      ranking.is_filled(at, result.entries, state, Studio(state, access.stock(state, viewer), size))
     }
   }
 
@@ -48,7 +53,7 @@ pub fn feed(state: State, viewer: Viewer, wanted: Wanted) -> Page {
     ranking.precedes(first, next)
   }
 
-  mine = Studio(state, access.stock(state, viewer))
+  mine = Studio(state, access.stock(state, viewer), size)
   ids = followed_recipes(state, viewer.id(), wanted.since else Moment.epoch())
   ranking.page(state, mine, ids, wanted.from, wanted.limit, max_page_steps)
 }
@@ -105,19 +110,19 @@ spec fn is_posted_by(state: State, author: Str, since: Moment, id: Str) -> Bool 
   state.recipes.row(id) is some(recipe) and recipe.author_id == author and recipe.posted_at >= since
 }
 
-fn show_rework(caller: SignedIn<Text>, request: Request, id: Str) -> Report {
-  database.read(request, state => one_rework(state, access.viewer_for(caller), id))
+fn show_rework(caller: SignedIn<Text>, request: Request, id: Str, batch: Batch) -> Report {
+  database.read(request, state => one_rework(state, access.viewer_for(caller), id, batch.grams))
 }
 
-pub fn one_rework(state: State, viewer: Viewer, id: Str) -> Report {
+pub fn one_rework(state: State, viewer: Viewer, id: Str, size: BatchGrams?) -> Report {
   claim succeeds == state.recipes.has(id)
   claim if succeeds {
     result.original.id == id
-      and promises.is_true_to(result, state, access.stock(state, viewer))
-      and ranking.is_fully_reworked(result, state, Studio(state, access.stock(state, viewer)))
+      and promises.is_true_to(result, state, access.stock(state, viewer), size)
+      and ranking.is_fully_reworked(result, state, Studio(state, access.stock(state, viewer), size))
   }
 
   recipe = error.found(state.recipes.get(id))
-  mine = Studio(state, access.stock(state, viewer))
+  mine = Studio(state, access.stock(state, viewer), size)
   mine.report(id, recipe, mine.reworked(recipe))
 }

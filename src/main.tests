@@ -634,6 +634,152 @@ test "gum alone is no substitute, and has none" with scenarios {
   })
 }
 
+fn with_mixing_catalog(scenario: fn()) {
+  with_server(() => {
+    supplier = log_in("supplier")
+    for (code, oxides) in [
+      ("silica", `{"SiO2":100}`),
+      ("flint", `{"SiO2":100}`),
+      ("kaolin", `{"SiO2":46,"Al2O3":39}`),
+      ("whiting", `{"CaO":56}`),
+      ("wollastonite", `{"SiO2":52,"CaO":48}`),
+      ("gum", `{}`),
+    ] {
+      expect enter(supplier, code, oxides).status() == 201
+    }
+
+    scenario()
+  })
+}
+
+fn shelf_f() -> List<Str> { ["flint", "kaolin", "whiting"] }
+
+// Asks for the same recipe at this size, which the feed has to show too.
+fn resized(potter: TestClient, before: Reply, grams: Int) -> Reply {
+  shown = potter.get("/recipes/{before.text_at("original.id")}/rework?grams={grams}")
+  expect potter.get("/feed?grams={grams}").json_at("entries").contains(shown.body)
+  expect shown.json_at("original") == before.json_at("original")
+  if shown.json_at("substitute") != "null" {
+    expect shown.int_at("substitute.batch_grams") == grams and substitute_grams(shown) == grams
+  }
+
+  shown
+}
+
+fn mix(shown: Reply) -> Text {
+  lines = json.decode<List<Line>>(shown.json_at("substitute.ingredients"))
+  "{advice(shown)}: {lines.map(line => "{line.material} {line.grams}").join(", ")}"
+}
+
+test "a substitute comes in the size that's asked for, which changes no later reply"
+    with scenarios {
+  with_mixing_catalog(() => {
+    ann = sign_up("ann")
+    plain = rework_for(ann, base(), shelf_f(), tolerance: 0)
+    (shelf, feed) = (ann.get("/shelf"), ann.get("/feed"))
+    expect mix(plain) == "close: flint 500, kaolin 250, whiting 250"
+    expect plain.int_at("substitute.batch_grams") == 1_000
+
+    tile = resized(ann, plain, 100)
+    expect mix(tile) == "close: flint 50, kaolin 25, whiting 25"
+    expect tile.int_at("original.batch_grams") == 1_000
+    for side in ["original", "substitute"] {
+      expect column(tile, side) == ["61.50", "9.75", "14.00"]
+      expect tile.json_at("substitute.loss.{side}") == "14.75"
+    }
+
+    expect mix(resized(ann, plain, 5_000)) == "close: flint 2500, kaolin 1250, whiting 1250"
+    expect mix(resized(ann, plain, 1_000_000))
+      == "close: flint 500000, kaolin 250000, whiting 250000"
+
+    expect ann.get("/recipes/{plain.text_at("original.id")}/rework").body == plain.body
+    expect ann.get("/shelf").body == shelf.body and ann.get("/feed").body == feed.body
+    expect resized(ann, plain, 1_000).body == plain.body
+  })
+}
+
+test "as fired, the size is still of the dry batch" with scenarios {
+  with_mixing_catalog(() => {
+    ann = sign_up_on(:fired, "ann")
+    plain = rework_for(ann, [("silica", 91), ("whiting", 150)], ["wollastonite"], tolerance: 0)
+    bucket = resized(ann, plain, 5_000)
+    expect mix(bucket) == "close: wollastonite 5000"
+    expect bucket.json_at("substitute.loss") == `{"original":27.39,"substitute":0.00}`
+  })
+}
+
+test "gum keeps its proportion, to the nearest gram" with scenarios {
+  with_mixing_catalog(() => {
+    ann = sign_up("ann")
+    lines = [("silica", 490), ("kaolin", 250), ("whiting", 250), ("gum", 10)]
+    dry = rework_for(ann, lines, shelf_f() + ["gum"], tolerance: 0)
+    expect mix(resized(ann, dry, 5_000)) == "close: flint 2450, gum 50, kaolin 1250, whiting 1250"
+
+    choose_basis(ann, :fired)
+    fired = rework_for(ann, [("silica", 990), ("gum", 10)], ["flint", "gum"], tolerance: 0)
+    expect mix(resized(ann, fired, 260)) == "close: flint 257, gum 3"
+    expect mix(resized(ann, fired, 250)) == "close: flint 247, gum 3"
+    expect mix(resized(ann, fired, 240)) == "close: flint 238, gum 2"
+    expect mix(resized(ann, fired, 40)) == "close: flint 40"
+  })
+}
+
+test "there's no substitute if gum would fill the batch, and the note says so" with scenarios {
+  basis = each(Basis.all)
+  with_mixing_catalog(() => {
+    ann = sign_up_on(basis, "ann")
+    plain = rework_for(ann, [("silica", 25), ("gum", 75)], ["flint", "gum"], tolerance: 100)
+    expect mix(resized(ann, plain, 3)) == "close: flint 1, gum 2"
+
+    full = resized(ann, plain, 2)
+    expect full.json_at("substitute") == "null" and advice(full) == "exact after buying silica"
+    expect full.text_at("note")
+      .starts_with("At this batch size, the gum would leave no room for anything else. If you buy")
+  })
+}
+
+test "each page of a feed goes by the size that's sent with it" with scenarios {
+  with_mixing_catalog(() => {
+    (ann, bo) = (sign_up("ann"), sign_up("bo"))
+    _ = post(bo, "Flint", [("flint", 300), ("kaolin", 100)])
+    _ = post(bo, "Silica", [("silica", 300), ("kaolin", 100)])
+    _ = post(bo, "Base", base())
+    _ = ann.patch("/shelf", `{"materials":["flint","kaolin"],"tolerance":0}`)
+    _ = ann.put("/following/bo", "")
+
+    first = ann.get("/feed?grams=5000&limit=1")
+    expect headlines(first) == ["Flint: exact"] and first.json_at("entries.0.substitute") == "null"
+
+    second = ann.get("/feed?grams=5000&limit=1&from={first.text_at("next")}")
+    expect headlines(second) == ["Silica: close"]
+    expect second.json_at("entries.0.substitute.ingredients")
+      == `[{"material":"flint","grams":3750},{"material":"kaolin","grams":1250}]`
+
+    third = ann.get("/feed?grams=5000&limit=1&from={second.text_at("next")}")
+    expect headlines(third) == ["Base: one_purchase"] and third.json_at("next") == "null"
+    expect third.json_at("entries.0.purchase")
+      == `{"material":"whiting","name":"Bag of whiting","would_be":"close"}`
+    expect third.int_at("entries.0.substitute.batch_grams") == 5_000
+
+    // A quarter of 10 g isn't whole, so the standings change.
+    expect headlines(ann.get("/feed?grams=10"))
+      == ["Flint: exact", "Silica: one_purchase", "Base: out_of_reach"]
+  })
+}
+
+test "any other size is refused" with scenarios {
+  with_mixing_catalog(() => {
+    ann = sign_up("ann")
+    for path in ["/feed", "/recipes/{post(ann, "Base", base()).text_at("id")}/rework"] {
+      expect ann.get("{path}?grams=1").status() == 200
+      for grams in ["0", "-5", "2.5", "1000001", "lots", "", "null", "99999999999999999999"] {
+        refused = ann.get("{path}?grams={grams}")
+        expect refused.status() == 400 and refused.text_at("field") == "grams"
+      }
+    }
+  })
+}
+
 test "a potter follows others, until they stop or the other leaves" with scenarios {
   with_server(() => {
     (ann, _, cy) = (sign_up("ann"), sign_up("bo"), sign_up("cy"))

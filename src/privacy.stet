@@ -3,6 +3,7 @@
 import error
 import server/private_rows { Private }
 import ./access { Viewer }
+import ./chemistry { BatchGrams }
 import ./feeds { Wanted }
 import ./ranking { Page }
 import ./report { Report }
@@ -10,16 +11,16 @@ import ./shelves { ShelfView }
 import ./state { State, Stock }
 
 // Every GET route that reads a shelf, with its parameters. Add a case for each new one.
-pub type Get = shelf | feed(Wanted) | rework(id: Text)
+pub type Get = shelf | feed(wanted: Wanted, size: BatchGrams?) | rework(id: Text, size: BatchGrams?)
 
 type Outcome = shelf(ShelfView) | feed(Page) | rework(Report) | refused(error.Error)
 
 fn outcome_of(state: State, viewer: Viewer, get: Get) -> Outcome {
   match get {
     :shelf => :shelf(shelves.own_shelf(state, viewer))
-    :feed(wanted) => :feed(feeds.feed(state, viewer, wanted))
-    :rework(id) =>
-      :rework(feeds.one_rework(state, viewer, id) catch refusal { return :refused(refusal) })
+    :feed(wanted, size) => :feed(feeds.feed(state, viewer, wanted, size))
+    :rework(id, size) =>
+      :rework(feeds.one_rework(state, viewer, id, size) catch refusal { return :refused(refusal) })
   }
 }
 

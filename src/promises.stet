@@ -1,26 +1,30 @@
 // What a reader is promised of a report, stated only in terms of what's saved and what's sent.
 // None of this shares any arithmetic with the code that makes a report.
-import ./chemistry { Grams, oxide_count, share_in }
+import ./chemistry { BatchGrams, oxide_count, share_in }
 import ./closeness { may_change }
+import ./fit { in_proportion }
 import ./hazards { is_hazardous }
 import ./report { Report, Substitute }
 import ./state { Catalog, Line, Recipe, State, Stock }
 
-// The report shows a recipe that's on the board, and keeps the promises below for this shelf.
-pub spec fn is_true_to(report: Report, state: State, stock: Stock) -> Bool {
+// The report shows a recipe that's on the board, and keeps the promises below for this shelf and
+// size.
+pub spec fn is_true_to(report: Report, state: State, stock: Stock, size: BatchGrams?) -> Bool {
   state.recipes.row(report.original.id) is some(recipe)
-    and are_kept(report, report.original.id, recipe, stock, state.materials)
+    and are_kept(report, report.original.id, recipe, stock, size, state.materials)
 }
 
-// The report shows this recipe, and all that it says is true of this shelf and catalog.
+// The report shows this recipe, and all that it says is true of this shelf, size and catalog.
 pub spec fn are_kept(
   report: Report,
   id: Str,
   recipe: Recipe,
   stock: Stock,
+  size: BatchGrams?,
   catalog: Catalog,
 ) -> Bool {
   owns_everything = every line in recipe.lines { stock.materials.has(line.material) }
+  batch = batch_for(recipe.lines, size)
 
   report.original.shows(id, recipe)
     and report.basis == stock.basis
@@ -35,13 +39,17 @@ pub spec fn are_kept(
         and (every line in shown.ingredients {
           stock.materials.has(line.material) and line.grams >= 0
         })
-        and grams(shown.ingredients) == grams(recipe.lines)
-        and shown.batch_grams == grams(shown.ingredients)
-        and keeps_gum(recipe.lines, shown.ingredients, stock, catalog)
+        and grams(shown.ingredients) == batch
+        and shown.batch_grams == batch
+        and keeps_gum(recipe.lines, shown.ingredients, stock, batch, catalog)
         and shown.close == (report.standing is :close)
         and shown.close == is_close(recipe.lines, shown.ingredients, stock, catalog)
         and rows_are_judged_rightly(recipe.lines, shown, stock, catalog)
     }
+}
+
+pub spec fn batch_for(original: [Line], size: BatchGrams?) -> Int {
+  if size is some(asked) { asked } else { grams(original) }
 }
 
 pub spec fn rows_are_judged_rightly(
@@ -58,23 +66,26 @@ pub spec fn rows_are_judged_rightly(
   }
 }
 
-// The substitute's lines that have no oxides are just those of the original that the reader owns.
+// The substitute's lines that have no oxides are just those of the original that the reader owns,
+// in the same proportions of the batch. One that comes to 0 g is left out.
 pub spec fn keeps_gum(
   original: [Line],
   substitute: [Line],
   stock: Stock,
+  batch: Int,
   catalog: Catalog,
 ) -> Bool {
   is_permutation(
     weights(substitute.filter(line => is_gum(line.material, catalog))),
-    weights(
-      original.filter(line => is_gum(line.material, catalog) and stock.materials.has(line.material))
-    ),
+    original
+      .filter(line => is_gum(line.material, catalog) and stock.materials.has(line.material))
+      .map(line => (line.material, in_proportion(line.grams, batch, grams(original))))
+      .filter(due => due.1 > 0),
   )
 }
 
-pub spec fn weights(lines: [Line]) -> List<(Text, Grams)> {
-  lines.map(line => (line.material, line.grams))
+pub spec fn weights(lines: [Line]) -> List<(Text, Int)> {
+  lines.map(line => (line.material, Int(line.grams)))
 }
 
 pub spec fn is_gum(code: Str, catalog: Catalog) -> Bool {

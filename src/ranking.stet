@@ -89,7 +89,9 @@ pub fn page(
 ) -> Page {
   require limit >= 1
   proved require identical(mine.saved, state.materials), ids.strictly_sorted((a, b) => a > b)
-  claim every entry in result.entries { promises.is_true_to(entry, state, mine.stock) }
+  claim every entry in result.entries {
+    promises.is_true_to(entry, state, mine.stock, mine.shelf.size)
+  }
 
   // The page has those of the recipes whose places are from `start` up to its `next`, and no
   // others, in order. So the pages together have each recipe just once.

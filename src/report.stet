@@ -134,6 +134,8 @@ fn note(original: [Ingredient], reworked: Rework, shelf: Shelf) -> Text {
     as_fired = if shelf.basis is :fired { " as fired" } else { "" }
     sentences.push("This substitute is untested, and {verdict(oxides, shelf.tolerance)}{as_fired}.")
     sentences.append(differences(oxides))
+  } else if reworked.has_no_room {
+    sentences.push("At this batch size, the gum would leave no room for anything else.")
   } else {
     sentences.push("Nothing on your shelf suits this recipe.")
   }

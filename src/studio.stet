@@ -1,6 +1,6 @@
 // The catalog as one reader sees it, split into what they own and what they could buy. It's read
 // afresh for each request, so a rework never outlives a change to a shelf or a material.
-import ./chemistry { Blend, Ingredient, Material, oxide_count, share_in }
+import ./chemistry { BatchGrams, Blend, Ingredient, Material, oxide_count, share_in }
 import ./closeness
 import ./fit
 import ./hazards
@@ -56,13 +56,14 @@ spec fn is_weighed_from(blend: [Ingredient], lines: [Line], saved: Catalog) -> B
   }
 }
 
-pub fn Studio.new(state: State, stock: Stock) -> Studio {
+pub fn Studio.new(state: State, stock: Stock, size: BatchGrams? = none) -> Studio {
   claim identical(result.saved, state.materials) and identical(result.stock, stock)
+  claim result.shelf.size == size
 
   all = read_materials(state.materials)
   owned = all.filter(material => stock.materials.has(material.code))
   Studio {
-    shelf: Shelf { materials: owned, tolerance: stock.tolerance, basis: stock.basis },
+    shelf: Shelf { materials: owned, tolerance: stock.tolerance, basis: stock.basis, size },
     for_sale: all.filter(material => not stock.materials.has(material.code)),
     catalog: Map.of(all, material => (material.code, material)),
     saved: proof_only(state.materials),
@@ -99,7 +100,7 @@ pub fn Studio.report(self, id: Str, recipe: Recipe, reworked: Rework) -> Report 
   proved require rework.is_truthful(reworked, @ingredients(recipe), @shelf)
   proved require if reworked.purchase is some(purchase) { @for_sale.has(purchase.material) }
   claim result.shows(reworked)
-  claim promises.are_kept(result, id, recipe, @stock, @saved)
+  claim promises.are_kept(result, id, recipe, @stock, @shelf.size, @saved)
 
   original = @ingredients(recipe)
   made = Report(recipes.view(id, recipe), original, reworked, @shelf)
@@ -173,7 +174,13 @@ proof fn same_gum(
     mine.shelf.materials.has(each.material) == mine.stock.materials.has(each.material.code)
   }
 
-  claim promises.keeps_gum(posted, shown, mine.stock, mine.saved)
+  claim promises.keeps_gum(
+    posted,
+    shown,
+    mine.stock,
+    promises.batch_for(posted, mine.shelf.size),
+    mine.saved,
+  )
 
   kept = blend.filter(each => not each.material.has_oxides())
   owned = original.filter(
@@ -222,17 +229,18 @@ proof fn same_verdict(material: Material, original: [Ingredient], lines: [Line],
   same_totals(original, lines, saved)
 }
 
-// Adding a suggested purchase to the saved shelf gives the standing that was promised. Nothing
-// calls this: it's here to be proved.
-pub fn purchase_works(state: State, stock: Stock, recipe: Recipe) -> Bool fails nothing {
+// Adding a suggested purchase to the saved shelf gives the standing that was promised, at the same
+// size. Nothing calls this: it's here to be proved.
+pub fn purchase_works(state: State, stock: Stock, size: BatchGrams?, recipe: Recipe) -> Bool
+    fails nothing {
   claim result
 
-  mine = Studio(state, stock)
+  mine = Studio(state, stock, size)
   purchase = mine.reworked(recipe).purchase else return true
 
   var larger = copy stock
   larger.materials.add(purchase.material.code)
-  richer = Studio(state, larger)
+  richer = Studio(state, larger, size)
 
   bought = mine.shelf.plus(purchase.material)
   prove every material in bought.materials { richer.shelf.materials.has(material) }
