@@ -1,5 +1,5 @@
 import tasks
-import ./chemistry { Basis, Makeup }
+import ./chemistry { Basis, BatchGrams, Makeup }
 import ./samples
 import ./state { Analysis, Line, Recipe, Stock }
 
@@ -39,15 +39,12 @@ test "however a feed is cut into pages, it's every recipe reworked and then sort
   owned: [Sample; 7],
   limit: Limit,
   basis: Basis,
+  size: BatchGrams?,
 ) {
   max_steps = each(0, 30_000, 1_000_000_000)
   state = board(drafts)
-  mine = Studio(state, Stock {
-    materials: Set.of(owned.map(sample => code(sample))),
-    tolerance: 2,
-    basis,
-  })
-
+  stock = Stock { materials: Set.of(owned.map(sample => code(sample))), tolerance: 2, basis }
+  mine = Studio(state, stock, size)
   ids = state.recipes.all().reversed().keys()
 
   expected = state.recipes.all().reversed().map(row => {
@@ -70,14 +67,16 @@ test "a purchase does what was promised once it's on the saved shelf" (
   drafts: [[(Sample, Part); 3]; 8],
   owned: [Sample; 5],
   basis: Basis,
+  size: BatchGrams?,
 ) {
   state = board(drafts)
   codes = owned.map(sample => code(sample))
-  mine = Studio(state, Stock { materials: Set.of(codes), basis })
+  mine = Studio(state, Stock { materials: Set.of(codes), basis }, size)
   for recipe in state.recipes.all().values() {
     original = mine.ingredients(recipe)
     purchase = rework.with_shopping(original, mine.shelf, mine.for_sale).purchase else continue
-    richer = Studio(state, Stock { materials: Set.of(codes + [purchase.material.code]), basis })
+    richer =
+      Studio(state, Stock { materials: Set.of(codes + [purchase.material.code]), basis }, size)
     expect rework.from_shelf(original, richer.shelf).standing == purchase.would_be
   }
 }

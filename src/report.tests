@@ -1,7 +1,7 @@
 // These tests read a report as a potter does, from its JSON, and work out everything that it says
 // from its weights and the makeups that staff entered. They use none of chemistry.stet's sums.
 import random
-import ./chemistry { formulas, Makeup }
+import ./chemistry { BatchGrams, formulas, Makeup }
 import ./samples
 import ./state { Analysis, Recipe, State, Stock }
 import ./studio { Studio }
@@ -19,7 +19,7 @@ data Sent is Json {
 // Each material's makeup, by its code.
 type Makeups = Map<Text, Makeup>
 
-fn send(makeups: Makeups, stock: Stock, lines: [Line]) -> Sent {
+fn send(makeups: Makeups, stock: Stock, lines: [Line], size: BatchGrams?) -> Sent {
   var state = State {}
   for code, oxides in makeups {
     state.materials.put(code, Analysis { name: "Bag of {code}", oxides })
@@ -34,7 +34,7 @@ fn send(makeups: Makeups, stock: Stock, lines: [Line]) -> Sent {
     lines: copy lines,
   }
 
-  mine = Studio(state, stock)
+  mine = Studio(state, stock, size)
   reworked = rework.with_shopping(mine.ingredients(recipe), mine.shelf, mine.for_sale)
   json.decode<Sent>(json.encode(mine.report("1", recipe, reworked)))
 }
@@ -125,12 +125,30 @@ fn suits(makeups: Makeups, lines: [Line], code: Str) -> Bool {
 
 fn is_gum(makeup: Makeup) -> Bool { makeup.all((_, share) => share == 0) }
 
+// The grams of each gum that a substitute of this weight has to have.
+fn gum_due(makeups: Makeups, stock: Stock, lines: [Line], batch: Int) -> Map<Text, Int> {
+  posted = lines.sum(line => Int(line.grams))
+  var due = Map<Text, Int>()
+  for line in lines {
+    if not is_gum(makeups[line.material]) or not stock.materials.has(line.material) { continue }
+    var grams = line.grams * batch / posted
+    if 2 * (line.grams * batch % posted) >= posted { grams += 1 }
+    if grams > 0 { due[line.material] = grams }
+  }
+
+  due
+}
+
 // Checks the whole report, and returns its note.
-fn checked_note(makeups: Makeups, stock: Stock, lines: [Line]) -> Text {
-  sent = send(makeups, stock, lines)
-  batch = lines.sum(line => Int(line.grams))
-  expect sent.original.ingredients == lines and sent.original.batch_grams == batch
+fn checked_note(makeups: Makeups, stock: Stock, lines: [Line], size: BatchGrams? = none) -> Text {
+  sent = send(makeups, stock, lines, size)
+  posted = lines.sum(line => Int(line.grams))
+  batch = size else posted
+  gum = gum_due(makeups, stock, lines, batch)
+  has_room = gum.values().sum() < batch
+  expect sent.original.ingredients == lines and sent.original.batch_grams == posted
   expect sent.basis == stock.basis.name
+  if size is none { expect send(makeups, stock, lines, posted) == sent }
 
   var note: Text = "Nothing on your shelf suits this recipe."
   if lines.all(line => stock.materials.has(line.material)) {
@@ -141,10 +159,10 @@ fn checked_note(makeups: Makeups, stock: Stock, lines: [Line]) -> Text {
     expect shown.ingredients.all(line => suits(makeups, lines, line.material))
     expect Set.of(shown.ingredients.map(line => line.material)).size == shown.ingredients.size
     expect shown.ingredients.sum(line => Int(line.grams)) == batch and shown.untested
-    expect shown.batch_grams == batch
-    for line in lines.filter(each => is_gum(makeups[each.material])) {
-      expect shown.ingredients.has(line) == stock.materials.has(line.material)
-    }
+    expect shown.batch_grams == batch and has_room
+    shown_gum = shown.ingredients.filter(line => is_gum(makeups[line.material]))
+    expect shown_gum.size == gum.size
+      and shown_gum.all(line => gum.get(line.material) == line.grams)
 
     was = whole(makeups, lines, stock.basis)
     now = whole(makeups, shown.ingredients, stock.basis)
@@ -171,10 +189,9 @@ fn checked_note(makeups: Makeups, stock: Stock, lines: [Line]) -> Text {
     if stock.basis is :fired { judged.add(" as fired") }
 
     note = "This substitute is untested, and {judged}.{chemistry_in_words(amounts, sent.note)}"
-  } else {
-    expect not stock.materials.any(
-      code => suits(makeups, lines, code) and not is_gum(makeups[code])
-    )
+  } else if stock.materials.any(code => suits(makeups, lines, code) and not is_gum(makeups[code])) {
+    expect not has_room
+    note = "At this batch size, the gum would leave no room for anything else."
   }
 
   expect (sent.standing == "one_purchase") == (sent.purchase is not none)
@@ -183,7 +200,7 @@ fn checked_note(makeups: Makeups, stock: Stock, lines: [Line]) -> Text {
     expect suits(makeups, lines, purchase.material)
     var richer = copy stock
     richer.materials.add(purchase.material)
-    expect send(makeups, richer, lines).standing == purchase.would_be.name
+    expect send(makeups, richer, lines, size).standing == purchase.would_be.name
     gain = if purchase.would_be is :exact { "it as posted" } else { "a close substitute" }
     note.add(" If you buy {purchase.name}, you can mix {gain}.")
   }
@@ -207,7 +224,7 @@ fn draw_makeup(edit rng: random.Rng, oxides: [Text]) -> Makeup {
   makeup
 }
 
-fn check_drawn_case(edit rng: random.Rng, basis: Basis) -> Text {
+fn check_drawn_case(edit rng: random.Rng, basis: Basis, is_sized: Bool) -> Text {
   var oxides = copy formulas, makeups = Makeups()
   rng.shuffle(edit oxides)
   for number in 0..7 { makeups["m{number}"] = draw_makeup(edit rng, oxides[..4]) }
@@ -222,18 +239,21 @@ fn check_drawn_case(edit rng: random.Rng, basis: Basis) -> Text {
 
   rng.shuffle(edit codes)
   tolerance = Hundredths.units([0, 1, 50, 500, 10_000][rng.below(5)])
-  checked_note(makeups, Stock { materials: Set.of(codes[..rng.below(9)]), tolerance, basis }, lines)
+  stock = Stock { materials: Set.of(codes[..rng.below(9)]), tolerance, basis }
+  if not is_sized { return checked_note(makeups, stock, lines) }
+  checked_note(makeups, stock, lines, 1 + rng.below([2, 200, 1_000_000][rng.below(3)]))
 }
 
 test "a report's table and note follow from its weights" (seed: u64) {
   var rng = random.new(seed)
-  _ = check_drawn_case(edit rng, each(Basis.all))
+  _ = check_drawn_case(edit rng, each(Basis.all), is_sized: each(false, true))
 }
 
 test "the drawn reports have every kind of sentence" {
-  basis = each(Basis.all)
+  (basis, is_sized) = (each(Basis.all), each(false, true))
   var rng = random.new(1)
-  notes = List.filled_by(500, _ => check_drawn_case(edit rng, basis))
+  notes = List.filled_by(500, _ => check_drawn_case(edit rng, basis, is_sized))
+  expect notes.any(note => note.contains("no room")) == is_sized
   for words in [
     "every material",
     "Nothing on your shelf",

@@ -61,6 +61,7 @@ fn check_feed(
   tolerance: Int,
   standing: Str,
   is_cut_short: Bool = false,
+  size: Int? = none,
 ) {
   codes = List.filled_by(owned, number => "{number}")
   shelf = json.object().put("materials", codes).put("tolerance", tolerance).finish()
@@ -68,13 +69,20 @@ fn check_feed(
 
   var cursor = "", seen = 0
   loop {
-    page = api.get_json<json.Tree>("/feed?from={cursor}")
+    page = match size {
+      some(grams) => api.get_json<json.Tree>("/feed?from={cursor}&grams={grams}")
+      none => api.get_json<json.Tree>("/feed?from={cursor}")
+    }
+
     for entry in page.at("entries").items() {
       seen += 1
       lines = entry.at("substitute").at("ingredients").decode<List<Line>>()
       if entry.at("standing").text() != standing { panic("the standing is wrong") }
       if entry.at("search_cut_short").bool() != is_cut_short { panic("the warning is wrong") }
-      if lines.sum(line => line.grams) != batch_grams { panic("the batch doesn't add up") }
+      if lines.sum(line => line.grams) != (size else batch_grams) {
+        panic("the batch doesn't add up")
+      }
+
       if not lines.all(line => codes.has(line.material)) { panic("a material isn't on the shelf") }
     }
 
@@ -102,6 +110,9 @@ fn main() {
     _ = api.request("/shelf", web.Request { method: "PATCH", body: :json(choice) })
     for owned in [20, 100, 950] {
       check_feed(api, owned, tolerance: 1, standing: "close")
+      for size in [1_000, batch_grams - 1] {
+        check_feed(api, owned, tolerance: 1, standing: "close", size: size)
+      }
 
       // Only the smallest shelf can be searched in full.
       check_feed(api, owned, tolerance: 0, standing: "out_of_reach", is_cut_short: owned > 20)
