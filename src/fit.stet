@@ -23,21 +23,34 @@ pub spec fn keeps_gum(
   original: [Ingredient],
   batch: Int,
 ) -> Bool {
-  posted = original.sum(each => Int(each.grams))
   is_permutation(
-    blend
-      .filter(each => not each.material.has_oxides())
-      .map(each => (each.material.code, Int(each.grams))),
-    original
-      .filter(each => not each.material.has_oxides() and materials.has(each.material))
-      .map(each => (each.material.code, in_proportion(each.grams, batch, posted)))
-      .filter(due => due.1 > 0),
+    by_code(blend.filter(each => not each.material.has_oxides())),
+    gum_due(materials, original, batch),
   )
 }
 
+pub spec fn by_code(blend: [Ingredient]) -> List<(Text, Int)> {
+  blend.map(each => (each.material.code, Int(each.grams)))
+}
+
+spec fn gum_due(materials: [Material], original: [Ingredient], batch: Int) -> List<(Text, Int)> {
+  owned = original.filter(each => not each.material.has_oxides() and materials.has(each.material))
+  rescaled(by_code(owned), batch, original.sum(each => Int(each.grams)))
+}
+
+// Takes weights from a batch of `posted` grams to one of `batch`, and leaves out any that come
+// to 0.
+pub spec fn rescaled(weights: [(Text, Int)], batch: Int, posted: Int) -> List<(Text, Int)> {
+  weights.map(each => (each.0, in_proportion(each.1, batch, posted))).filter(each => each.1 > 0)
+}
+
 // `grams` times `batch` over `posted`, to the nearest gram, halves up.
-pub spec fn in_proportion(grams: Int, batch: Int, posted: Int) -> Int {
+spec fn in_proportion(grams: Int, batch: Int, posted: Int) -> Int {
   if posted > 0 { (2 * grams * batch + posted) / (2 * posted) } else { 0 }
+}
+
+pub spec fn has_minerals(blend: [Ingredient]) -> Bool {
+  any each in blend { each.grams > 0 and each.material.has_oxides() }
 }
 
 pub spec fn batch_for(original: [Ingredient], size: BatchGrams?) -> Int {
@@ -82,6 +95,8 @@ pub fn fit(
     every each in blend { hazards.is_allowed(each.material, original) }
   }
 
+  claim if result.blend is some(blend) { has_minerals(blend) }
+
   (oxides, barred) = (chemistry.oxides_in(original), hazards.barred_oxides(original))
   useful = materials.filter(material => {
     is_useful(material, original, oxides)
@@ -98,19 +113,59 @@ pub fn fit(
 
   found = fit_minerals(original, useful, gum, batch - weight(gum), tolerance, basis)
   blend = found.blend.map(minerals => (minerals + gum).sorted_by(each => each.material.code[..]))
+  if blend is some(mixed) and found.blend is some(minerals) {
+    proof keeps_both(mixed, minerals, gum)
+  }
+
   Fit { ..found, blend, steps: steps + found.steps }
 }
 
 // Gum keeps its posted proportion, or the fit would use it as filler.
 fn weigh_gum(original: [Ingredient], materials: [Material], batch: BatchGrams) -> Blend {
+  claim by_code(result) == gum_due(materials, original, batch)
+  claim every each in result {
+    not each.material.has_oxides()
+      and materials.has(each.material)
+      and each.material.is_in(original)
+  }
+
   posted = weight(original)
-  original
-    .filter(each => not each.material.has_oxides() and materials.has(each.material))
-    .map(each => Ingredient {
-      material: each.material,
-      grams: each.grams.mul_div(batch, posted, :half_up) else panic("a recipe weighs something"),
-    })
-    .filter(each => each.grams > 0)
+  owned = original.filter(each => not each.material.has_oxides() and materials.has(each.material))
+  scaled = owned.map(each => Ingredient {
+    material: each.material,
+    grams: each.grams.mul_div(batch, posted, :half_up) else panic("a recipe weighs something"),
+  })
+
+  proof is_rescaled(owned, scaled, batch, posted)
+  scaled.filter(each => each.grams > 0)
+}
+
+proof fn is_rescaled(before: [Ingredient], after: [Ingredient], batch: Int, posted: Int) {
+  require before.size == after.size
+  require every at, each in after {
+    each.material.code == before[at].material.code
+      and each.grams == in_proportion(before[at].grams, batch, posted)
+  }
+
+  claim by_code(after.filter(each => each.grams > 0)) == rescaled(by_code(before), batch, posted)
+
+  if before.size > 0 {
+    is_rescaled(before[..before.size - 1], after[..after.size - 1], batch, posted)
+  }
+}
+
+// Mixing minerals with gum loses neither.
+proof fn keeps_both(blend: [Ingredient], minerals: [Ingredient], gum: [Ingredient]) {
+  require is_permutation(blend, minerals + gum), minerals.sum(each => Int(each.grams)) > 0
+  require every each in minerals { each.material.has_oxides() }
+  require every each in gum { not each.material.has_oxides() }
+  claim is_permutation(by_code(blend.filter(each => not each.material.has_oxides())), by_code(gum))
+  claim has_minerals(blend)
+
+  kept = blend.filter(each => not each.material.has_oxides())
+  prove is_permutation(kept, gum)
+  permutation_map(kept, gum, each => (each.material.code, Int(each.grams)))
+  prove has_minerals(minerals)
 }
 
 // Shares out `grams`, which is what the gum leaves of the batch.

@@ -2,7 +2,7 @@
 // None of this shares any arithmetic with the code that makes a report.
 import ./chemistry { BatchGrams, oxide_count, share_in }
 import ./closeness { may_change }
-import ./fit { in_proportion }
+import ./fit { rescaled }
 import ./hazards { is_hazardous }
 import ./report { Report, Substitute }
 import ./state { Catalog, Line, Recipe, State, Stock }
@@ -42,6 +42,7 @@ pub spec fn are_kept(
         and grams(shown.ingredients) == batch
         and shown.batch_grams == batch
         and keeps_gum(recipe.lines, shown.ingredients, stock, batch, catalog)
+        and has_minerals(shown.ingredients, catalog)
         and shown.close == (report.standing is :close)
         and shown.close == is_close(recipe.lines, shown.ingredients, stock, catalog)
         and rows_are_judged_rightly(recipe.lines, shown, stock, catalog)
@@ -75,13 +76,17 @@ pub spec fn keeps_gum(
   batch: Int,
   catalog: Catalog,
 ) -> Bool {
+  owned =
+    original.filter(line => is_gum(line.material, catalog) and stock.materials.has(line.material))
   is_permutation(
     weights(substitute.filter(line => is_gum(line.material, catalog))),
-    original
-      .filter(line => is_gum(line.material, catalog) and stock.materials.has(line.material))
-      .map(line => (line.material, in_proportion(line.grams, batch, grams(original))))
-      .filter(due => due.1 > 0),
+    rescaled(weights(owned), batch, grams(original)),
   )
+}
+
+// However the gum rounds, nobody is told to mix a glaze that would all burn off.
+pub spec fn has_minerals(lines: [Line], catalog: Catalog) -> Bool {
+  any line in lines { line.grams > 0 and not is_gum(line.material, catalog) }
 }
 
 pub spec fn weights(lines: [Line]) -> List<(Text, Int)> {

@@ -165,6 +165,7 @@ pub spec fn is_truthful(reworked: Rework, original: [Ingredient], shelf: Shelf) 
       some(blend) => not owns_everything
         and fit.is_made_of(blend, shelf.materials, batch)
         and fit.keeps_gum(blend, shelf.materials, original, batch)
+        and fit.has_minerals(blend)
         and (every each in blend { hazards.is_allowed(each.material, original) })
         and (reworked.standing is :close)
           == every_oxide_is_within(original, blend, shelf.tolerance, shelf.basis)

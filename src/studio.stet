@@ -111,6 +111,8 @@ pub fn Studio.report(self, id: Str, recipe: Recipe, reworked: Rework) -> Report 
     proof same_totals(blend, shown.ingredients, @saved)
     proof same_closeness(original, blend, recipe.lines, shown.ingredients, @stock, @saved)
     proof same_gum(original, blend, recipe.lines, shown.ingredients, self)
+    proof same_minerals(blend, shown.ingredients, @saved)
+    prove every line in shown.ingredients { @stock.materials.has(line.material) }
     prove every at, line in shown.ingredients {
       promises.is_allowed(line.material, recipe.lines, @saved)
     } by {
@@ -182,10 +184,7 @@ proof fn same_gum(
     mine.saved,
   )
 
-  kept = blend.filter(each => not each.material.has_oxides())
-  owned = original.filter(
-    each => not each.material.has_oxides() and mine.shelf.materials.has(each.material)
-  )
+  same_totals(original, posted, mine.saved)
   same_lines(
     blend,
     shown,
@@ -198,7 +197,14 @@ proof fn same_gum(
     each => not each.material.has_oxides() and mine.shelf.materials.has(each.material),
     line => promises.is_gum(line.material, mine.saved) and mine.stock.materials.has(line.material),
   )
-  permutation_map(kept, owned, each => (each.material.code, each.grams))
+}
+
+proof fn same_minerals(blend: [Ingredient], lines: [Line], saved: Catalog) {
+  require is_weighed_from(blend, lines, saved), fit.has_minerals(blend)
+  claim promises.has_minerals(lines, saved)
+
+  at = blend.find_where(each => each.grams > 0 and each.material.has_oxides()) else return
+  prove lines[at].grams > 0 and not promises.is_gum(lines[at].material, saved)
 }
 
 proof fn same_lines(
@@ -214,8 +220,7 @@ proof fn same_lines(
       and picks(each) == picks_line(lines[at])
   }
 
-  claim blend.filter(picks).map(each => (each.material.code, each.grams))
-    == promises.weights(lines.filter(picks_line))
+  claim fit.by_code(blend.filter(picks)) == promises.weights(lines.filter(picks_line))
 
   if blend.size > 0 {
     same_lines(blend[..blend.size - 1], lines[..lines.size - 1], picks, picks_line)
@@ -243,12 +248,21 @@ pub fn purchase_works(state: State, stock: Stock, size: BatchGrams?, recipe: Rec
   richer = Studio(state, larger, size)
 
   bought = mine.shelf.plus(purchase.material)
+  proof shelf_is_as_saved(mine)
+  proof shelf_is_as_saved(richer)
   prove every material in bought.materials { richer.shelf.materials.has(material) }
   prove every material in richer.shelf.materials { bought.materials.has(material) }
   proof same_members_sorted(bought.materials, richer.shelf.materials, (a, b) => a.code < b.code)
   prove identical(bought, richer.shelf)
   prove identical(mine.ingredients(recipe), richer.ingredients(recipe))
   richer.reworked(recipe).standing == purchase.would_be
+}
+
+proof fn shelf_is_as_saved(mine: Studio) {
+  claim every material: Material {
+    mine.shelf.materials.has(material)
+      == (is_as_saved(material, mine.saved) and mine.stock.materials.has(material.code))
+  }
 }
 
 proof fn saved_once(a: Material, b: Material, saved: Catalog) {
