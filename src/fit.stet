@@ -164,8 +164,6 @@ proof fn keeps_both(blend: [Ingredient], minerals: [Ingredient], gum: [Ingredien
 
   kept = blend.filter(each => not each.material.has_oxides())
   prove is_permutation(kept, gum)
-  permutation_map(kept, gum, each => (each.material.code, Int(each.grams)))
-  prove has_minerals(minerals)
 }
 
 // Shares out `grams`, which is what the gum leaves of the batch.

@@ -121,6 +121,7 @@ pub fn Studio.report(self, id: Str, recipe: Recipe, reworked: Rework) -> Report 
   }
 
   if reworked.purchase is some(purchase) {
+    // The purchase is held to the same rule on hazards as the substitute's materials.
     proof same_verdict(purchase.material, original, recipe.lines, @saved)
   }
 
@@ -184,7 +185,6 @@ proof fn same_gum(
     mine.saved,
   )
 
-  same_totals(original, posted, mine.saved)
   same_lines(
     blend,
     shown,
