@@ -49,7 +49,28 @@ Dry, Bo would be told to buy whiting. Now the last line prints:
     "This substitute is untested, and is within your tolerance of 0.25 points as fired. The furthest oxide is Al2O3, 0.11 points high."
     {"original":9.53,"substitute":0.72}
 
-The substitute's dry grams still add up to the recipe's batch, so one with a smaller `loss` makes more glaze.
+The substitute's dry grams still add up to the batch size, so one with a smaller `loss` makes more glaze.
+
+## Asking for a size
+
+A substitute weighs what its recipe does, unless you add `grams`, a whole number from 1 to 1,000,000, to `/recipes/:id/rework` or `/feed`. It isn't saved, so send it with each page of a feed. To go on from above, for a test tile and then a bucket:
+
+```sh
+id=$(api $bo GET /recipes | jq -r '.recipes[0].id')
+api $bo GET "/recipes/$id/rework?grams=100" | jq -c '.substitute | .batch_grams, .ingredients'
+api $bo GET '/feed?grams=5000' | jq -c '.entries[].substitute | .batch_grams, .ingredients'
+```
+
+That prints:
+
+    100
+    [{"material":"g200","grams":51},{"material":"silica","grams":24},{"material":"wollastonite","grams":25}]
+    5000
+    [{"material":"g200","grams":2549},{"material":"silica","grams":1176},{"material":"wollastonite","grams":1275}]
+
+The original is still shown as posted, and an exact recipe still has no substitute.
+
+Each size is fitted and judged afresh, in whole grams, so the bucket may not be just the tile times 50. A gram is 1% of that tile, so a recipe that's close at 5 kg may not be at 100 g. The standing, the purchase and the feed's order all go by the size that you ask for.
 
 ## Routes
 
@@ -68,8 +89,8 @@ Bodies are JSON. All but `/join`, `/login` and `/healthz` need a bearer token.
 | `GET /recipes`, `GET /recipes/:id` | The board as posted, newest first |
 | `DELETE /recipes/:id` | Its author or staff take a recipe down |
 | `GET /following`; `PUT`, `DELETE /following/:name` | The potters whose recipes are in your feed |
-| `GET /feed` | Their recipes, reworked for you. `?since=2027-01-01T00:00:00Z` leaves out older ones |
-| `GET /recipes/:id/rework` | Any one recipe, reworked for you |
+| `GET /feed` | Their recipes, reworked for you. `?since=2027-01-01T00:00:00Z` leaves out older ones, and `?grams=5000` sets the size of every substitute |
+| `GET /recipes/:id/rework` | Any one recipe, reworked for you. It takes `?grams=` too |
 
 The board and the feed come in pages of up to `?limit=` (20, at most 100). Pass a page's `next` as `?from=`, until it's null. A feed's page also ends after about 0.1 s of work, so it can be short, or even empty, and still have a `next`.
 
@@ -81,7 +102,7 @@ A reworked recipe has these fields:
 | `basis` | Your shelf's, `dry` or `fired` |
 | `note` | How close the chemistry comes, in words. It names each oxide that's past its margin |
 | `original` | The recipe as posted, with its `batch_grams` |
-| `substitute` | A blend of your materials: `untested`, whether it's `close`, its `ingredients`, its `oxides` and its `loss`. If it isn't close, it's the nearest that was found. It's null if the recipe is exact, or nothing on your shelf that has oxides suits it |
+| `substitute` | A blend of your materials: `untested`, whether it's `close`, its `batch_grams`, its `ingredients`, its `oxides` and its `loss`. If it isn't close, it's the nearest that was found. It's null if the recipe is exact, nothing on your shelf that has oxides suits it, or gum would fill the batch |
 | `substitute.oxides` | Each oxide's percentage of the `original` and the `substitute` on your basis, the `gap`, and whether that's `within` your tolerance and any margin |
 | `substitute.loss` | The percentage of each dry batch that burns off, for the `original` and the `substitute` |
 | `purchase` | For `one_purchase`, the `material` to buy, and what the standing `would_be` |
@@ -93,7 +114,9 @@ An oxide's margin is a tenth of its share in the original, on your basis, or 0.0
 - has each colorant within its margin, up or down. Those are CoO, Cr2O3, CuO, Cu2O, MnO, MnO2, NiO and V2O5, but not iron or titanium.
 - has no hazardous oxide above the original's by more than its margin. It may have less.
 
-A material with no oxides, such as gum, is never filler. If the recipe uses one and you own it, a substitute has just its posted grams. If you don't own it, it's left out.
+A material with no oxides, such as gum, is never filler. If the recipe uses one and you own it, it keeps its proportion: its posted grams, times your batch, over the recipe's batch, to the nearest gram, halves up. If that's 0, or you don't own it, it's left out. If gum would leave nothing for the other materials, the substitute is null.
+
+**Staff: enter a gum without its ash,** as `{"name": "CMC gum", "oxides": {}}`. Only a material with no oxides at all counts as gum. One with even 0.5% of Na2O is fitted like any mineral, and can be used as filler.
 
 ## Hazardous oxides
 
@@ -105,17 +128,17 @@ A material that carries any goes into a substitute, or is suggested as a purchas
 
 ## What's proved, and what isn't
 
-Proved of every reworked recipe that either route returns, on both bases, in terms of the saved recipe, shelf and makeups (src/promises.stet):
+Proved of every reworked recipe that either route returns, on both bases and at any size, in terms of the saved recipe, shelf and makeups (src/promises.stet):
 - The original that's shown is the saved recipe that was reworked.
-- A substitute is marked `untested`, and uses only materials on the reader's shelf, in nonnegative whole grams that add up to the original's weight.
+- A substitute is marked `untested`, and uses only materials on the reader's shelf, in nonnegative whole grams that add up to its `batch_grams`. That's the size that was asked for, or else the original's weight.
 - It's called close just when every oxide meets the reader's tolerance, on their basis, and any margin that applies. Each row's `within` says the same of its own oxide, and the `basis` shown is the shelf's.
-- Its materials that have no oxides are just those of the recipe that the reader owns, in their posted grams.
+- Its materials that have no oxides are just those of the recipe that the reader owns, in proportion and rounded as above. It's never made of those alone.
 - A recipe is called exact just when the shelf has all of its materials.
 - A hazardous oxide that the original lacks is in neither the substitute nor the suggested purchase. Both keep to the rule above on which materials may be offered.
-- Adding a suggested purchase to the shelf gives the standing that was promised, if nothing else changes (`studio.purchase_works`).
+- Adding a suggested purchase to the shelf gives the standing that was promised, at the same size, if nothing else changes (`studio.purchase_works`).
 - If the search of the reader's own shelf reports that it gave up, a reply that suggests a purchase, or says that it's out of reach, has `search_cut_short`.
 
-Proved of a feed, while the saved data stays the same (src/feeds.stet):
+Proved of a feed, while the saved data and the size stay the same (src/feeds.stet):
 - A page has exactly those recipes, by followed potters and not older than `since`, that come from its cursor up to its `next`. Each page moves on, so the pages together have each such recipe once.
 - They're in order of standing, and then of id. Each has the standing, weights and purchase that its own route gives.
 
@@ -132,11 +155,14 @@ Proved of accounts (src/main.stet): only `DELETE /me` removes one, and it never 
 
 The proofs trust the library's store and sign-in. They stop at the value that a handler returns, before it's written as JSON. They cover the calls that return, so they don't rule out a panic, which fails that request with a 500.
 
+Checked by the compiler: `/feed` and `/recipes/:id/rework` save nothing, with or without a size.
+
 Checked on every change, but not proved: the quotas on materials, recipes and follows.
 
 Only tested:
 - That a close blend or a purchase is found when there is one, or else that `search_cut_short` is set. That's only among the recipe's own materials and those that mostly supply its oxides and aren't kept out as hazardous: a blend that needs any other is missed with no warning (see NOTES.md). The proofs would pass a search that never found a substitute. It uses floating point, and is compared with trying everything on small cases.
-- That a substitute is null only if the recipe is exact, or nothing on the shelf that has oxides suits it.
+- That a substitute is null only if the recipe is exact, nothing on the shelf that has oxides suits it, or gum would fill the batch.
+- That asking for a size changes no later reply, that the recipe's own size gives the same reply as none, and that a `grams` that isn't a whole number in range gets 400.
 - The note's words, including the oxides that it names as past their margins, which rows the table has, and the percentages, gaps and losses shown. A test draws catalogs, recipes and shelves, and works them all out from the weights in the reply.
 - That each handler passes on its real caller and query, that a cursor reads back as it was sent, and that ids are in order of posting. Feeds from the whole server are compared with a plain model.
 - That a valid write is accepted and saves what was sent, and that a member who leaves takes their rows.

@@ -7,7 +7,9 @@
 // - A substitute or a purchase brings in a hazardous oxide that the original lacks. hazards.stet
 //   keeps such materials out, and that's in promises.stet too.
 // - A close substitute has a colorant or a hazardous oxide past its margin, or any substitute uses
-//   gum as filler. Those are in promises.stet, for both bases.
+//   gum as filler. Those are in promises.stet, for both bases and every size.
+// - Gum rounds up until it's the whole substitute. That's in promises.stet too.
+// - Asking for a size saves something. Both routes are `router.read`, which can't save.
 // - A note doesn't name an oxide that's past its margin. report.tests works out each drawn note.
 // - A substitute is shown without its label or its original. `Report` can't be made that way.
 // - A feed is out of order, or misses or repeats a recipe. `feeds.feed` claims that it doesn't.
