@@ -128,19 +128,22 @@ A material that carries any goes into a substitute, or is suggested as a purchas
 
 ## What's proved, and what isn't
 
-Proved of every reworked recipe that either route returns, on both bases and at any size, in terms of the saved recipe, shelf and makeups (src/promises.stet):
+The proofs say that what a reader is offered keeps the rules. They don't say that a substitute or a purchase is found whenever there is one: finding them is only tested.
+
+Proved of every recipe from `/feed` or `/recipes/:id/rework`, dry or fired, and at any size (src/promises.stet):
 - The original that's shown is the saved recipe that was reworked.
 - A substitute is marked `untested`, and uses only materials on the reader's shelf, in nonnegative whole grams that add up to its `batch_grams`. That's the size that was asked for, or else the original's weight.
-- It's called close just when every oxide meets the reader's tolerance, on their basis, and any margin that applies. Each row's `within` says the same of its own oxide, and the `basis` shown is the shelf's.
-- Its materials that have no oxides are just those of the recipe that the reader owns, in proportion and rounded as above. It's never made of those alone.
+- It's called close just when every oxide meets the reader's tolerance, on their basis, and any margin that applies. In its `oxides`, each row's `within` says whether that oxide does. The `basis` shown is the shelf's.
+- It has each of the recipe's gums that the reader owns, in proportion and to the nearest gram, unless that's 0. It has no other gum, and is never all gum.
 - A recipe is called exact just when the shelf has all of its materials.
 - A hazardous oxide that the original lacks is in neither the substitute nor the suggested purchase. Both keep to the rule above on which materials may be offered.
-- Adding a suggested purchase to the shelf gives the standing that was promised, at the same size, if nothing else changes (`studio.purchase_works`).
-- If the search of the reader's own shelf reports that it gave up, a reply that suggests a purchase, or says that it's out of reach, has `search_cut_short`.
+- Adding a suggested purchase to the shelf gives the standing that was promised, at the same size, if nothing else changes (`studio.purchase_works`). A promise of `exact` means that the reader would own every material, and not that the recipe can be weighed in whole grams at that size.
+- Once the search of the reader's own shelf has set `search_cut_short`, looking for a purchase never clears it. That it's set whenever a search gives up is only tested.
 
 Proved of a feed, while the saved data and the size stay the same (src/feeds.stet):
-- A page has exactly those recipes, by followed potters and not older than `since`, that come from its cursor up to its `next`. Each page moves on, so the pages together have each such recipe once.
-- They're in order of standing, and then of id. Each has the standing, weights and purchase that its own route gives.
+- Read to its end, it has each recipe by a followed potter just once, leaving out those older than `since`. It has no others.
+- Exact recipes come first, then close ones, then those that are one purchase away, and then the rest. Within each of those they go by id. That this puts the newest first is only tested.
+- Each has the same standing, weights and purchase as it has from `/recipes/:id/rework`.
 
 Proved of every route that saves, and checked again on each change (`State.rules`):
 - Only staff change a material, none is removed, and a makeup adds up to at most 100%.
@@ -151,7 +154,7 @@ Proved of shelves (src/access.stet and src/privacy.stet):
 - A saved shelf is only read for its owner.
 - Someone else's materials, tolerance and basis make no difference to the reply or the refusal from a GET of `/shelf`, `/feed` or `/recipes/:id/rework`. This says nothing of timing.
 
-Proved of accounts (src/main.stet): only `DELETE /me` removes one, and it never asks the library to delete an admin's.
+Proved of accounts (src/main.stet): only `DELETE /me` removes one, and an admin's request never reaches its call to delete the account.
 
 The proofs trust the library's store and sign-in. They stop at the value that a handler returns, before it's written as JSON. They cover the calls that return, so they don't rule out a panic, which fails that request with a 500.
 
@@ -160,11 +163,11 @@ Checked by the compiler: `/feed` and `/recipes/:id/rework` save nothing, with or
 Checked on every change, but not proved: the quotas on materials, recipes and follows.
 
 Only tested:
-- That a close blend or a purchase is found when there is one, or else that `search_cut_short` is set. That's only among the recipe's own materials and those that mostly supply its oxides and aren't kept out as hazardous: a blend that needs any other is missed with no warning (see NOTES.md). The proofs would pass a search that never found a substitute. It uses floating point, and is compared with trying everything on small cases.
+- That a close blend or a purchase is found when there is one, or else that `search_cut_short` is set. On small cases, the search is compared with trying every blend. It uses only the recipe's own materials, and others that mostly supply the recipe's oxides and aren't kept out as hazardous. A blend that needs any other material is missed with no warning (see NOTES.md).
 - That a substitute is null only if the recipe is exact, nothing on the shelf that has oxides suits it, or gum would fill the batch.
 - That asking for a size changes no later reply, that the recipe's own size gives the same reply as none, and that a `grams` that isn't a whole number in range gets 400.
 - The note's words, including the oxides that it names as past their margins, which rows the table has, and the percentages, gaps and losses shown. A test draws catalogs, recipes and shelves, and works them all out from the weights in the reply.
-- That each handler passes on its real caller and query, that a cursor reads back as it was sent, and that ids are in order of posting. Feeds from the whole server are compared with a plain model.
+- That the proved code is given the member who asked, and the `grams`, `since` and `from` that they sent. Feeds from the whole server are compared with a plain model.
 - That a valid write is accepted and saves what was sent, and that a member who leaves takes their rows.
 - That no other route gives away a shelf's materials, tolerance or basis, or whether a member has a shelf.
 - That the log doesn't give away a shelf's materials, tolerance or basis. It does say who changed their shelf, and when.
