@@ -780,6 +780,59 @@ test "any other size is refused" with scenarios {
   })
 }
 
+// Each material's name is its code.
+fn enter_by_code(catalog: [(Str, Str)]) {
+  supplier = log_in("supplier")
+  for (code, oxides) in catalog {
+    body = "\{\"name\":\"{code}\",\"oxides\":{oxides}}"
+    expect supplier.put("/materials/{code}", body).status() == 201
+  }
+}
+
+fn with_metals_catalog(scenario: fn()) {
+  with_server(() => {
+    enter_by_code([
+      ("silica", `{"SiO2":100}`),
+      ("flint", `{"SiO2":100}`),
+      ("kaolin", `{"SiO2":46,"Al2O3":39}`),
+      ("clay", `{"SiO2":46,"Al2O3":39,"Fe2O3":0.4}`),
+      ("whiting", `{"CaO":56}`),
+      ("gum", `{}`),
+      ("cobalt", `{"CoO":63}`),
+      ("litharge", `{"PbO":100}`),
+      ("lead-glass", `{"SiO2":50,"PbO":50}`),
+      ("red-iron", `{"Fe2O3":95}`),
+      ("crocus", `{"Fe2O3":100}`),
+      ("red-sand", `{"SiO2":90,"Fe2O3":10}`),
+    ])
+
+    scenario()
+  })
+}
+
+test "the note warns of raw lead in a substitute for a fritted glaze" with scenarios {
+  with_metals_catalog(() => {
+    lines = [("lead-glass", 600), ("kaolin", 250), ("whiting", 150)]
+    shown = rework_for(sign_up("ann"), lines, ["silica", "kaolin", "whiting", "litharge"])
+    expect mix(shown) == "close: kaolin 250, litharge 300, silica 300, whiting 150"
+    expect shown.text_at("note")
+      .ends_with("are the same. Take care: litharge carries PbO, and the author didn't use it.")
+  })
+}
+
+test "the note warns of lead in a purchase, but not in the author's own material" with scenarios {
+  with_metals_catalog(() => {
+    (ann, lines) = (sign_up("ann"), [("litharge", 400), ("silica", 400), ("whiting", 200)])
+    shown = rework_for(ann, lines, ["whiting"])
+    expect advice(shown) == "close after buying lead-glass"
+    expect shown.text_at("note")
+      .ends_with("Take care: lead-glass carries PbO, and the author didn't use it.")
+
+    own = rework_for(ann, lines, ["litharge", "flint", "whiting"])
+    expect advice(own) == "close" and not own.text_at("note").contains("Take care")
+  })
+}
+
 test "a potter follows others, until they stop or the other leaves" with scenarios {
   with_server(() => {
     (ann, _, cy) = (sign_up("ann"), sign_up("bo"), sign_up("cy"))
