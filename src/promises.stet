@@ -32,6 +32,7 @@ pub spec fn are_kept(
     and (report.standing is :one_purchase) == (report.purchase is not none)
     and adds_no_hazard(report, recipe.lines, catalog)
     and offers_only_what_is_allowed(report, recipe.lines, catalog)
+    and names_new_hazards(report, recipe.lines, catalog)
     and match report.substitute {
       none => report.standing is not :close
       some(shown) => shown.untested
@@ -152,6 +153,22 @@ proof fn lacking_oxide_stays_out(report: Report, recipe: Recipe, oxide: Int, cat
   prove grams(recipe.lines) > 0
   prove every line in recipe.lines { share(line.material, oxide, catalog) == 0 }
 }
+
+pub spec fn names_new_hazards(report: Report, original: [Line], catalog: Catalog) -> Bool {
+  (if report.purchase is some(purchase) { is_no_surprise(purchase.material, report.note, original, catalog) })
+    and if report.substitute is some(shown) {
+      every line in shown.ingredients { is_no_surprise(line.material, report.note, original, catalog) }
+    }
+}
+
+// The original uses the material, or it carries no hazardous oxide, or the note warns of it.
+pub spec fn is_no_surprise(code: Str, note: Str, original: [Line], catalog: Catalog) -> Bool {
+  (any line in original { line.material == code })
+    or (every oxide in 0..oxide_count { if is_hazardous(oxide) { share(code, oxide, catalog) == 0 } })
+    or (catalog.row(code) is some(analysis) and warns_of(note, analysis.name))
+}
+
+pub spec fn warns_of(note: [u8], name: Str) -> Bool { note.contains("Take care: " + name + " carries ") }
 
 pub spec fn is_close(original: [Line], substitute: [Line], stock: Stock, catalog: Catalog) -> Bool {
   every oxide in 0..oxide_count { is_within(oxide, original, substitute, stock, catalog) }

@@ -11,7 +11,7 @@ import ./state { Line }
 pub type Report {
   pub readonly standing: Standing,
   pub readonly basis: Basis,
-  note: Text,
+  pub readonly note: Text,
   pub readonly original: RecipeView,
   pub readonly substitute: Substitute?,
   pub readonly purchase: PurchaseView?,

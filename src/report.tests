@@ -108,6 +108,14 @@ fn chemistry_in_words(amounts: [Amounts], note: Str) -> Text {
   words
 }
 
+// Returns the sentence that's due if the material is offered for these lines, which may be none.
+fn warning_in_words(makeups: Makeups, lines: [Line], code: Str) -> Text {
+  carried =
+    samples.hazardous.filter(formula => makeups[code].get(formula) is some(share) and share > 0)
+  if carried.is_empty() or lines.any(line => line.material == code) { return "" }
+  " Take care: Bag of {code} carries {carried.join(", ")}, and the author didn't use it."
+}
+
 // Whether the material may go into a substitute for these lines, or be suggested for them.
 fn suits(makeups: Makeups, lines: [Line], code: Str) -> Bool {
   if lines.any(line => line.material == code) { return true }
@@ -189,6 +197,7 @@ fn checked_note(makeups: Makeups, stock: Stock, lines: [Line], size: BatchGrams?
     if stock.basis is :fired { judged.add(" as fired") }
 
     note = "This substitute is untested, and {judged}.{chemistry_in_words(amounts, sent.note)}"
+    for line in shown.ingredients { note.add(warning_in_words(makeups, lines, line.material)) }
   } else if stock.materials.any(code => suits(makeups, lines, code) and not is_gum(makeups[code])) {
     expect not has_room
     note = "At this batch size, the gum would leave no room for anything else."
@@ -203,6 +212,7 @@ fn checked_note(makeups: Makeups, stock: Stock, lines: [Line], size: BatchGrams?
     expect send(makeups, richer, lines, size).standing == purchase.would_be.name
     gain = if purchase.would_be is :exact { "it as posted" } else { "a close substitute" }
     note.add(" If you buy {purchase.name}, you can mix {gain}.")
+    note.add(warning_in_words(makeups, lines, purchase.material))
   }
 
   if sent.search_cut_short {
@@ -224,8 +234,14 @@ fn draw_makeup(edit rng: random.Rng, oxides: [Text]) -> Makeup {
   makeup
 }
 
-fn check_drawn_case(edit rng: random.Rng, basis: Basis, is_sized: Bool) -> Text {
-  var oxides = copy formulas, makeups = Makeups()
+// Its materials are made of four of the oxides in `pool`.
+fn check_drawn_case(
+  edit rng: random.Rng,
+  basis: Basis,
+  is_sized: Bool,
+  pool: [Text] = formulas,
+) -> Text {
+  var oxides = copy pool, makeups = Makeups()
   rng.shuffle(edit oxides)
   for number in 0..7 { makeups["m{number}"] = draw_makeup(edit rng, oxides[..4]) }
   makeups["twin"] = makeups["m0"]
@@ -272,6 +288,19 @@ test "the drawn reports have every kind of sentence" {
   ] {
     expect notes.count(note => note.contains(words)) >= 5
   }
+}
+
+test "a note warns of just the hazardous materials that are offered and the author didn't use" {
+  (basis, is_sized) = (each(Basis.all), each(false, true))
+  pool = samples.hazardous + ["SiO2", "Al2O3", "CaO"]
+  var rng = random.new(2)
+  notes = List.filled_by(1_000, _ => check_drawn_case(edit rng, basis, is_sized, pool))
+
+  // The cases have each oxide, two in one material, two materials in one note, and a purchase.
+  for formula in samples.hazardous { expect notes.any(note => note.contains("carries {formula}")) }
+  expect notes.any(note => note.contains("carries PbO, BaO,"))
+  expect notes.any(note => note.count("Take care") > 1)
+  expect notes.any(note => note.contains("a close substitute. Take care"))
 }
 
 // Silica is 0.004 points high and lime is 0.008 low, and the table shows both gaps as 0.01.
