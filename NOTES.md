@@ -19,6 +19,7 @@ Each of these holds on both bases, dry and fired, and at any batch size.
 12. A substitute's note names each oxide that's past its margin, as high or low.
 13. Asking for a size saves nothing, and changes no later reply.
 14. Asking for the recipe's own batch size is the same as asking for none.
+15. The note names every material with a hazardous oxide that I'm offered and the author didn't use.
 
 ## Other rules
 - A makeup lists only known oxides, to two decimal places, and adds up to at most 100%. The rest is taken to burn off.

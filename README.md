@@ -100,7 +100,7 @@ A reworked recipe has these fields:
 |-|-|
 | `standing` | In the feed's order: `exact` (you own all of its materials), `close`, `one_purchase` or `out_of_reach` |
 | `basis` | Your shelf's, `dry` or `fired` |
-| `note` | How close the chemistry comes, in words. It names each oxide that's past its margin |
+| `note` | How close the chemistry comes, in words. It names each oxide that's past its margin, and each hazardous material that the author didn't use |
 | `original` | The recipe as posted, with its `batch_grams` |
 | `substitute` | A blend of your materials: `untested`, whether it's `close`, its `batch_grams`, its `ingredients`, its `oxides` and its `loss`. If it isn't close, it's the nearest that was found. It's null if the recipe is exact, nothing on your shelf that has oxides suits it, or gum would fill the batch |
 | `substitute.oxides` | Each oxide's percentage of the `original` and the `substitute` on your basis, the `gap`, and whether that's `within` your tolerance and any margin |
@@ -124,6 +124,8 @@ These are PbO, BaO, CdO, BeO, As2O3, Sb2O3 and U3O8. A material carries one if i
 
 A material that carries any goes into a substitute, or is suggested as a purchase, only if the recipe itself uses that material, or the original has at least 0.5% of each hazardous oxide that it carries. That's 0.5% of the dry batch, unrounded, whatever your tolerance or basis, and whether or not the substitute is close. The standing goes by the materials that are left. Such materials can still be entered, shelved and posted, and a recipe is exact if you own all of its materials.
 
+One powder can be far more dangerous to handle than another with the same oxide, as litharge is beside a lead frit. So if a substitute or a purchase has a material that carries any, and the recipe doesn't use it, the note says so: "Take care: Litharge carries PbO, and the author didn't use it." It lists each one that the material carries, in the order above.
+
 **This doesn't make a glaze safe for food.** The original may be unsafe, and a close substitute may have more of a hazardous oxide, up to its margin. One that isn't close may have far more, and its note says so.
 
 ## What's proved, and what isn't
@@ -137,6 +139,7 @@ Proved of every recipe from `/feed` or `/recipes/:id/rework`, dry or fired, and 
 - It has each of the recipe's gums that the reader owns, in proportion and to the nearest gram, unless that's 0. It has no other gum, and is never all gum.
 - A recipe is called exact just when the shelf has all of its materials.
 - A hazardous oxide that the original lacks is in neither the substitute nor the suggested purchase. Both keep to the rule above on which materials may be offered.
+- The note has "Take care: NAME carries" for each material in the substitute, and for the purchase, that has a hazardous oxide and isn't in the recipe. Which oxides it lists, and that it warns of nothing else, are only tested.
 - Adding a suggested purchase to the shelf gives the standing that was promised, at the same size, if nothing else changes (`studio.purchase_works`). A promise of `exact` means that the reader would own every material, and not that the recipe can be weighed in whole grams at that size.
 - Once the search of the reader's own shelf has set `search_cut_short`, looking for a purchase never clears it. That it's set whenever a search gives up is only tested.
 

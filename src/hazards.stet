@@ -6,6 +6,23 @@ const hazardous_formulas: List<Text> = ["PbO", "BaO", "CdO", "BeO", "As2O3", "Sb
 pub const hazardous_oxides: List<Int> =
   hazardous_formulas.map(formula => formulas.find(formula) else panic("it's a known oxide"))
 
+// The hazardous oxides that the material has any of.
+pub fn carried_by(material: Material) -> List<Int> {
+  claim result.is_empty() == carries_none(material)
+
+  prove every oxide: Int {
+    hazardous_oxides.has(oxide) == (0 <= oxide < oxide_count and is_hazardous(oxide))
+  }
+
+  hazardous_oxides.filter(oxide => material.shares[oxide] > 0)
+}
+
+pub spec fn carries_none(material: Material) -> Bool {
+  every oxide in 0..oxide_count {
+    if is_hazardous(oxide) { material.shares[oxide] == 0 }
+  }
+}
+
 // Less than this in the dry batch is a trace, which lets in no other source of the oxide.
 const min_percent: Percent = 0.5
 

@@ -6,6 +6,8 @@
 //   called close. `Studio.report` is proved to keep promises.stet, and nothing else makes a report.
 // - A substitute or a purchase brings in a hazardous oxide that the original lacks. hazards.stet
 //   keeps such materials out, and that's in promises.stet too.
+// - A note doesn't name a hazardous material that's offered, though the author didn't use it.
+//   That's in promises.stet too.
 // - A close substitute has a colorant or a hazardous oxide past its margin, or any substitute uses
 //   gum as filler. Those are in promises.stet, for both bases and every size.
 // - Gum rounds up until it's the whole substitute. That's in promises.stet too.

@@ -4,7 +4,7 @@ import ./chemistry { BatchGrams, oxide_count, share_in }
 import ./closeness { may_change }
 import ./fit { rescaled }
 import ./hazards { is_hazardous }
-import ./report { Report, Substitute }
+import ./report { Report, Substitute, warns_of }
 import ./state { Catalog, Line, Recipe, State, Stock }
 
 // The report shows a recipe that's on the board, and keeps the promises below for this shelf and
@@ -155,20 +155,24 @@ proof fn lacking_oxide_stays_out(report: Report, recipe: Recipe, oxide: Int, cat
 }
 
 pub spec fn names_new_hazards(report: Report, original: [Line], catalog: Catalog) -> Bool {
-  (if report.purchase is some(purchase) { is_no_surprise(purchase.material, report.note, original, catalog) })
+  (if report.purchase is some(purchase) {
+    is_no_surprise(purchase.material, report.note, original, catalog)
+  })
     and if report.substitute is some(shown) {
-      every line in shown.ingredients { is_no_surprise(line.material, report.note, original, catalog) }
+      every line in shown.ingredients {
+        is_no_surprise(line.material, report.note, original, catalog)
+      }
     }
 }
 
 // The original uses the material, or it carries no hazardous oxide, or the note warns of it.
 pub spec fn is_no_surprise(code: Str, note: Str, original: [Line], catalog: Catalog) -> Bool {
   (any line in original { line.material == code })
-    or (every oxide in 0..oxide_count { if is_hazardous(oxide) { share(code, oxide, catalog) == 0 } })
+    or (every oxide in 0..oxide_count {
+      if is_hazardous(oxide) { share(code, oxide, catalog) == 0 }
+    })
     or (catalog.row(code) is some(analysis) and warns_of(note, analysis.name))
 }
-
-pub spec fn warns_of(note: [u8], name: Str) -> Bool { note.contains("Take care: " + name + " carries ") }
 
 pub spec fn is_close(original: [Line], substitute: [Line], stock: Stock, catalog: Catalog) -> Bool {
   every oxide in 0..oxide_count { is_within(oxide, original, substitute, stock, catalog) }

@@ -1,8 +1,9 @@
 // What a reader is shown of a reworked recipe: the original, the substitute beside it, and a note
 // of how close the chemistry comes.
 import json { Json }
-import ./chemistry { Basis, Hundredths, Ingredient, Percent }
+import ./chemistry { Basis, Hundredths, Ingredient, Material, Percent }
 import ./closeness { Shares }
+import ./hazards
 import ./recipes { RecipeView }
 import ./rework { Rework, Shelf, Standing }
 import ./state { Line }
@@ -54,6 +55,8 @@ pub fn Report.new(
   claim if result.substitute is some(shown) and reworked.substitute is some(blend) {
     are_judged_rightly(shown.oxides, original, blend, shelf)
   }
+
+  claim reworked.standing is :exact or names_new_hazards(result.note, original, reworked)
 
   Report {
     standing: reworked.standing,
@@ -123,7 +126,26 @@ fn oxide_table(original: [Ingredient], substitute: [Ingredient], shelf: Shelf) -
   })
 }
 
+pub spec fn names_new_hazards(note: [u8], original: [Ingredient], reworked: Rework) -> Bool {
+  (if reworked.purchase is some(purchase) { is_no_surprise(purchase.material, note, original) })
+    and if reworked.substitute is some(blend) {
+      every each in blend { is_no_surprise(each.material, note, original) }
+    }
+}
+
+pub spec fn is_no_surprise(material: Material, note: [u8], original: [Ingredient]) -> Bool {
+  (any each in original { each.material.code == material.code })
+    or hazards.carries_none(material)
+    or warns_of(note, material.name)
+}
+
+pub spec fn warns_of(note: [u8], name: Str) -> Bool {
+  note.contains("Take care: " + name + " carries ")
+}
+
 fn note(original: [Ingredient], reworked: Rework, shelf: Shelf) -> Text {
+  claim reworked.standing is :exact or names_new_hazards(result, original, reworked)
+
   if reworked.standing is :exact {
     return "You have every material, so you can mix it as posted."
   }
@@ -134,6 +156,7 @@ fn note(original: [Ingredient], reworked: Rework, shelf: Shelf) -> Text {
     as_fired = if shelf.basis is :fired { " as fired" } else { "" }
     sentences.push("This substitute is untested, and {verdict(oxides, shelf.tolerance)}{as_fired}.")
     sentences.append(differences(oxides))
+    sentences.append(blend.filter_map(each => warning(each.material, original)))
   } else if reworked.has_no_room {
     sentences.push("At this batch size, the gum would leave no room for anything else.")
   } else {
@@ -143,6 +166,7 @@ fn note(original: [Ingredient], reworked: Rework, shelf: Shelf) -> Text {
   if reworked.purchase is some(purchase) {
     gain = if purchase.would_be is :exact { "it as posted" } else { "a close substitute" }
     sentences.push("If you buy {purchase.material.name}, you can mix {gain}.")
+    if warning(purchase.material, original) is some(sentence) { sentences.push(sentence) }
   }
 
   if reworked.was_cut_short {
@@ -150,6 +174,15 @@ fn note(original: [Ingredient], reworked: Rework, shelf: Shelf) -> Text {
   }
 
   sentences.join(" ")
+}
+
+// The same oxide can be far more dangerous to handle in one powder than in another.
+fn warning(material: Material, original: [Ingredient]) -> Text? {
+  claim is_no_surprise(material, result else "", original)
+
+  carried = hazards.carried_by(material).map(oxide => chemistry.formulas[oxide])
+  if carried.is_empty() or material.is_in(original) { return none }
+  "Take care: {material.name} carries {carried.join(", ")}, and the author didn't use it."
 }
 
 fn verdict(oxides: [Shares], tolerance: Percent) -> Text {

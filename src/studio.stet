@@ -118,11 +118,18 @@ pub fn Studio.report(self, id: Str, recipe: Recipe, reworked: Rework) -> Report 
     } by {
       same_verdict(blend[at].material, original, recipe.lines, @saved)
     }
+
+    prove every at, line in shown.ingredients {
+      promises.is_no_surprise(line.material, made.note, recipe.lines, @saved)
+    } by {
+      same_warning(blend[at].material, made.note, original, recipe.lines, @saved)
+    }
   }
 
   if reworked.purchase is some(purchase) {
     // The purchase is held to the same rule on hazards as the substitute's materials.
     proof same_verdict(purchase.material, original, recipe.lines, @saved)
+    proof same_warning(purchase.material, made.note, original, recipe.lines, @saved)
   }
 
   proof promises.allowed_adds_no_hazard(made, recipe, @saved)
@@ -232,6 +239,18 @@ proof fn same_verdict(material: Material, original: [Ingredient], lines: [Line],
   claim hazards.is_allowed(material, original) == promises.is_allowed(material.code, lines, saved)
 
   same_totals(original, lines, saved)
+}
+
+proof fn same_warning(
+  material: Material,
+  note: Str,
+  original: [Ingredient],
+  lines: [Line],
+  saved: Catalog,
+) {
+  require is_as_saved(material, saved), is_weighed_from(original, lines, saved)
+  claim report.is_no_surprise(material, note, original)
+    == promises.is_no_surprise(material.code, note, lines, saved)
 }
 
 // Adding a suggested purchase to the saved shelf gives the standing that was promised, at the same
