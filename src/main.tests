@@ -1110,6 +1110,44 @@ test "neither of two admins can leave, or be lowered to a role that can" with sc
   })
 }
 
+// An empty setting counts as left out.
+fn start_as(name: Str, password: Str) { start(["ADMIN_NAME={name}", "ADMIN_PASSWORD={password}"]) }
+
+fn send_password(path: Str, name: Str, password: Str) -> Reply {
+  anonymous().post(path, json.object().put("name", name).put("password", password).finish())
+}
+
+test "a start with a new password withdraws the admin's old one, and its tokens" with scenarios {
+  with_catalog(() => {
+    (leaked, ann) = (log_in("supplier"), sign_up("ann"))
+    stock(leaked, ["silica"])
+    _ = post_leach(leaked)
+    (shelf, board) = (leaked.get("/shelf"), leaked.get("/recipes"))
+
+    start_as("supplier", "another long password")
+    expect send_password("/login", "supplier", "supplier password").status() == 401
+    expect enter(leaked, "silica", `{"PbO":100}`).status() == 401
+
+    admin =
+      as_user("supplier").with_login(send_password("/login", "supplier", "another long password"))
+    expect enter(admin, "silica", `{"SiO2":99}`).status() == 200
+    expect admin.put("/staff/ann", "").status() == 204
+    expect admin.get("/shelf").body == shelf.body and ann.get("/recipes").body == board.body
+
+    start_as("ann", "a third long password")
+    expect send_password("/login", "ann", "a third long password").status() == 401
+    for client in [ann, log_in("ann")] { expect client.put("/staff/ann", "").status() == 403 }
+
+    since = checkpoint()
+    start_as("supplier", "x")
+    expect since.exit_codes().last() == 2 and since.was_logged("ADMIN_PASSWORD")
+
+    start_as("", "")
+    expect send_password("/login", "supplier", "another long password").status() == 200
+    expect enter(leaked, "silica", `{"PbO":100}`).status() == 401
+  })
+}
+
 // Creates one potter for the tests below, which find each route by themselves. If one of them
 // can't make a request work, send that route one here.
 fn set_up_customer(name: Str) -> Customer {
