@@ -1,6 +1,7 @@
 // These tests run the real server on a simulated network, disk and clock.
 import json
 import tasks
+import unicode
 import server/access_test { Customer }
 import server/request_search
 import server/scenarios {
@@ -1145,6 +1146,76 @@ test "a start with a new password withdraws the admin's old one, and its tokens"
     start_as("", "")
     expect send_password("/login", "supplier", "another long password").status() == 200
     expect enter(leaked, "silica", `{"PbO":100}`).status() == 401
+  })
+}
+
+table GivenName     | text: Str {
+  nobody            | ""
+  admin             | "supplier"
+  admin_in_capitals | "SUPPLIER"
+  second_admin      | "Kiln Émile"
+  staff             | "ann"
+}
+
+table GivenPassword  | text: Str {
+  first              | "supplier password"
+  second             | "another long password"
+  padded             | " another long password "
+  admins_name        | "Supplier"
+  second_admins_name | "kiln émile"
+  common             | "password"
+  short              | "x"
+  unset              | ""
+}
+
+// A member's password, and each token that they've had, with the password that it came from.
+data Account { password: Text, tokens: List<(Text, TestClient)> = [] }
+
+// Checks that no other password lets anyone in, and keeps the token that this one gives.
+fn Account.check(edit self, name: Str) {
+  for (password, client) in @tokens {
+    if password != @password { expect client.get("/shelf").status() == 401 }
+  }
+
+  if @tokens.last() is some((previous, _)) and previous != @password {
+    expect send_password("/login", name, previous).status() == 401
+  }
+
+  login = send_password("/login", name, @password)
+  expect login.status() == 200
+  @tokens.push((@password, as_user(name).with_login(login)))
+}
+
+test "after any starts, each admin has just the last password that /join would have taken" (
+  starts: [(GivenName, GivenPassword); 4],
+) with scenarios {
+  with_server(() => {
+    ann = sign_up("ann")
+    _ = log_in("supplier").put("/staff/ann", "")
+    start_as("Kiln Émile", "kiln émile password")
+
+    var accounts = Map<Text, Account>()
+    for name in ["supplier", "kiln émile", "ann"] {
+      accounts[name] = Account { password: "{name} password" }
+      accounts[name].check(name)
+    }
+
+    for (name, password) in starts {
+      // A name that's taken gets 409, unless its password is refused first.
+      is_refused = send_password("/join", name.text, password.text).status() == 400
+      start_as(name.text, password.text)
+
+      names_admin = name is not :nobody | :staff
+      expect scenarios.program_is_running() == not (names_admin and is_refused)
+      if names_admin and not is_refused {
+        accounts[unicode.lower(name.text)].password = password.text
+      }
+
+      scenarios.power_loss()
+      start_as("", "")
+      for member in accounts.keys() { accounts[member].check(member) }
+      expect enter(ann, "gum", `{}`).status() < 300 and ann.put("/staff/ann", "").status() == 403
+    }
   })
 }
 
