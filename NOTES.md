@@ -1,7 +1,7 @@
 # Notes
 
 ## Open questions about the spec
-None.
+- Should a start that names an admin, with no `ADMIN_PASSWORD`, go ahead? For now it's refused, as `/join` refuses an empty password, so that a misspelled setting can't leave a leaked one working.
 
 ## What must always hold
 Each of these holds on both bases, dry and fired, and at any batch size.
@@ -20,6 +20,7 @@ Each of these holds on both bases, dry and fired, and at any batch size.
 13. Asking for a size saves nothing, and changes no later reply.
 14. Asking for the recipe's own batch size is the same as asking for none.
 15. The note names every material with a hazardous oxide that I'm offered and the author didn't use.
+16. Once I've changed the admin's password, neither the old one nor its tokens work.
 
 ## Other rules
 - A makeup lists only known oxides, to two decimal places, and adds up to at most 100%. The rest is taken to burn off.
@@ -45,6 +46,7 @@ Each of these holds on both bases, dry and fired, and at any batch size.
 - Members follow potters, but may open any recipe on the board, reworked for their shelf. Recipes that are out of reach come last in a feed.
 - A feed includes what a potter posted before they were followed. A potter may follow themselves.
 - Anyone may join, up to 600 an hour from one address, and staff can't remove a member. The quotas are for each account, so someone with many accounts can fill the server.
+- `ADMIN_NAME` is matched without regard to case, and a name that no member has adds another admin.
 - A member who leaves takes their shelf, recipes and follows with them.
 - The catalog holds 1,000 materials. A recipe has up to 50 of them, 1,000,000 g, a name of 200 bytes and notes of 4,000. A member may have 500 recipes, follow 500 potters and make 8 requests at once.
 - A member may make 3,000 writes a day with an `idempotency-key`. Past that, a new key gets 429, but a write without one still works.

@@ -32,6 +32,18 @@ The last line prints:
     "This substitute is untested, and is within your tolerance of 0.25 points. The furthest oxide is Al2O3, 0.11 points high."
     [{"material":"g200","grams":465},{"material":"silica","grams":335},{"material":"whiting","grams":200}]
 
+## Withdrawing an admin's password
+
+Stop the server, and start it with the same name and a new password:
+
+    ADMIN_NAME=supplier ADMIN_PASSWORD='another long password' tmp/main
+
+That's now their only password, and none of their earlier tokens work. They keep their shelf and recipes, and nobody else is signed out. Change it wherever you keep the server's settings, since **every start that names an admin sets their password,** and signs them out even if it's the same.
+
+If `/join` would refuse the password, or it's missing, or it can't be saved, the server says why and doesn't start. A start with no `ADMIN_NAME`, or with that of a member who isn't an admin, changes no account.
+
+This undoes nothing that was done with a leaked password. So check the catalog, and look in the log for anyone who "now has role 1": staff stay staff until you dismiss them.
+
 ## Dry or fired
 
 A shelf's `basis` says what an oxide's percentage is a share of. It starts as `"dry"`, the powder that you weigh out. As `"fired"`, it's all of the oxides in that blend, which is the glaze that leaves the kiln.
@@ -157,7 +169,7 @@ Proved of shelves (src/access.stet and src/privacy.stet):
 - A saved shelf is only read for its owner.
 - Someone else's materials, tolerance and basis make no difference to the reply or the refusal from a GET of `/shelf`, `/feed` or `/recipes/:id/rework`. This says nothing of timing.
 
-Proved of accounts (src/main.stet): only `DELETE /me` removes one, and an admin's request never reaches its call to delete the account.
+Proved of accounts (src/main.stet): only `DELETE /me` removes one, and an admin's request never reaches its call to delete the account. The code that resets a password is only ever given an admin.
 
 The proofs trust the library's store and sign-in. They stop at the value that a handler returns, before it's written as JSON. They cover the calls that return, so they don't rule out a panic, which fails that request with a 500.
 
@@ -175,6 +187,7 @@ Only tested:
 - That no other route gives away a shelf's materials, tolerance or basis, or whether a member has a shelf.
 - That the log doesn't give away a shelf's materials, tolerance or basis. It does say who changed their shelf, and when.
 - That an admin who tries to leave gets 403 and loses nothing, and that nobody can lower an admin's role.
+- That a start makes `ADMIN_PASSWORD` the named admin's only password, ends their earlier tokens, and refuses the passwords that `/join` does. A test draws sequences of starts, with a power failure after each.
 - That only the admin appoints staff, and that the name shown on a recipe is its author's.
 - That a feed's page keeps to its allowance of work, and a member to their limit on idempotency keys.
 - That what's acknowledged survives a crash, and that a shelf that was saved without a basis reads as dry.

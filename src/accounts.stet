@@ -1,11 +1,14 @@
-// Signing up, logging in, leaving, and appointing staff.
+// Signing up, logging in, leaving, appointing staff, and setting an admin's password.
 import error
+import settings
+import unicode
 import server/account
 import server/http { Anyone, NoLimit, Request, Response, SignedIn, Staff }
 import server/members
+import server/rules
 import server/verbs { Verbs }
 import ./access
-import ./state { database, staff_role, State }
+import ./state { admin_role, database, staff_role, State }
 
 pub fn add_routes(edit router: http.Router<Text>) {
   router.write("POST /logout", log_out)
@@ -57,5 +60,39 @@ fn set_role(caller: Staff<Text>, request: Request, name: Str, role: Int) -> Resp
     member = error.found(tx.members.any_by_name(name))
     members.set_role(edit tx, member.id, role, members.as_staff(caller), database)
     http.empty(204)
+  })
+}
+
+// Adds the admin whom ADMIN_NAME names, or resets their password if they exist. A member who isn't
+// an admin is left as they are.
+pub fn set_up_admin() {
+  name = settings.text("ADMIN_NAME") else ""
+  if database.members().by_name(name) is some(member) and member.role >= admin_role {
+    reset_password(member)
+  } else {
+    members.add_admin_from_env("ADMIN_NAME", "ADMIN_PASSWORD", database, role: admin_role)
+  }
+}
+
+// Makes ADMIN_PASSWORD their only password, and ends all of their sessions.
+fn reset_password(admin: members.Member) {
+  password = settings.secret("ADMIN_PASSWORD")
+    else fail settings.invalid("ADMIN_PASSWORD", "it's needed when ADMIN_NAME names an admin")
+
+  // `hash_password` applies all of /join's rules but this one.
+  if unicode.name_key(password.expose()) == unicode.name_key(admin.name) {
+    fail settings.invalid("ADMIN_PASSWORD", "the password can't be the admin's name")
+  }
+
+  hash = members.hash_password(
+    password.expose(),
+    database,
+  ) catch error.Error { status: 400, reason, .. } {
+    fail settings.invalid("ADMIN_PASSWORD", reason)
+  }
+
+  database.change(rules.no_caller(), (_, tx) => {
+    tx.allow_when_full()  // so that a server that's short of room can still start
+    members.set_password(edit tx, admin.id, hash, members.allowed_by_app(), database)
   })
 }

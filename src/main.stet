@@ -23,6 +23,9 @@
 // - The log says what's on a shelf. main.tests tries each route that reads or edits one.
 // - Someone changes another member's shelf, recipes or follows. `State.rules` refuses that.
 // - An admin deletes their own account. The claims below rule that out.
+// - An admin's earlier password, or a token from it, still works. Each start that names them resets
+//   both before it serves, and main.tests draws sequences of starts.
+// - A start sets the password of someone who isn't an admin. The claims below rule that out.
 
 import cores
 import settings
@@ -55,6 +58,10 @@ claim never uses report.Report.new except [studio.Studio.report]
 claim before members.delete_account(_, caller, _, _, _) { caller.role < admin_role }
 claim never uses members.remove_account except [accounts.leave]
 
+// Only an admin's password is ever reset.
+claim before accounts.reset_password(member) { member.role >= admin_role }
+claim never uses members.set_password except [accounts.reset_password]
+
 fn add_routes(edit router: http.Router<Text>) {
   accounts.add_routes(edit router)
   feeds.add_routes(edit router)
@@ -70,7 +77,7 @@ fn sign_in(request: http.SignInRequest) -> auth.SignIn<Text> {
 }
 
 // HOSTS lists the names that the server answers to, and DATA is the folder for its data. ADMIN_NAME
-// and ADMIN_PASSWORD make the admin, who can appoint other staff.
+// and ADMIN_PASSWORD make the admin, who can appoint other staff, or give them a new password.
 fn main() {
   system.private_file_modes()  // so that this machine's other users can't read what it saves
   host = settings.host("HOST") else "127.0.0.1"
@@ -89,7 +96,7 @@ fn main() {
   // Check the settings first, since opening the data may upgrade it, and that can't be undone.
   http_config.validate(host)
   with saved_state.Store = database.open(store_options) {
-    members.add_admin_from_env("ADMIN_NAME", "ADMIN_PASSWORD", database, role: admin_role)
+    accounts.set_up_admin()
     cores.each(config.core_count(port), _ => {
       http.serve(
         host,

@@ -1149,6 +1149,18 @@ test "a start with a new password withdraws the admin's old one, and its tokens"
   })
 }
 
+test "a server that can't save the new password doesn't start with the old one" with scenarios {
+  with_server(() => {
+    (ann, since) = (sign_up("ann"), checkpoint())
+    scenarios.set_disk_fault(:full)
+    start_as("supplier", "another long password")
+    expect since.exit_codes() == [0, 1] and not scenarios.program_is_running()
+
+    start_as("", "")
+    expect ann.get("/shelf").status() == 200
+  })
+}
+
 table GivenName     | text: Str {
   nobody            | ""
   admin             | "supplier"
@@ -1162,7 +1174,7 @@ table GivenPassword  | text: Str {
   second             | "another long password"
   padded             | " another long password "
   admins_name        | "Supplier"
-  second_admins_name | "kiln émile"
+  second_admins_name | "kiln émile "
   common             | "password"
   short              | "x"
   unset              | ""
@@ -1203,10 +1215,12 @@ test "after any starts, each admin has just the last password that /join would h
     for (name, password) in starts {
       // A name that's taken gets 409, unless its password is refused first.
       is_refused = send_password("/join", name.text, password.text).status() == 400
+      since = checkpoint()
       start_as(name.text, password.text)
 
       names_admin = name is not :nobody | :staff
       expect scenarios.program_is_running() == not (names_admin and is_refused)
+      expect since.exit_codes().has(2) == (names_admin and is_refused)
       if names_admin and not is_refused {
         accounts[unicode.lower(name.text)].password = password.text
       }
