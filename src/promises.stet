@@ -4,6 +4,7 @@ import ./chemistry { BatchGrams, oxide_count, share_in }
 import ./closeness { may_change }
 import ./fit { rescaled }
 import ./hazards { is_hazardous }
+import ./iron { ferric, ferrous }
 import ./report { Report, Substitute, warns_of }
 import ./state { Catalog, Line, Recipe, State, Stock }
 
@@ -33,6 +34,7 @@ pub spec fn are_kept(
     and adds_no_hazard(report, recipe.lines, catalog)
     and offers_only_what_is_allowed(report, recipe.lines, catalog)
     and names_new_hazards(report, recipe.lines, catalog)
+    and (calls_for_iron(recipe.lines, catalog) or offers_no_iron_stain(report, catalog))
     and match report.substitute {
       none => report.standing is not :close
       some(shown) => shown.untested
@@ -172,6 +174,25 @@ pub spec fn is_no_surprise(code: Str, note: Str, original: [Line], catalog: Cata
       if is_hazardous(oxide) { share(code, oxide, catalog) == 0 }
     })
     or (catalog.row(code) is some(analysis) and warns_of(note, analysis.name))
+}
+
+// The original uses an iron stain, or Fe2O3 and FeO together are at least 0.5% of its dry batch.
+pub spec fn calls_for_iron(original: [Line], catalog: Catalog) -> Bool {
+  (any line in original { is_iron_stain(line.material, catalog) })
+    or amount(original, ferric, catalog) + amount(original, ferrous, catalog)
+      >= 50 * grams(original)
+}
+
+spec fn offers_no_iron_stain(report: Report, catalog: Catalog) -> Bool {
+  (if report.purchase is some(purchase) { not is_iron_stain(purchase.material, catalog) })
+    and if report.substitute is some(shown) {
+      every line in shown.ingredients { not is_iron_stain(line.material, catalog) }
+    }
+}
+
+pub spec fn is_iron_stain(code: Str, catalog: Catalog) -> Bool {
+  2 * (share(code, ferric, catalog) + share(code, ferrous, catalog))
+    > range_list(0, oxide_count).sum(oxide => share(code, oxide, catalog))
 }
 
 pub spec fn is_close(original: [Line], substitute: [Line], stock: Stock, catalog: Catalog) -> Bool {

@@ -116,9 +116,25 @@ fn warning_in_words(makeups: Makeups, lines: [Line], code: Str) -> Text {
   " Take care: Bag of {code} carries {carried.join(", ")}, and the author didn't use it."
 }
 
+fn is_iron_stain(makeup: Makeup) -> Bool {
+  var iron_share = 0, rest = 0
+  for formula, share in makeup {
+    if formula is "Fe2O3" | "FeO" { iron_share += share.units } else { rest += share.units }
+  }
+
+  iron_share > rest
+}
+
+fn calls_for_iron(makeups: Makeups, lines: [Line]) -> Bool {
+  present = amount(makeups, lines, "Fe2O3") + amount(makeups, lines, "FeO")
+  200 * present >= whole(makeups, lines, :dry)
+    or lines.any(line => is_iron_stain(makeups[line.material]))
+}
+
 // Whether the material may go into a substitute for these lines, or be suggested for them.
 fn suits(makeups: Makeups, lines: [Line], code: Str) -> Bool {
   if lines.any(line => line.material == code) { return true }
+  if is_iron_stain(makeups[code]) and not calls_for_iron(makeups, lines) { return false }
 
   var wanted = 0, unwanted = 0
   for formula, share in makeups[code] {
@@ -301,6 +317,24 @@ test "a note warns of just the hazardous materials that are offered and the auth
   expect notes.any(note => note.contains("carries PbO, BaO,"))
   expect notes.any(note => note.count("Take care") > 1)
   expect notes.any(note => note.contains("a close substitute. Take care"))
+}
+
+test "an iron stain is offered only for a recipe that calls for iron" {
+  (basis, is_sized) = (each(Basis.all), each(false, true))
+  var rng = random.new(3)
+  for _ in 0..500 {
+    _ = check_drawn_case(edit rng, basis, is_sized, ["SiO2", "CaO", "Fe2O3", "FeO"])
+  }
+}
+
+// The clay's iron is 0.4% dry, and over 0.5% as fired.
+test "a material is an iron stain just when its two iron oxides are over half of its oxides" {
+  (silica, is_stain) = each(("39.99", true), ("40", false))
+  var makeups = json.decode<Makeups>(`{"clay":{"SiO2":60,"Fe2O3":0.2,"FeO":0.2}}`)
+  makeups["ochre"] = json.decode<Makeup>(`{"Fe2O3":20,"FeO":20,"SiO2":` + silica + "}")
+  stock = Stock { materials: Set.of(["ochre"]), tolerance: 100, basis: each(Basis.all) }
+  sent = send(makeups, stock, [Line { material: "clay", grams: 100 }], none)
+  expect (sent.substitute is none) == is_stain
 }
 
 // Silica is 0.004 points high and lime is 0.008 low, and the table shows both gaps as 0.01.
