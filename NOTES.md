@@ -21,6 +21,7 @@ Each of these holds on both bases, dry and fired, and at any batch size.
 14. Asking for the recipe's own batch size is the same as asking for none.
 15. The note names every material with a hazardous oxide that I'm offered and the author didn't use.
 16. Once I've changed the admin's password, neither the old one nor its tokens work.
+17. I'm never offered an iron stain for a recipe that uses none and has under 0.5% of iron.
 
 ## Other rules
 - A makeup lists only known oxides, to two decimal places, and adds up to at most 100%. The rest is taken to burn off.
@@ -29,7 +30,7 @@ Each of these holds on both bases, dry and fired, and at any batch size.
 - A recipe's batch size is the total of its weights as posted.
 - A substitute is fitted and judged in whole grams at the size that's asked for, against the original as posted. So the standing, the purchase and the feed's order can differ from one size to another.
 - An empty `grams=` gets 400, though an empty `since=` or `from=` counts as left out.
-- Oxides are compared exactly, as shares of the dry batch or, on the fired basis, of all the oxides in the same blend. The basis governs the fit, the table, the note, the standing, the purchase and the feed's order, but not the 0.5% that lets a hazardous material in.
+- Oxides are compared exactly, as shares of the dry batch or, on the fired basis, of all the oxides in the same blend. The basis governs the fit, the table, the note, the standing, the purchase and the feed's order, but not the 0.5% that lets a hazardous material or an iron stain in.
 - An oxide's margin is a tenth of its share in the original, or 0.06 points if that's more. A close substitute has each colorant within its margin, and no hazardous oxide above the original's by more than its margin. A margin never widens the tolerance.
 - A close substitute can still lose or gain a trace of an oxide. Its note names each one that's lost or gained.
 - Only a material with no oxides at all counts as gum, and a makeup whose shares are all 0 has none. If the reader lacks a recipe's gum, the other materials make up its weight. A substitute is null if nothing on the shelf that has oxides suits the recipe.

@@ -130,6 +130,10 @@ A material with no oxides, such as gum, is never filler. If the recipe uses one 
 
 **Staff: enter a gum without its ash,** as `{"name": "CMC gum", "oxides": {}}`. Only a material with no oxides at all counts as gum. One with even 0.5% of Na2O is fitted like any mineral, and can be used as filler.
 
+## Iron stains
+
+A material is an iron stain if Fe2O3 and FeO together are more than half of its oxides. One goes into a substitute, or is suggested as a purchase, only if the recipe itself uses an iron stain, or those two together are at least 0.5% of its dry batch, unrounded. That's so at any tolerance, basis and size, close or not, and the standing goes by the materials that are left. Iron has no margin, and isn't hazardous.
+
 ## Hazardous oxides
 
 These are PbO, BaO, CdO, BeO, As2O3, Sb2O3 and U3O8. A material carries one if its makeup has any of it above 0, however little.
@@ -151,6 +155,7 @@ Proved of every recipe from `/feed` or `/recipes/:id/rework`, dry or fired, and 
 - It has each of the recipe's gums that the reader owns, in proportion and to the nearest gram, unless that's 0. It has no other gum, and is never all gum.
 - A recipe is called exact just when the shelf has all of its materials.
 - A hazardous oxide that the original lacks is in neither the substitute nor the suggested purchase. Both keep to the rule above on which materials may be offered.
+- Neither of them has an iron stain, unless the recipe uses one or has at least 0.5% of iron.
 - The note has "Take care: NAME carries" for each material in the substitute, and for the purchase, that has a hazardous oxide and isn't in the recipe. Which oxides it lists, and that it warns of nothing else, are only tested.
 - Adding a suggested purchase to the shelf gives the standing that was promised, at the same size, if nothing else changes (`studio.purchase_works`). A promise of `exact` means that the reader would own every material, and not that the recipe can be weighed in whole grams at that size.
 - Once the search of the reader's own shelf has set `search_cut_short`, looking for a purchase never clears it. That it's set whenever a search gives up is only tested.
@@ -178,7 +183,7 @@ Checked by the compiler: `/feed` and `/recipes/:id/rework` save nothing, with or
 Checked on every change, but not proved: the quotas on materials, recipes and follows.
 
 Only tested:
-- That a close blend or a purchase is found when there is one, or else that `search_cut_short` is set. On small cases, the search is compared with trying every blend. It uses only the recipe's own materials, and others that mostly supply the recipe's oxides and aren't kept out as hazardous. A blend that needs any other material is missed with no warning (see NOTES.md).
+- That a close blend or a purchase is found when there is one, or else that `search_cut_short` is set. On small cases, the search is compared with trying every blend. It uses only the recipe's own materials, and others that mostly supply the recipe's oxides and aren't kept out as hazardous or as iron stains. A blend that needs any other material is missed with no warning (see NOTES.md).
 - That a substitute is null only if the recipe is exact, nothing on the shelf that has oxides suits it, or gum would fill the batch.
 - That asking for a size changes no later reply, that the recipe's own size gives the same reply as none, and that a `grams` that isn't a whole number in range gets 400.
 - The note's words, including the oxides that it names as past their margins, which rows the table has, and the percentages, gaps and losses shown. A test draws catalogs, recipes and shelves, and works them all out from the weights in the reply.

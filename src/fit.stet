@@ -7,6 +7,7 @@ import ./chemistry {
 }
 import ./closeness
 import ./hazards
+import ./iron
 import ./linear { Program, Term }
 
 // The blend uses only these materials, and weighs just this much.
@@ -53,6 +54,10 @@ pub spec fn has_minerals(blend: [Ingredient]) -> Bool {
   any each in blend { each.grams > 0 and each.material.has_oxides() }
 }
 
+pub spec fn is_allowed(material: Material, original: [Ingredient]) -> Bool {
+  hazards.is_allowed(material, original) and iron.is_allowed(material, original)
+}
+
 pub spec fn batch_for(original: [Ingredient], size: BatchGrams?) -> Int {
   if size is some(grams) { grams } else { original.sum(each => Int(each.grams)) }
 }
@@ -92,15 +97,17 @@ pub fn fit(
   }
 
   claim if result.blend is some(blend) {
-    every each in blend { hazards.is_allowed(each.material, original) }
+    every each in blend { is_allowed(each.material, original) }
   }
 
   claim if result.blend is some(blend) { has_minerals(blend) }
 
   (oxides, barred) = (chemistry.oxides_in(original), hazards.barred_oxides(original))
+  admits_stains = iron.admits_stains(original)
   useful = materials.filter(material => {
     is_useful(material, original, oxides)
       and hazards.allows(material, original, barred)
+      and (admits_stains or not iron.is_stain(material))
       and material.has_oxides()
   })
 

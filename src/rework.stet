@@ -3,6 +3,7 @@ import ./chemistry { Basis, BatchGrams, Blend, Ingredient, Material, Percent, we
 import ./closeness { every_oxide_is_within }
 import ./fit { Fit, Obstacle }
 import ./hazards
+import ./iron
 
 // What a reader owns, in the order of the materials' codes, how close is close to them, and how
 // much they want to mix. With no `size`, that's each recipe's own batch.
@@ -115,6 +116,7 @@ pub fn with_shopping(
   lacks_one = original.count(each => not shelf.materials.has(each.material)) == 1
 
   (oxides, barred) = (chemistry.oxides_in(original), hazards.barred_oxides(original))
+  admits_stains = iron.admits_stains(original)
   steps += for_sale.size * fit.steps_per_material(original)
   for at in shopping_order(original, for_sale) {
     if steps > max_steps { return Rework { ..now, was_cut_short: true, steps } }
@@ -124,6 +126,7 @@ pub fn with_shopping(
     if not completes and obstacles.any(obstacle => obstacle.rules_out(material)) { continue }
     if not fit.is_useful(material, original, oxides) { continue }
     if not hazards.allows(material, original, barred) { continue }
+    if not admits_stains and iron.is_stain(material) { continue }
 
     then = from_shelf(original, shelf.plus(material))
     steps += then.steps
@@ -153,20 +156,20 @@ fn shopping_order(original: [Ingredient], for_sale: [Material]) -> List<Int> {
 
 // A recipe is exact just when the reader has all of its materials. A substitute can be mixed from
 // their shelf, and is close just when every oxide is within their tolerance and any margin. Neither
-// it nor the purchase has a material that hazards.stet keeps out.
+// it nor the purchase has a material that hazards.stet or iron.stet keeps out.
 pub spec fn is_truthful(reworked: Rework, original: [Ingredient], shelf: Shelf) -> Bool {
   owns_everything = every each in original { shelf.materials.has(each.material) }
   batch = fit.batch_for(original, shelf.size)
   (reworked.standing is :exact) == owns_everything
     and (reworked.standing is :one_purchase) == (reworked.purchase is not none)
-    and (if reworked.purchase is some(purchase) { hazards.is_allowed(purchase.material, original) })
+    and (if reworked.purchase is some(purchase) { fit.is_allowed(purchase.material, original) })
     and match reworked.substitute {
       none => reworked.standing is not :close
       some(blend) => not owns_everything
         and fit.is_made_of(blend, shelf.materials, batch)
         and fit.keeps_gum(blend, shelf.materials, original, batch)
         and fit.has_minerals(blend)
-        and (every each in blend { hazards.is_allowed(each.material, original) })
+        and (every each in blend { fit.is_allowed(each.material, original) })
         and (reworked.standing is :close)
           == every_oxide_is_within(original, blend, shelf.tolerance, shelf.basis)
     }

@@ -4,6 +4,7 @@ import ./chemistry { BatchGrams, Blend, Ingredient, Material, oxide_count, share
 import ./closeness
 import ./fit
 import ./hazards
+import ./iron
 import ./promises
 import ./recipes
 import ./report { Report }
@@ -115,6 +116,8 @@ pub fn Studio.report(self, id: Str, recipe: Recipe, reworked: Rework) -> Report 
     prove every line in shown.ingredients { @stock.materials.has(line.material) }
     prove every at, line in shown.ingredients {
       promises.is_allowed(line.material, recipe.lines, @saved)
+        and (promises.calls_for_iron(recipe.lines, @saved)
+          or not promises.is_iron_stain(line.material, @saved))
     } by {
       same_verdict(blend[at].material, original, recipe.lines, @saved)
     }
@@ -127,7 +130,7 @@ pub fn Studio.report(self, id: Str, recipe: Recipe, reworked: Rework) -> Report 
   }
 
   if reworked.purchase is some(purchase) {
-    // The purchase is held to the same rule on hazards as the substitute's materials.
+    // The purchase is held to the same rules as the substitute's materials.
     proof same_verdict(purchase.material, original, recipe.lines, @saved)
     proof same_warning(purchase.material, made.note, original, recipe.lines, @saved)
   }
@@ -237,8 +240,21 @@ proof fn same_lines(
 proof fn same_verdict(material: Material, original: [Ingredient], lines: [Line], saved: Catalog) {
   require is_as_saved(material, saved), is_weighed_from(original, lines, saved)
   claim hazards.is_allowed(material, original) == promises.is_allowed(material.code, lines, saved)
+  claim iron.is_allowed(material, original)
+    == (promises.calls_for_iron(lines, saved) or not promises.is_iron_stain(material.code, saved))
 
   same_totals(original, lines, saved)
+  same_stain(material, saved)
+  prove every at, line in lines {
+    iron.is_stain(original[at].material) == promises.is_iron_stain(line.material, saved)
+  } by {
+    same_stain(original[at].material, saved)
+  }
+}
+
+proof fn same_stain(material: Material, saved: Catalog) {
+  require is_as_saved(material, saved)
+  claim iron.is_stain(material) == promises.is_iron_stain(material.code, saved)
 }
 
 proof fn same_warning(
