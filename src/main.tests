@@ -857,6 +857,25 @@ test "an iron stain is let in by half a percent of iron, unrounded, or by anothe
   })
 }
 
+test "the note says when only the size keeps a recipe from being close" with scenarios {
+  with_metals_catalog(() => {
+    ann = sign_up("ann")
+    blue = [("silica", 500), ("kaolin", 250), ("whiting", 245), ("cobalt", 5)]
+    plain = rework_for(ann, blue, shelf_f() + ["cobalt"])
+
+    tile = resized(ann, plain, 100)
+    expect advice(tile) == "exact after buying silica"
+    expect tile.text_at("note")
+      .ends_with("At the posted 1000 g, your shelf makes a close substitute.")
+
+    larger = resized(ann, plain, 200)
+    expect advice(larger) == "close" and not larger.contains("At the posted")
+
+    _ = ann.delete("/shelf/cobalt")
+    expect not resized(ann, plain, 100).contains("At the posted")
+  })
+}
+
 test "a potter follows others, until they stop or the other leaves" with scenarios {
   with_server(() => {
     (ann, _, cy) = (sign_up("ann"), sign_up("bo"), sign_up("cy"))
