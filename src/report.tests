@@ -231,6 +231,11 @@ fn checked_note(makeups: Makeups, stock: Stock, lines: [Line], size: BatchGrams?
     note.add(warning_in_words(makeups, lines, purchase.material))
   }
 
+  if sent.standing is "one_purchase" | "out_of_reach"
+      and send(makeups, stock, lines, none).standing == "close" {
+    note.add(" At the posted {posted} g, your shelf makes a close substitute.")
+  }
+
   if sent.search_cut_short {
     note.add(" The search was cut short, so it may have missed something closer.")
   }
@@ -286,6 +291,7 @@ test "the drawn reports have every kind of sentence" {
   var rng = random.new(1)
   notes = List.filled_by(500, _ => check_drawn_case(edit rng, basis, is_sized))
   expect notes.any(note => note.contains("no room")) == is_sized
+  expect notes.any(note => note.contains("At the posted")) == is_sized
   for words in [
     "every material",
     "Nothing on your shelf",
@@ -335,6 +341,28 @@ test "a material is an iron stain just when its two iron oxides are over half of
   stock = Stock { materials: Set.of(["ochre"]), tolerance: 100, basis: each(Basis.all) }
   sent = send(makeups, stock, [Line { material: "clay", grams: 100 }], none)
   expect (sent.substitute is none) == is_stain
+}
+
+// Flint and chalk match the author's silica and whiting, so every such shelf is close as posted.
+test "at every size that isn't close, the note says that the posted one is" {
+  makeups = json.decode<Makeups>(
+    `{"silica":{"SiO2":100},"flint":{"SiO2":100},"whiting":{"CaO":56},"chalk":{"CaO":56},"gum":{}}`
+  )
+  lines = [
+    Line { material: "silica", grams: 5 },
+    Line { material: "whiting", grams: 3 },
+    Line { material: "gum", grams: 12 },
+  ]
+  stock = Stock {
+    materials: Set.of(["flint", each("whiting", "chalk"), "gum"]),
+    tolerance: 0,
+    basis: each(Basis.all),
+  }
+
+  for size in 1..=40 {
+    note = checked_note(makeups, stock, lines, size)
+    expect note.contains("At the posted 20 g") != note.contains("is within your tolerance")
+  }
 }
 
 // Silica is 0.004 points high and lime is 0.008 low, and the table shows both gaps as 0.01.
