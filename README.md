@@ -84,6 +84,8 @@ The original is still shown as posted, and an exact recipe still has no substitu
 
 Each size is fitted and judged afresh, in whole grams, so the bucket may not be just the tile times 50. A gram is 1% of that tile, so a recipe that's close at 5 kg may not be at 100 g. The standing, the purchase and the feed's order all go by the size that you ask for.
 
+If a recipe is `one_purchase` or `out_of_reach` at your size, but would be `close` with no `grams`, its note says so: "At the posted 1000 g, your shelf makes a close substitute."
+
 ## Routes
 
 Bodies are JSON. All but `/join`, `/login` and `/healthz` need a bearer token.
@@ -186,7 +188,7 @@ Only tested:
 - That a close blend or a purchase is found when there is one, or else that `search_cut_short` is set. On small cases, the search is compared with trying every blend. It uses only the recipe's own materials, and others that mostly supply the recipe's oxides and aren't kept out as hazardous or as iron stains. A blend that needs any other material is missed with no warning (see NOTES.md).
 - That a substitute is null only if the recipe is exact, nothing on the shelf that has oxides suits it, or gum would fill the batch.
 - That asking for a size changes no later reply, that the recipe's own size gives the same reply as none, and that a `grams` that isn't a whole number in range gets 400.
-- The note's words, including the oxides that it names as past their margins, which rows the table has, and the percentages, gaps and losses shown. A test draws catalogs, recipes and shelves, and works them all out from the weights in the reply.
+- The note's words, including the oxides that it names as past their margins and whether the posted size would be close, which rows the table has, and the percentages, gaps and losses shown. A test draws catalogs, recipes and shelves, and works them all out from the weights in the reply.
 - That the proved code is given the member who asked, and the `grams`, `since` and `from` that they sent. Feeds from the whole server are compared with a plain model.
 - That a valid write is accepted and saves what was sent, and that a member who leaves takes their rows.
 - That no other route gives away a shelf's materials, tolerance or basis, or whether a member has a shelf.

@@ -14,7 +14,8 @@
 //   gum as filler. Those are in promises.stet, for both bases and every size.
 // - Gum rounds up until it's the whole substitute. That's in promises.stet too.
 // - Asking for a size saves something. Both routes are `router.read`, which can't save.
-// - A note doesn't name an oxide that's past its margin. report.tests works out each drawn note.
+// - A note doesn't name an oxide that's past its margin, or say that the posted size would be
+//   close. report.tests works out each drawn note.
 // - A substitute is shown without its label or its original. `Report` can't be made that way.
 // - A feed is out of order, or misses or repeats a recipe. `feeds.feed` claims that it doesn't.
 // - A suggested purchase doesn't help. `studio.purchase_works` claims that it does.

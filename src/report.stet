@@ -169,6 +169,11 @@ fn note(original: [Ingredient], reworked: Rework, shelf: Shelf) -> Text {
     if warning(purchase.material, original) is some(sentence) { sentences.push(sentence) }
   }
 
+  if reworked.is_size_to_blame {
+    posted = chemistry.weight(original)
+    sentences.push("At the posted {posted} g, your shelf makes a close substitute.")
+  }
+
   if reworked.was_cut_short {
     sentences.push("The search was cut short, so it may have missed something closer.")
   }

@@ -47,7 +47,8 @@ pub data Rework {
   substitute: Blend? = none,  // Unless it's close, this is the nearest that the shelf comes.
   has_no_room: Bool = false,  // There's no substitute, because gum would fill the batch.
   purchase: Purchase? = none,
-  was_cut_short: Bool = false,  // A better standing wasn't ruled out.
+  is_size_to_blame: Bool = false,  // It isn't close, but would be at the recipe's own batch size.
+  was_cut_short: Bool = false,     // A better standing wasn't ruled out.
   obstacle: Obstacle? = none,
   steps: Int = 0,
 }
@@ -108,6 +109,26 @@ pub fn with_shopping(
   now = from_shelf(original, shelf)
   if now.standing is :exact | :close { return now }
 
+  shopped = find_purchase(now, original, shelf, for_sale, max_steps)
+  if shelf.size is none or shelf.size == weight(original) { return shopped }
+
+  // This comes last, so that it takes none of the work that's allowed for finding a purchase.
+  as_posted = from_shelf(original, Shelf { ..shelf, size: none })
+  Rework {
+    ..shopped,
+    is_size_to_blame: as_posted.standing is :close,
+    steps: shopped.steps + as_posted.steps,
+  }
+}
+
+// `now` is the rework from the shelf alone, which isn't close.
+fn find_purchase(
+  now: Rework,
+  original: [Ingredient],
+  shelf: Shelf,
+  for_sale: [Material],
+  max_steps: Int,
+) -> Rework {
   var obstacles = List<Obstacle>(), was_cut_short = now.was_cut_short, steps = now.steps
   if now.obstacle is some(obstacle) { obstacles.push(obstacle) }
 
