@@ -876,6 +876,28 @@ test "the note says when only the size keeps a recipe from being close" with sce
   })
 }
 
+test "flint doesn't stand in for any of the silica that the author used and the reader owns"
+    with scenarios {
+  with_metals_catalog(() => {
+    enter_by_code([
+      ("epk", `{"SiO2":45.7,"Al2O3":37.4,"K2O":0.33,"CaO":0.18,"Fe2O3":0.79,"TiO2":0.37}`),
+      (
+        "grolleg",
+        `{"SiO2":48,"Al2O3":37,"K2O":1.85,"Fe2O3":0.7,"MgO":0.3,"Na2O":0.1,"CaO":0.06,"TiO2":0.02}`,
+      ),
+      ("minspar", `{"SiO2":68.8,"Al2O3":18.2,"K2O":4.1,"Na2O":6.5,"CaO":1.5,"Fe2O3":0.07}`),
+      (
+        "neph-sy",
+        `{"SiO2":60.7,"Al2O3":23.3,"Na2O":9.8,"K2O":4.6,"CaO":0.7,"MgO":0.1,"Fe2O3":0.1}`,
+      ),
+    ])
+
+    lines = [("silica", 180), ("epk", 310), ("grolleg", 510)]
+    shown = rework_for(sign_up("ann"), lines, ["silica", "flint", "epk", "minspar", "neph-sy"])
+    expect mix(shown) == "close: epk 766, minspar 66, neph-sy 5, silica 163"
+  })
+}
+
 test "a potter follows others, until they stop or the other leaves" with scenarios {
   with_server(() => {
     (ann, _, cy) = (sign_up("ann"), sign_up("bo"), sign_up("cy"))
