@@ -46,6 +46,9 @@ pub spec fn are_kept(
         and shown.batch_grams == batch
         and keeps_gum(recipe.lines, shown.ingredients, stock, batch, catalog)
         and has_minerals(shown.ingredients, catalog)
+        and (every line in shown.ingredients {
+          not is_needless(line.material, recipe.lines, stock, catalog)
+        })
         and shown.close == (report.standing is :close)
         and shown.close == is_close(recipe.lines, shown.ingredients, stock, catalog)
         and rows_are_judged_rightly(recipe.lines, shown, stock, catalog)
@@ -90,6 +93,15 @@ pub spec fn keeps_gum(
 // However the gum rounds, nobody is told to mix a glaze that would all burn off.
 pub spec fn has_minerals(lines: [Line], catalog: Catalog) -> Bool {
   any line in lines { line.grams > 0 and not is_gum(line.material, catalog) }
+}
+
+// The author didn't use the material, and the reader owns one with the same makeup that they did.
+pub spec fn is_needless(code: Str, original: [Line], stock: Stock, catalog: Catalog) -> Bool {
+  (every line in original { line.material != code }) and any line in original {
+    stock.materials.has(line.material) and every oxide in 0..oxide_count {
+      share(line.material, oxide, catalog) == share(code, oxide, catalog)
+    }
+  }
 }
 
 pub spec fn weights(lines: [Line]) -> List<(Text, Int)> {
