@@ -40,7 +40,7 @@ Each of these holds on both bases, dry and fired, and at any batch size.
 - The note's furthest oxide goes by the gaps before they're rounded.
 - A blend of other materials is a substitute, and untested, even if its oxide totals are identical.
 - Apart from the recipe's own materials, only those that mostly supply oxides the original has are used or suggested, even where that hides a close blend, and there's no warning. So a potter who has dolomite is told to buy talc for a glaze with no lime, and starch, which has no oxides, never stands in for gum.
-- A fit tries hardest to match the oxides that the original has least of, and prefers the author's materials in a tie.
+- A fit tries hardest to match the oxides that the original has least of, and leans toward the author's materials. It never has a material that the author didn't use, if the reader owns one with the same makeup that they did.
 - The search may give up, after a few milliseconds for each shelf that it tries, and the reply then says so. With real minerals at 0.5 points and about 1 kg, it misses a close blend in about 1 fit in 3,000. On a shelf of 30 lots that are nearly alike, at 0.05 points, that's about 1 in 10. With colorants or barium, about 1 reply in 1,000 is cut short at 1 kg, and 1 in 100 at 100 g, where a gram can be more than a margin.
 - The suggested purchase is the first that works, trying the recipe's own materials before the rest, each in order of code.
 - Reworks aren't saved: they go by the shelf and the catalog at the time of reading. If those change between pages, a recipe may be repeated or missed in that reading. One that's posted between pages may be missed too, so the next `since` should be when the reading began.

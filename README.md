@@ -155,6 +155,7 @@ Proved of every recipe from `/feed` or `/recipes/:id/rework`, dry or fired, and 
 - A substitute is marked `untested`, and uses only materials on the reader's shelf, in nonnegative whole grams that add up to its `batch_grams`. That's the size that was asked for, or else the original's weight.
 - It's called close just when every oxide meets the reader's tolerance, on their basis, and any margin that applies. In its `oxides`, each row's `within` says whether that oxide does. The `basis` shown is the shelf's.
 - It has each of the recipe's gums that the reader owns, in proportion and to the nearest gram, unless that's 0. It has no other gum, and is never all gum.
+- It never has a material that the author didn't use, if the reader owns one with the same makeup that they did.
 - A recipe is called exact just when the shelf has all of its materials.
 - A hazardous oxide that the original lacks is in neither the substitute nor the suggested purchase. Both keep to the rule above on which materials may be offered.
 - Neither of them has an iron stain, unless the recipe uses one or has at least 0.5% of iron.

@@ -58,6 +58,13 @@ pub spec fn is_allowed(material: Material, original: [Ingredient]) -> Bool {
   hazards.is_allowed(material, original) and iron.is_allowed(material, original)
 }
 
+// The original doesn't use the material, but does use one of these that has the same makeup.
+pub spec fn is_needless(material: Material, materials: [Material], original: [Ingredient]) -> Bool {
+  (every each in original { each.material.code != material.code }) and any each in original {
+    materials.has(each.material) and each.material.shares == material.shares
+  }
+}
+
 pub spec fn batch_for(original: [Ingredient], size: BatchGrams?) -> Int {
   if size is some(grams) { grams } else { original.sum(each => Int(each.grams)) }
 }
@@ -68,6 +75,12 @@ pub spec fn batch_for(original: [Ingredient], size: BatchGrams?) -> Int {
 pub fn is_useful(material: Material, original: [Ingredient], oxides: [Int]) -> Bool {
   wanted = oxides.sum(oxide => Int(material.shares[oxide]))
   2 * wanted > material.fired_share() or material.is_in(original)
+}
+
+// A cost isn't enough to keep out the twin of an author's material: the search would turn to it as
+// soon as it had capped the other's weight.
+fn has_twin_in(material: Material, blend: [Ingredient]) -> Bool {
+  blend.any(each => each.material.shares == material.shares)
 }
 
 // About what it takes to copy a material and see whether it's useful.
@@ -97,18 +110,22 @@ pub fn fit(
   }
 
   claim if result.blend is some(blend) {
-    every each in blend { is_allowed(each.material, original) }
+    every each in blend {
+      is_allowed(each.material, original) and not is_needless(each.material, materials, original)
+    }
   }
 
   claim if result.blend is some(blend) { has_minerals(blend) }
 
   (oxides, barred) = (chemistry.oxides_in(original), hazards.barred_oxides(original))
   admits_stains = iron.admits_stains(original)
+  owned = original.filter(each => materials.has(each.material))
   useful = materials.filter(material => {
     is_useful(material, original, oxides)
       and hazards.allows(material, original, barred)
       and (admits_stains or not iron.is_stain(material))
       and material.has_oxides()
+      and (not has_twin_in(material, owned) or material.is_in(original))
   })
 
   steps = steps_per_blend + materials.size * steps_per_material(original)

@@ -13,6 +13,8 @@
 // - A close substitute has a colorant or a hazardous oxide past its margin, or any substitute uses
 //   gum as filler. Those are in promises.stet, for both bases and every size.
 // - Gum rounds up until it's the whole substitute. That's in promises.stet too.
+// - A substitute has a material that the author didn't use, though the reader owns one with the
+//   same makeup that they did. That's in promises.stet too.
 // - Asking for a size saves something. Both routes are `router.read`, which can't save.
 // - A note doesn't name an oxide that's past its margin, or say that the posted size would be
 //   close. report.tests works out each drawn note.

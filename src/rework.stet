@@ -191,6 +191,9 @@ pub spec fn is_truthful(reworked: Rework, original: [Ingredient], shelf: Shelf) 
         and fit.keeps_gum(blend, shelf.materials, original, batch)
         and fit.has_minerals(blend)
         and (every each in blend { fit.is_allowed(each.material, original) })
+        and (every each in blend {
+          not fit.is_needless(each.material, shelf.materials, original)
+        })
         and (reworked.standing is :close)
           == every_oxide_is_within(original, blend, shelf.tolerance, shelf.basis)
     }

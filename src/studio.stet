@@ -127,6 +127,12 @@ pub fn Studio.report(self, id: Str, recipe: Recipe, reworked: Rework) -> Report 
     } by {
       same_warning(blend[at].material, made.note, original, recipe.lines, @saved)
     }
+
+    prove every at, line in shown.ingredients {
+      not promises.is_needless(line.material, recipe.lines, @stock, @saved)
+    } by {
+      same_need(blend[at].material, original, recipe.lines, self)
+    }
   }
 
   if reworked.purchase is some(purchase) {
@@ -267,6 +273,16 @@ proof fn same_warning(
   require is_as_saved(material, saved), is_weighed_from(original, lines, saved)
   claim report.is_no_surprise(material, note, original)
     == promises.is_no_surprise(material.code, note, lines, saved)
+}
+
+proof fn same_need(material: Material, original: [Ingredient], lines: [Line], mine: Studio) {
+  require is_as_saved(material, mine.saved), is_weighed_from(original, lines, mine.saved)
+  require every each in original {
+    mine.shelf.materials.has(each.material) == mine.stock.materials.has(each.material.code)
+  }
+
+  claim fit.is_needless(material, mine.shelf.materials, original)
+    == promises.is_needless(material.code, lines, mine.stock, mine.saved)
 }
 
 // Adding a suggested purchase to the saved shelf gives the standing that was promised, at the same
