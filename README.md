@@ -90,6 +90,8 @@ If a recipe is `one_purchase` or `out_of_reach` at your size, but would be `clos
 
 Bodies are JSON. All but `/join`, `/login` and `/healthz` need a bearer token.
 
+Anyone may join, and a member's name can look like another's, as with a Cyrillic і for a Latin i. So a name is no proof of who they are.
+
 | Route | What it does |
 |-|-|
 | `POST /join`, `POST /login` | Take a `name` and a `password`, and return a `token` |
@@ -120,7 +122,7 @@ A reworked recipe has these fields:
 | `substitute.oxides` | Each oxide's percentage of the `original` and the `substitute` on your basis, the `gap`, and whether that's `within` your tolerance and any margin |
 | `substitute.loss` | The percentage of each dry batch that burns off, for the `original` and the `substitute` |
 | `purchase` | For `one_purchase`, the `material` to buy, and what the standing `would_be` |
-| `search_cut_short` | True if the search ran out of its allowance of work, so a better standing wasn't ruled out. The reader may then be told to buy what they don't need. That's common at a tolerance of 0, and rare at 0.5 points |
+| `search_cut_short` | True if the search ran out of its allowance of work, so a better standing wasn't ruled out. The reader may then be told to buy what they don't need. That's common at a tolerance of 0. At 0.5 points it's rare for 1 kg, but the search is cut short more often at tile sizes |
 
 ## Margins and gum
 
