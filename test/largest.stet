@@ -92,11 +92,16 @@ fn check_feed(
   if seen != 1 { panic("the recipe isn't in the feed just once") }
 }
 
-fn main() {
+fn log_in() -> web.Client {
   url = settings.url("URL") else panic("URL isn't set")
-  var api = web.Client { site: web.site(url) }, server = start()
+  var api = web.Client { site: web.site(url) }
   login = api.post_json<json.Tree>("/login", `{"name":"supplier","password":"a long password"}`)
   api.auth = web.bearer_from_secret(login.at("token").text(), url)
+  api
+}
+
+fn main() {
+  var server = start(), api = log_in()
   fill_catalog(api)
   post_recipe(api)
   _ = api.request("/following/supplier", web.Request { method: "PUT" })
@@ -104,6 +109,7 @@ fn main() {
   // Everything that the feed needs is really on the disk.
   _ = exec.stop(server, :kill, 0s)
   server = start()
+  api = log_in()  // A start signs the admin out.
 
   for basis in ["dry", "fired"] {
     choice = json.object().put("basis", basis).finish()
@@ -114,8 +120,17 @@ fn main() {
         check_feed(api, owned, tolerance: 1, standing: "close", size: size)
       }
 
-      // Only the smallest shelf can be searched in full.
-      check_feed(api, owned, tolerance: 0, standing: "out_of_reach", is_cut_short: owned > 20)
+      // Only the smallest shelf can be searched in full. With a size, the posted one is tried too.
+      for size in [none, some(batch_grams - 1)] {
+        check_feed(
+          api,
+          owned,
+          tolerance: 0,
+          standing: "out_of_reach",
+          is_cut_short: owned > 20,
+          size: size,
+        )
+      }
     }
   }
 
