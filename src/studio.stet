@@ -253,8 +253,6 @@ proof fn same_verdict(material: Material, original: [Ingredient], lines: [Line],
   same_stain(material, saved)
   prove every at, line in lines {
     iron.is_stain(original[at].material) == promises.is_iron_stain(line.material, saved)
-  } by {
-    same_stain(original[at].material, saved)
   }
 }
 
