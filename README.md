@@ -160,7 +160,7 @@ Proved of every recipe from `/feed` or `/recipes/:id/rework`, dry or fired, and 
 - It never has a material that the author didn't use, if the reader owns one with the same makeup that they did.
 - A recipe is called exact just when the shelf has all of its materials.
 - A hazardous oxide that the original lacks is in neither the substitute nor the suggested purchase. Both keep to the rule above on which materials may be offered.
-- Neither of them has an iron stain, unless the recipe uses one or has at least 0.5% of iron.
+- No iron stain is in the substitute or is the purchase, unless the recipe uses one or has at least 0.5% of iron.
 - The note has "Take care: NAME carries" for each material in the substitute, and for the purchase, that has a hazardous oxide and isn't in the recipe. Which oxides it lists, and that it warns of nothing else, are only tested.
 - Adding a suggested purchase to the shelf gives the standing that was promised, at the same size, if nothing else changes (`studio.purchase_works`). A promise of `exact` means that the reader would own every material, and not that the recipe can be weighed in whole grams at that size.
 - Once the search of the reader's own shelf has set `search_cut_short`, looking for a purchase never clears it. That it's set whenever a search gives up is only tested.
