@@ -10,24 +10,19 @@ import server/scenarios {
 }
 import server/two_worlds
 import ./samples
+import ./scenes/replies { advice, column, headlines, mix, mixes, substitute_grams }
+import ./scenes/steps {
+  choose_basis, clear_glaze, flint_shelf, log_in, post, post_leach, resized, rework_for, sign_up,
+  sign_up_on, stock, wollastonite_shelf,
+}
 import ./chemistry { Basis, Percent }
-import ./state { Line }
 
-fn with_server(scenario: fn()) {
+pub fn with_server(scenario: fn()) {
   scenarios.run(
     main,
     settings: ["ADMIN_NAME=supplier", "ADMIN_PASSWORD=supplier password"],
     scenario,
   )
-}
-
-fn sign_up(name: Str) -> TestClient {
-  as_user(name).with_login(anonymous().post("/join", "name={name}&password={name}+password", :form))
-}
-
-fn log_in(name: Str) -> TestClient {
-  as_user(name)
-    .with_login(anonymous().post("/login", "name={name}&password={name}+password", :form))
 }
 
 fn enter(staff: TestClient, code: Str, oxides: Str) -> Reply {
@@ -102,20 +97,10 @@ test "a potter lists what's on their shelf" with scenarios {
   })
 }
 
-fn choose_basis(potter: TestClient, basis: Basis) {
-  expect potter.patch("/shelf", "\{\"basis\":\"{basis.name}\"}").text_at("basis") == basis.name
-}
-
-fn sign_up_on(basis: Basis, name: Str) -> TestClient {
-  potter = sign_up(name)
-  choose_basis(potter, basis)
-  potter
-}
-
 test "the basis outlasts other changes and a crash, and is nobody else's" with scenarios {
   with_kiln_catalog(() => {
     bo = sign_up("bo")
-    before = rework_for(bo, base(), shelf_w())
+    before = rework_for(bo, clear_glaze(), wollastonite_shelf())
     ann = sign_up_on(:fired, "ann")
     stock(ann, ["silica", "gum"])
     _ = ann.patch("/shelf", `{"tolerance":1}`)
@@ -169,16 +154,6 @@ test "materials that are added at the same time are all kept" with scenarios {
   })
 }
 
-fn post(author: TestClient, name: Str, lines: [(Str, Int)]) -> Reply {
-  ingredients =
-    lines.map(((code, grams)) => "\{\"material\":\"{code}\",\"grams\":{grams}}").join(",")
-  author.post("/recipes", "\{\"name\":\"{name}\",\"ingredients\":[{ingredients}]}")
-}
-
-fn post_leach(author: TestClient, name: Str = "Leach") -> Reply {
-  post(author, name, [("custer", 400), ("silica", 300), ("whiting", 200), ("kaolin", 100)])
-}
-
 test "every member reads the board, newest first" with scenarios {
   with_catalog(() => {
     (ann, bo) = (sign_up("ann"), sign_up("bo"))
@@ -217,10 +192,6 @@ test "its author or staff can take a recipe down" with scenarios {
       expect bo.get("/recipes/{id}").status() == 404
     }
   })
-}
-
-fn stock(potter: TestClient, codes: [Str]) {
-  expect potter.patch("/shelf", json.object().put("materials", codes).finish()).status() == 200
 }
 
 test "a substitute is labeled as untested, and shown beside the original" with scenarios {
@@ -331,49 +302,13 @@ fn correct_old_frit(oxides: Str) {
   expect enter(log_in("supplier"), "old-frit", makeup).status() == 200
 }
 
-fn liner() -> List<(Str, Int)> {
+fn liner_glaze() -> List<(Str, Int)> {
   [("silica", 500), ("kaolin", 250), ("whiting", 220), ("boron-frit", 30)]
-}
-
-// Posts a recipe and returns its rework for this shelf, which the feed has to show too.
-fn rework_for(
-  potter: TestClient,
-  lines: [(Str, Int)],
-  shelf: [Str],
-  tolerance: Percent = 0.5,
-) -> Reply {
-  stock(potter, shelf)
-  expect potter.patch("/shelf", "\{\"tolerance\":{tolerance}}").status() == 200
-  posted = post(potter, "Glaze", lines)
-  _ = potter.put("/following/{posted.text_at("author")}", "")
-
-  shown = potter.get("/recipes/{posted.text_at("id")}/rework")
-  expect potter.get("/feed").json_at("entries").contains(shown.body)
-  shown
-}
-
-fn mixes(shown: Reply, code: Str) -> Bool {
-  shown.json_at("substitute.ingredients").contains(json.quote(code))
-}
-
-fn substitute_grams(shown: Reply) -> Int {
-  json.decode<List<Line>>(shown.json_at("substitute.ingredients")).sum(line => Int(line.grams))
-}
-
-// One field of each row of the oxide table, as JSON.
-fn column(shown: Reply, field: Str) -> List<Text> {
-  rows = shown.int_at("substitute.oxides.size")
-  List.filled_by(rows, at => shown.json_at("substitute.oxides.{at}.{field}"))
-}
-
-fn advice(shown: Reply) -> Text {
-  if shown.text_at("standing") != "one_purchase" { return shown.text_at("standing") }
-  "{shown.text_at("purchase.would_be")} after buying {shown.text_at("purchase.material")}"
 }
 
 test "a lead-free glaze gets no lead frit" with scenarios {
   with_lead_catalog(() => {
-    shown = rework_for(sign_up("ann"), liner(), ["silica", "kaolin", "whiting", "old-frit"])
+    shown = rework_for(sign_up("ann"), liner_glaze(), ["silica", "kaolin", "whiting", "old-frit"])
     expect advice(shown) == "exact after buying boron-frit"
     expect shown.json_at("substitute.close") == "false" and not mixes(shown, "old-frit")
   })
@@ -381,7 +316,7 @@ test "a lead-free glaze gets no lead frit" with scenarios {
 
 test "a lead frit doesn't suit a lead-free glaze at any tolerance" with scenarios {
   with_lead_catalog(() => {
-    shown = rework_for(sign_up("ann"), liner(), ["old-frit"], tolerance: 100)
+    shown = rework_for(sign_up("ann"), liner_glaze(), ["old-frit"], tolerance: 100)
     expect shown.json_at("substitute") == "null"
     expect advice(shown) == "close after buying boron-frit"
   })
@@ -407,7 +342,7 @@ test "a frit is kept out by any hazardous oxide, however little, and by nothing 
   percent = each("0", "0.01", "20")
   with_lead_catalog(() => {
     correct_old_frit("\"{formula}\":{percent}")
-    shown = rework_for(sign_up("ann"), liner(), ["silica", "kaolin", "whiting", "old-frit"])
+    shown = rework_for(sign_up("ann"), liner_glaze(), ["silica", "kaolin", "whiting", "old-frit"])
     is_harmless = formula == "ZnO" or percent == "0"
     expect mixes(shown, "old-frit") == is_harmless
     expect advice(shown) == if is_harmless { "close" } else { "exact after buying boron-frit" }
@@ -481,16 +416,12 @@ fn with_kiln_catalog(scenario: fn()) {
   })
 }
 
-fn base() -> List<(Str, Int)> { [("silica", 500), ("kaolin", 250), ("whiting", 250)] }
-
-fn shelf_w() -> List<Str> { ["silica", "kaolin", "wollastonite"] }
-
 test "wollastonite stands in for whiting as fired, but not dry" with scenarios {
   with_kiln_catalog(() => {
-    dry = rework_for(sign_up("ann"), base(), shelf_w())
+    dry = rework_for(sign_up("ann"), clear_glaze(), wollastonite_shelf())
     expect dry.text_at("basis") == "dry" and advice(dry) == "exact after buying whiting"
 
-    fired = rework_for(sign_up_on(:fired, "bo"), base(), shelf_w())
+    fired = rework_for(sign_up_on(:fired, "bo"), clear_glaze(), wollastonite_shelf())
     expect fired.text_at("basis") == "fired" and advice(fired) == "close"
     expect substitute_grams(fired) == 1_000
     expect fired.text_at("note").contains("is within your tolerance of 0.50 points as fired.")
@@ -518,21 +449,22 @@ test "fired shares are compared exactly" with scenarios {
 test "the basis decides the purchase and the feed's order" with scenarios {
   with_kiln_catalog(() => {
     ann = sign_up("ann")
-    _ = post(ann, "Base", base())
-    expect advice(rework_for(ann, green(), shelf_w())) == "out_of_reach"
+    _ = post(ann, "Clear", clear_glaze())
+    expect advice(rework_for(ann, green_glaze(), wollastonite_shelf())) == "out_of_reach"
     _ = post(ann, "Lime", [("whiting", 100)])
     expect headlines(ann.get("/feed"))
-      == ["Lime: one_purchase", "Base: one_purchase", "Glaze: out_of_reach"]
+      == ["Lime: one_purchase", "Clear: one_purchase", "Glaze: out_of_reach"]
 
     choose_basis(ann, :fired)
     expect headlines(ann.get("/feed"))
-      == ["Base: close", "Lime: one_purchase", "Glaze: one_purchase"]
-    expect advice(rework_for(ann, green(), shelf_w())) == "close after buying chrome"
-    expect advice(rework_for(ann, green(), shelf_w() + ["chrome"])) == "close"
+      == ["Clear: close", "Lime: one_purchase", "Glaze: one_purchase"]
+    expect advice(rework_for(ann, green_glaze(), wollastonite_shelf()))
+      == "close after buying chrome"
+    expect advice(rework_for(ann, green_glaze(), wollastonite_shelf() + ["chrome"])) == "close"
   })
 }
 
-fn green() -> List<(Str, Int)> {
+fn green_glaze() -> List<(Str, Int)> {
   [("silica", 500), ("kaolin", 250), ("whiting", 246), ("chrome", 4)]
 }
 
@@ -543,9 +475,9 @@ test "a glaze isn't close without its colorant, whatever the tolerance" with sce
       (log_in("supplier"), sign_up_on(basis, "ann"), ["silica", "kaolin", "whiting"])
     for formula in samples.colorants {
       _ = enter(supplier, "chrome", "\{\"{formula}\":100}")
-      expect advice(rework_for(ann, green(), shelf)) == "exact after buying chrome"
+      expect advice(rework_for(ann, green_glaze(), shelf)) == "exact after buying chrome"
 
-      shown = rework_for(ann, green(), shelf, tolerance: 100)
+      shown = rework_for(ann, green_glaze(), shelf, tolerance: 100)
       expect advice(shown) == "exact after buying chrome"
       expect shown.text_at("substitute.oxides.3.oxide") == formula
       expect shown.json_at("substitute.oxides.3.within") == "false"
@@ -555,7 +487,7 @@ test "a glaze isn't close without its colorant, whatever the tolerance" with sce
     }
 
     _ = enter(supplier, "chrome", `{"Fe2O3":100}`)
-    expect advice(rework_for(ann, green(), shelf)) == "close"
+    expect advice(rework_for(ann, green_glaze(), shelf)) == "close"
   })
 }
 
@@ -611,13 +543,13 @@ test "a substitute has just the gum that was posted, or none if the reader has n
     with scenarios {
   basis = each(Basis.all)
   with_kiln_catalog(() => {
-    (ann, lines) = (sign_up_on(basis, "ann"), base() + [("gum", 10)])
-    shown = rework_for(ann, lines, shelf_w() + ["gum"])
+    (ann, lines) = (sign_up_on(basis, "ann"), clear_glaze() + [("gum", 10)])
+    shown = rework_for(ann, lines, wollastonite_shelf() + ["gum"])
     expect shown.json_at("substitute.ingredients.0") == `{"material":"gum","grams":10}`
     expect substitute_grams(shown) == 1_010
     expect advice(shown) == if basis is :fired { "close" } else { "exact after buying whiting" }
 
-    without = rework_for(ann, lines, shelf_w())
+    without = rework_for(ann, lines, wollastonite_shelf())
     expect substitute_grams(without) == 1_010 and not mixes(without, "gum")
     expect (advice(without) == "close") == (basis is :fired)
   })
@@ -627,10 +559,10 @@ test "gum alone is no substitute, and has none" with scenarios {
   basis = each(Basis.all)
   with_kiln_catalog(() => {
     ann = sign_up_on(basis, "ann")
-    bare = rework_for(ann, base() + [("gum", 10)], ["gum"])
+    bare = rework_for(ann, clear_glaze() + [("gum", 10)], ["gum"])
     expect advice(bare) == "out_of_reach" and bare.json_at("substitute") == "null"
 
-    glue = rework_for(ann, [("gum", 10)], shelf_w())
+    glue = rework_for(ann, [("gum", 10)], wollastonite_shelf())
     expect advice(glue) == "exact after buying gum" and glue.json_at("substitute") == "null"
   })
 }
@@ -653,30 +585,11 @@ fn with_mixing_catalog(scenario: fn()) {
   })
 }
 
-fn shelf_f() -> List<Str> { ["flint", "kaolin", "whiting"] }
-
-// Asks for the same recipe at this size, which the feed has to show too.
-fn resized(potter: TestClient, before: Reply, grams: Int) -> Reply {
-  shown = potter.get("/recipes/{before.text_at("original.id")}/rework?grams={grams}")
-  expect potter.get("/feed?grams={grams}").json_at("entries").contains(shown.body)
-  expect shown.json_at("original") == before.json_at("original")
-  if shown.json_at("substitute") != "null" {
-    expect shown.int_at("substitute.batch_grams") == grams and substitute_grams(shown) == grams
-  }
-
-  shown
-}
-
-fn mix(shown: Reply) -> Text {
-  lines = json.decode<List<Line>>(shown.json_at("substitute.ingredients"))
-  "{advice(shown)}: {lines.map(line => "{line.material} {line.grams}").join(", ")}"
-}
-
 test "a substitute comes in the size that's asked for, which changes no later reply"
     with scenarios {
   with_mixing_catalog(() => {
     ann = sign_up("ann")
-    plain = rework_for(ann, base(), shelf_f(), tolerance: 0)
+    plain = rework_for(ann, clear_glaze(), flint_shelf(), tolerance: 0)
     (shelf, feed) = (ann.get("/shelf"), ann.get("/feed"))
     expect mix(plain) == "close: flint 500, kaolin 250, whiting 250"
     expect plain.int_at("substitute.batch_grams") == 1_000
@@ -713,7 +626,7 @@ test "gum keeps its proportion, to the nearest gram" with scenarios {
   with_mixing_catalog(() => {
     ann = sign_up("ann")
     lines = [("silica", 490), ("kaolin", 250), ("whiting", 250), ("gum", 10)]
-    dry = rework_for(ann, lines, shelf_f() + ["gum"], tolerance: 0)
+    dry = rework_for(ann, lines, flint_shelf() + ["gum"], tolerance: 0)
     expect mix(resized(ann, dry, 5_000)) == "close: flint 2450, gum 50, kaolin 1250, whiting 1250"
 
     choose_basis(ann, :fired)
@@ -744,7 +657,7 @@ test "each page of a feed goes by the size that's sent with it" with scenarios {
     (ann, bo) = (sign_up("ann"), sign_up("bo"))
     _ = post(bo, "Flint", [("flint", 300), ("kaolin", 100)])
     _ = post(bo, "Silica", [("silica", 300), ("kaolin", 100)])
-    _ = post(bo, "Base", base())
+    _ = post(bo, "Clear", clear_glaze())
     _ = ann.patch("/shelf", `{"materials":["flint","kaolin"],"tolerance":0}`)
     _ = ann.put("/following/bo", "")
 
@@ -757,21 +670,21 @@ test "each page of a feed goes by the size that's sent with it" with scenarios {
       == `[{"material":"flint","grams":3750},{"material":"kaolin","grams":1250}]`
 
     third = ann.get("/feed?grams=5000&limit=1&from={second.text_at("next")}")
-    expect headlines(third) == ["Base: one_purchase"] and third.json_at("next") == "null"
+    expect headlines(third) == ["Clear: one_purchase"] and third.json_at("next") == "null"
     expect third.json_at("entries.0.purchase")
       == `{"material":"whiting","name":"Bag of whiting","would_be":"close"}`
     expect third.int_at("entries.0.substitute.batch_grams") == 5_000
 
     // A quarter of 10 g isn't whole, so the standings change.
     expect headlines(ann.get("/feed?grams=10"))
-      == ["Flint: exact", "Silica: one_purchase", "Base: out_of_reach"]
+      == ["Flint: exact", "Silica: one_purchase", "Clear: out_of_reach"]
   })
 }
 
 test "any other size is refused" with scenarios {
   with_mixing_catalog(() => {
     ann = sign_up("ann")
-    for path in ["/feed", "/recipes/{post(ann, "Base", base()).text_at("id")}/rework"] {
+    for path in ["/feed", "/recipes/{post(ann, "Clear", clear_glaze()).text_at("id")}/rework"] {
       expect ann.get("{path}?grams=1").status() == 200
       for grams in ["0", "-5", "2.5", "1000001", "lots", "", "null", "99999999999999999999"] {
         refused = ann.get("{path}?grams={grams}")
@@ -861,7 +774,7 @@ test "the note says when only the size keeps a recipe from being close" with sce
   with_metals_catalog(() => {
     ann = sign_up("ann")
     blue = [("silica", 500), ("kaolin", 250), ("whiting", 245), ("cobalt", 5)]
-    plain = rework_for(ann, blue, shelf_f() + ["cobalt"])
+    plain = rework_for(ann, blue, flint_shelf() + ["cobalt"])
 
     tile = resized(ann, plain, 100)
     expect advice(tile) == "exact after buying silica"
@@ -909,12 +822,6 @@ test "a potter follows others, until they stop or the other leaves" with scenari
     expect cy.delete("/me").status() == 204
     wait(1m)
     expect ann.get("/following").json_at("following") == "[]"
-  })
-}
-
-fn headlines(feed: Reply) -> List<Text> {
-  List.filled_by(feed.int_at("entries.size"), at => {
-    "{feed.text_at("entries.{at}.original.name")}: {feed.text_at("entries.{at}.standing")}"
   })
 }
 
