@@ -10,6 +10,10 @@ import server/scenarios {
 }
 import server/two_worlds
 import ./samples
+import ./scenes/catalogs {
+  chrome_lead_and_gum, enter, flint_and_gum, lead_and_frits, metal_oxides, real_minerals,
+  with_catalog,
+}
 import ./scenes/replies { advice, column, headlines, mix, mixes, substitute_grams }
 import ./scenes/steps {
   choose_basis, clear_glaze, flint_shelf, log_in, post, post_leach, resized, rework_for, sign_up,
@@ -23,18 +27,6 @@ pub fn with_server(scenario: fn()) {
     settings: ["ADMIN_NAME=supplier", "ADMIN_PASSWORD=supplier password"],
     scenario,
   )
-}
-
-fn enter(staff: TestClient, code: Str, oxides: Str) -> Reply {
-  staff.put("/materials/{code}", "\{\"name\":\"Bag of {code}\",\"oxides\":{oxides}}")
-}
-
-fn with_catalog(scenario: fn()) {
-  with_server(() => {
-    supplier = log_in("supplier")
-    for (code, oxides) in samples.analyses { expect enter(supplier, code, oxides).status() == 201 }
-    scenario()
-  })
 }
 
 test "staff enter and correct a material, which survives a crash" with scenarios {
@@ -78,7 +70,7 @@ test "an impossible makeup is refused" with scenarios {
 }
 
 test "a potter lists what's on their shelf" with scenarios {
-  with_catalog(() => {
+  with_catalog(real_minerals, () => {
     ann = sign_up("ann")
     expect ann.get("/shelf").body == `{"materials":[],"tolerance":0.50,"basis":"dry"}`
     expect ann.patch("/shelf", `{"materials":["whiting","silica","silica"]}`).status() == 200
@@ -98,7 +90,7 @@ test "a potter lists what's on their shelf" with scenarios {
 }
 
 test "the basis outlasts other changes and a crash, and is nobody else's" with scenarios {
-  with_kiln_catalog(() => {
+  with_catalog(chrome_lead_and_gum, () => {
     bo = sign_up("bo")
     before = rework_for(bo, clear_glaze(), wollastonite_shelf())
     ann = sign_up_on(:fired, "ann")
@@ -138,7 +130,7 @@ test "any other basis is refused, and changes nothing" with scenarios {
 
 test "a basis, a tolerance and materials that are set at the same time are all kept"
     with scenarios {
-  with_catalog(() => {
+  with_catalog(real_minerals, () => {
     ann = sign_up("ann")
     changes = [`{"basis":"fired"}`, `{"tolerance":2}`, `{"materials":["silica"]}`]
     _ = simulate(only: [], () => tasks.map_index(3, at => ann.patch("/shelf", changes[at])))
@@ -147,7 +139,7 @@ test "a basis, a tolerance and materials that are set at the same time are all k
 }
 
 test "materials that are added at the same time are all kept" with scenarios {
-  with_catalog(() => {
+  with_catalog(real_minerals, () => {
     (ann, codes) = (sign_up("ann"), ["kaolin", "silica", "whiting"])
     _ = simulate(only: [], () => tasks.map_index(3, at => ann.put("/shelf/{codes[at]}", "")))
     expect ann.get("/shelf").json_at("materials") == `["kaolin","silica","whiting"]`
@@ -155,7 +147,7 @@ test "materials that are added at the same time are all kept" with scenarios {
 }
 
 test "every member reads the board, newest first" with scenarios {
-  with_catalog(() => {
+  with_catalog(real_minerals, () => {
     (ann, bo) = (sign_up("ann"), sign_up("bo"))
     id = post_leach(ann, "Old").text_at("id")
     _ = post_leach(ann, "New")
@@ -170,7 +162,7 @@ test "every member reads the board, newest first" with scenarios {
 }
 
 test "a recipe that can't be mixed is refused" with scenarios {
-  with_catalog(() => {
+  with_catalog(real_minerals, () => {
     ann = sign_up("ann")
     expect post(ann, "Empty", []).status() == 400
     expect post(ann, "Weightless", [("silica", 0)]).status() == 400
@@ -183,7 +175,7 @@ test "a recipe that can't be mixed is refused" with scenarios {
 }
 
 test "its author or staff can take a recipe down" with scenarios {
-  with_catalog(() => {
+  with_catalog(real_minerals, () => {
     (ann, bo) = (sign_up("ann"), sign_up("bo"))
     for remover in [ann, log_in("supplier")] {
       id = post_leach(ann).text_at("id")
@@ -195,7 +187,7 @@ test "its author or staff can take a recipe down" with scenarios {
 }
 
 test "a substitute is labeled as untested, and shown beside the original" with scenarios {
-  with_catalog(() => {
+  with_catalog(real_minerals, () => {
     (ann, bo) = (sign_up("ann"), sign_up("bo"))
     posted = post_leach(ann)
     stock(bo, ["g200", "kaolin", "silica", "whiting"])
@@ -214,7 +206,7 @@ test "a substitute is labeled as untested, and shown beside the original" with s
 }
 
 test "a rework follows the shelf and the catalog as they change" with scenarios {
-  with_catalog(() => {
+  with_catalog(real_minerals, () => {
     ann = sign_up("ann")
     path = "/recipes/{post_leach(ann).text_at("id")}/rework"
     expect ann.get(path).text_at("note") == "Nothing on your shelf suits this recipe."
@@ -241,7 +233,7 @@ test "a rework follows the shelf and the catalog as they change" with scenarios 
 }
 
 test "a close substitute's note names the oxides that it loses and gains" with scenarios {
-  with_catalog(() => {
+  with_catalog(real_minerals, () => {
     ann = sign_up("ann")
     _ = enter(log_in("supplier"), "old-sand", `{"SiO2":99.5,"ZnO":0.1}`)
     stock(ann, ["old-sand"])
@@ -254,7 +246,7 @@ test "a close substitute's note names the oxides that it loses and gains" with s
 
 test "a reader who is told to buy what they don't need is warned that the search was cut short"
     with scenarios {
-  with_catalog(() => {
+  with_catalog(real_minerals, () => {
     (supplier, ann) = (log_in("supplier"), sign_up("ann"))
     for (code, oxides) in samples.more_analyses { _ = enter(supplier, code, oxides) }
     id = post(ann, "Hard", samples.hard_recipe.map(((code, grams)) => (code[..], Int(grams))))
@@ -276,26 +268,6 @@ test "a reader who is told to buy what they don't need is warned that the search
   })
 }
 
-fn with_lead_catalog(scenario: fn()) {
-  with_server(() => {
-    supplier = log_in("supplier")
-    for (code, oxides) in [
-      ("silica", `{"SiO2":100}`),
-      ("kaolin", `{"SiO2":46,"Al2O3":39}`),
-      ("whiting", `{"CaO":56}`),
-      ("soda-ash", `{"Na2O":58}`),
-      ("boron-frit", `{"SiO2":50,"B2O3":25,"CaO":25}`),
-      ("old-frit", `{"SiO2":45,"B2O3":20,"Na2O":15,"PbO":20}`),
-      ("litharge", `{"PbO":100}`),
-      ("lead-glass", `{"SiO2":50,"PbO":50}`),
-    ] {
-      expect enter(supplier, code, oxides).status() == 201
-    }
-
-    scenario()
-  })
-}
-
 // Gives it these oxides in place of its PbO.
 fn correct_old_frit(oxides: Str) {
   makeup = `{"SiO2":45,"B2O3":20,"Na2O":15,` + oxides + "}"
@@ -307,7 +279,7 @@ fn liner_glaze() -> List<(Str, Int)> {
 }
 
 test "a lead-free glaze gets no lead frit" with scenarios {
-  with_lead_catalog(() => {
+  with_catalog(lead_and_frits, () => {
     shown = rework_for(sign_up("ann"), liner_glaze(), ["silica", "kaolin", "whiting", "old-frit"])
     expect advice(shown) == "exact after buying boron-frit"
     expect shown.json_at("substitute.close") == "false" and not mixes(shown, "old-frit")
@@ -315,7 +287,7 @@ test "a lead-free glaze gets no lead frit" with scenarios {
 }
 
 test "a lead frit doesn't suit a lead-free glaze at any tolerance" with scenarios {
-  with_lead_catalog(() => {
+  with_catalog(lead_and_frits, () => {
     shown = rework_for(sign_up("ann"), liner_glaze(), ["old-frit"], tolerance: 100)
     expect shown.json_at("substitute") == "null"
     expect advice(shown) == "close after buying boron-frit"
@@ -323,7 +295,7 @@ test "a lead frit doesn't suit a lead-free glaze at any tolerance" with scenario
 }
 
 test "nobody is told to buy a lead frit for a lead-free glaze" with scenarios {
-  with_lead_catalog(() => {
+  with_catalog(lead_and_frits, () => {
     lines = [
       ("silica", 500),
       ("kaolin", 250),
@@ -340,7 +312,7 @@ test "a frit is kept out by any hazardous oxide, however little, and by nothing 
     with scenarios {
   formula = each("PbO", "BaO", "CdO", "BeO", "As2O3", "Sb2O3", "U3O8", "ZnO")
   percent = each("0", "0.01", "20")
-  with_lead_catalog(() => {
+  with_catalog(lead_and_frits, () => {
     correct_old_frit("\"{formula}\":{percent}")
     shown = rework_for(sign_up("ann"), liner_glaze(), ["silica", "kaolin", "whiting", "old-frit"])
     is_harmless = formula == "ZnO" or percent == "0"
@@ -350,7 +322,7 @@ test "a frit is kept out by any hazardous oxide, however little, and by nothing 
 }
 
 test "half a percent of lead in the original, unrounded, lets in another source" with scenarios {
-  with_lead_catalog(() => {
+  with_catalog(lead_and_frits, () => {
     (ann, shelf) = (sign_up("ann"), ["silica", "lead-glass"])
     enough = rework_for(ann, [("silica", 995), ("litharge", 5)], shelf, tolerance: 0.1)
     expect advice(enough) == "close" and mixes(enough, "lead-glass")
@@ -362,7 +334,7 @@ test "half a percent of lead in the original, unrounded, lets in another source"
 }
 
 test "a recipe's own source of lead is used and suggested, however little it has" with scenarios {
-  with_lead_catalog(() => {
+  with_catalog(lead_and_frits, () => {
     (ann, lines) = (sign_up("ann"), [("silica", 982), ("lead-glass", 8), ("kaolin", 10)])
     shown = rework_for(ann, lines, ["silica", "lead-glass"])
     expect advice(shown) == "close"
@@ -377,7 +349,7 @@ test "a recipe's own source of lead is used and suggested, however little it has
 }
 
 test "a lead glaze may get a lead frit, but not one that also has barium" with scenarios {
-  with_lead_catalog(() => {
+  with_catalog(lead_and_frits, () => {
     (ann, shelf) = (sign_up("ann"), ["silica", "kaolin", "whiting", "litharge", "old-frit"])
     lines = [
       ("silica", 400),
@@ -395,29 +367,8 @@ test "a lead glaze may get a lead frit, but not one that also has barium" with s
   })
 }
 
-fn with_kiln_catalog(scenario: fn()) {
-  with_server(() => {
-    supplier = log_in("supplier")
-    for (code, oxides) in [
-      ("silica", `{"SiO2":100}`),
-      ("kaolin", `{"SiO2":46,"Al2O3":39}`),
-      ("whiting", `{"CaO":56}`),
-      ("wollastonite", `{"SiO2":52,"CaO":48}`),
-      ("chrome", `{"Cr2O3":100}`),
-      ("green-glass", `{"SiO2":97.8,"Cr2O3":2.2}`),
-      ("litharge", `{"PbO":100}`),
-      ("lead-glass", `{"SiO2":50,"PbO":50}`),
-      ("gum", `{}`),
-    ] {
-      expect enter(supplier, code, oxides).status() == 201
-    }
-
-    scenario()
-  })
-}
-
 test "wollastonite stands in for whiting as fired, but not dry" with scenarios {
-  with_kiln_catalog(() => {
+  with_catalog(chrome_lead_and_gum, () => {
     dry = rework_for(sign_up("ann"), clear_glaze(), wollastonite_shelf())
     expect dry.text_at("basis") == "dry" and advice(dry) == "exact after buying whiting"
 
@@ -432,7 +383,7 @@ test "wollastonite stands in for whiting as fired, but not dry" with scenarios {
 }
 
 test "fired shares are compared exactly" with scenarios {
-  with_kiln_catalog(() => {
+  with_catalog(chrome_lead_and_gum, () => {
     (ann, shelf) = (sign_up_on(:fired, "ann"), ["wollastonite"])
     same = rework_for(ann, [("silica", 91), ("whiting", 150)], shelf, tolerance: 0)
     expect advice(same) == "close"
@@ -447,7 +398,7 @@ test "fired shares are compared exactly" with scenarios {
 }
 
 test "the basis decides the purchase and the feed's order" with scenarios {
-  with_kiln_catalog(() => {
+  with_catalog(chrome_lead_and_gum, () => {
     ann = sign_up("ann")
     _ = post(ann, "Clear", clear_glaze())
     expect advice(rework_for(ann, green_glaze(), wollastonite_shelf())) == "out_of_reach"
@@ -470,7 +421,7 @@ fn green_glaze() -> List<(Str, Int)> {
 
 test "a glaze isn't close without its colorant, whatever the tolerance" with scenarios {
   basis = each(Basis.all)
-  with_kiln_catalog(() => {
+  with_catalog(chrome_lead_and_gum, () => {
     (supplier, ann, shelf) =
       (log_in("supplier"), sign_up_on(basis, "ann"), ["silica", "kaolin", "whiting"])
     for formula in samples.colorants {
@@ -493,7 +444,7 @@ test "a glaze isn't close without its colorant, whatever the tolerance" with sce
 
 test "a colorant may be just at its margin, up or down" with scenarios {
   basis = each(Basis.all)
-  with_kiln_catalog(() => {
+  with_catalog(chrome_lead_and_gum, () => {
     (supplier, ann) = (log_in("supplier"), sign_up_on(basis, "ann"))
     cases: List<(Int, Percent, Percent, Bool)> = [
       (20, 2.2, 0.5, true),
@@ -516,7 +467,7 @@ test "a colorant may be just at its margin, up or down" with scenarios {
 }
 
 test "a close substitute may have less lead, but not more than the margin allows" with scenarios {
-  with_kiln_catalog(() => {
+  with_catalog(chrome_lead_and_gum, () => {
     (ann, lines) = (sign_up("ann"), [("silica", 982), ("lead-glass", 8), ("kaolin", 10)])
     strict = rework_for(ann, lines, ["silica", "lead-glass"], tolerance: 0.39)
     expect advice(strict) == "exact after buying kaolin"
@@ -531,7 +482,7 @@ test "a close substitute may have less lead, but not more than the margin allows
 }
 
 test "lead is let in by its share of the dry batch, even as fired" with scenarios {
-  with_kiln_catalog(() => {
+  with_catalog(chrome_lead_and_gum, () => {
     lines = [("silica", 491), ("whiting", 500), ("lead-glass", 9)]
     shown = rework_for(sign_up_on(:fired, "ann"), lines, ["silica", "whiting", "litharge"])
     expect column(shown, "original").last() == "0.58"
@@ -542,7 +493,7 @@ test "lead is let in by its share of the dry batch, even as fired" with scenario
 test "a substitute has just the gum that was posted, or none if the reader has none"
     with scenarios {
   basis = each(Basis.all)
-  with_kiln_catalog(() => {
+  with_catalog(chrome_lead_and_gum, () => {
     (ann, lines) = (sign_up_on(basis, "ann"), clear_glaze() + [("gum", 10)])
     shown = rework_for(ann, lines, wollastonite_shelf() + ["gum"])
     expect shown.json_at("substitute.ingredients.0") == `{"material":"gum","grams":10}`
@@ -557,7 +508,7 @@ test "a substitute has just the gum that was posted, or none if the reader has n
 
 test "gum alone is no substitute, and has none" with scenarios {
   basis = each(Basis.all)
-  with_kiln_catalog(() => {
+  with_catalog(chrome_lead_and_gum, () => {
     ann = sign_up_on(basis, "ann")
     bare = rework_for(ann, clear_glaze() + [("gum", 10)], ["gum"])
     expect advice(bare) == "out_of_reach" and bare.json_at("substitute") == "null"
@@ -567,27 +518,9 @@ test "gum alone is no substitute, and has none" with scenarios {
   })
 }
 
-fn with_mixing_catalog(scenario: fn()) {
-  with_server(() => {
-    supplier = log_in("supplier")
-    for (code, oxides) in [
-      ("silica", `{"SiO2":100}`),
-      ("flint", `{"SiO2":100}`),
-      ("kaolin", `{"SiO2":46,"Al2O3":39}`),
-      ("whiting", `{"CaO":56}`),
-      ("wollastonite", `{"SiO2":52,"CaO":48}`),
-      ("gum", `{}`),
-    ] {
-      expect enter(supplier, code, oxides).status() == 201
-    }
-
-    scenario()
-  })
-}
-
 test "a substitute comes in the size that's asked for, which changes no later reply"
     with scenarios {
-  with_mixing_catalog(() => {
+  with_catalog(flint_and_gum, () => {
     ann = sign_up("ann")
     plain = rework_for(ann, clear_glaze(), flint_shelf(), tolerance: 0)
     (shelf, feed) = (ann.get("/shelf"), ann.get("/feed"))
@@ -613,7 +546,7 @@ test "a substitute comes in the size that's asked for, which changes no later re
 }
 
 test "as fired, the size is still of the dry batch" with scenarios {
-  with_mixing_catalog(() => {
+  with_catalog(flint_and_gum, () => {
     ann = sign_up_on(:fired, "ann")
     plain = rework_for(ann, [("silica", 91), ("whiting", 150)], ["wollastonite"], tolerance: 0)
     bucket = resized(ann, plain, 5_000)
@@ -623,7 +556,7 @@ test "as fired, the size is still of the dry batch" with scenarios {
 }
 
 test "gum keeps its proportion, to the nearest gram" with scenarios {
-  with_mixing_catalog(() => {
+  with_catalog(flint_and_gum, () => {
     ann = sign_up("ann")
     lines = [("silica", 490), ("kaolin", 250), ("whiting", 250), ("gum", 10)]
     dry = rework_for(ann, lines, flint_shelf() + ["gum"], tolerance: 0)
@@ -640,7 +573,7 @@ test "gum keeps its proportion, to the nearest gram" with scenarios {
 
 test "there's no substitute if gum would fill the batch, and the note says so" with scenarios {
   basis = each(Basis.all)
-  with_mixing_catalog(() => {
+  with_catalog(flint_and_gum, () => {
     ann = sign_up_on(basis, "ann")
     plain = rework_for(ann, [("silica", 25), ("gum", 75)], ["flint", "gum"], tolerance: 100)
     expect mix(resized(ann, plain, 3)) == "close: flint 1, gum 2"
@@ -653,7 +586,7 @@ test "there's no substitute if gum would fill the batch, and the note says so" w
 }
 
 test "each page of a feed goes by the size that's sent with it" with scenarios {
-  with_mixing_catalog(() => {
+  with_catalog(flint_and_gum, () => {
     (ann, bo) = (sign_up("ann"), sign_up("bo"))
     _ = post(bo, "Flint", [("flint", 300), ("kaolin", 100)])
     _ = post(bo, "Silica", [("silica", 300), ("kaolin", 100)])
@@ -682,7 +615,7 @@ test "each page of a feed goes by the size that's sent with it" with scenarios {
 }
 
 test "any other size is refused" with scenarios {
-  with_mixing_catalog(() => {
+  with_catalog(flint_and_gum, () => {
     ann = sign_up("ann")
     for path in ["/feed", "/recipes/{post(ann, "Clear", clear_glaze()).text_at("id")}/rework"] {
       expect ann.get("{path}?grams=1").status() == 200
@@ -694,38 +627,8 @@ test "any other size is refused" with scenarios {
   })
 }
 
-// Each material's name is its code.
-fn enter_by_code(catalog: [(Str, Str)]) {
-  supplier = log_in("supplier")
-  for (code, oxides) in catalog {
-    body = "\{\"name\":\"{code}\",\"oxides\":{oxides}}"
-    expect supplier.put("/materials/{code}", body).status() == 201
-  }
-}
-
-fn with_metals_catalog(scenario: fn()) {
-  with_server(() => {
-    enter_by_code([
-      ("silica", `{"SiO2":100}`),
-      ("flint", `{"SiO2":100}`),
-      ("kaolin", `{"SiO2":46,"Al2O3":39}`),
-      ("clay", `{"SiO2":46,"Al2O3":39,"Fe2O3":0.4}`),
-      ("whiting", `{"CaO":56}`),
-      ("gum", `{}`),
-      ("cobalt", `{"CoO":63}`),
-      ("litharge", `{"PbO":100}`),
-      ("lead-glass", `{"SiO2":50,"PbO":50}`),
-      ("red-iron", `{"Fe2O3":95}`),
-      ("crocus", `{"Fe2O3":100}`),
-      ("red-sand", `{"SiO2":90,"Fe2O3":10}`),
-    ])
-
-    scenario()
-  })
-}
-
 test "the note warns of raw lead in a substitute for a fritted glaze" with scenarios {
-  with_metals_catalog(() => {
+  with_catalog(metal_oxides, () => {
     lines = [("lead-glass", 600), ("kaolin", 250), ("whiting", 150)]
     shown = rework_for(sign_up("ann"), lines, ["silica", "kaolin", "whiting", "litharge"])
     expect mix(shown) == "close: kaolin 250, litharge 300, silica 300, whiting 150"
@@ -735,7 +638,7 @@ test "the note warns of raw lead in a substitute for a fritted glaze" with scena
 }
 
 test "the note warns of lead in a purchase, but not in the author's own material" with scenarios {
-  with_metals_catalog(() => {
+  with_catalog(metal_oxides, () => {
     (ann, lines) = (sign_up("ann"), [("litharge", 400), ("silica", 400), ("whiting", 200)])
     shown = rework_for(ann, lines, ["whiting"])
     expect advice(shown) == "close after buying lead-glass"
@@ -748,7 +651,7 @@ test "the note warns of lead in a purchase, but not in the author's own material
 }
 
 test "a trace of iron in the clay doesn't let red iron in as filler" with scenarios {
-  with_metals_catalog(() => {
+  with_catalog(metal_oxides, () => {
     lines = [("silica", 500), ("clay", 250), ("whiting", 250), ("gum", 25)]
     shown = rework_for(sign_up("ann"), lines, ["silica", "clay", "whiting", "red-iron"])
     expect advice(shown) == "exact after buying gum" and not mixes(shown, "red-iron")
@@ -757,7 +660,7 @@ test "a trace of iron in the clay doesn't let red iron in as filler" with scenar
 
 test "an iron stain is let in by half a percent of iron, unrounded, or by another stain"
     with scenarios {
-  with_metals_catalog(() => {
+  with_catalog(metal_oxides, () => {
     (ann, shelf) = (sign_up("ann"), ["silica", "red-iron"])
     for (lines, expected) in [
       ([("silica", 950), ("red-sand", 50)], "close: red-iron 5, silica 995"),
@@ -771,7 +674,7 @@ test "an iron stain is let in by half a percent of iron, unrounded, or by anothe
 }
 
 test "the note says when only the size keeps a recipe from being close" with scenarios {
-  with_metals_catalog(() => {
+  with_catalog(metal_oxides, () => {
     ann = sign_up("ann")
     blue = [("silica", 500), ("kaolin", 250), ("whiting", 245), ("cobalt", 5)]
     plain = rework_for(ann, blue, flint_shelf() + ["cobalt"])
@@ -791,20 +694,18 @@ test "the note says when only the size keeps a recipe from being close" with sce
 
 test "flint doesn't stand in for any of the silica that the author used and the reader owns"
     with scenarios {
-  with_metals_catalog(() => {
-    enter_by_code([
-      ("epk", `{"SiO2":45.7,"Al2O3":37.4,"K2O":0.33,"CaO":0.18,"Fe2O3":0.79,"TiO2":0.37}`),
-      (
-        "grolleg",
-        `{"SiO2":48,"Al2O3":37,"K2O":1.85,"Fe2O3":0.7,"MgO":0.3,"Na2O":0.1,"CaO":0.06,"TiO2":0.02}`,
-      ),
-      ("minspar", `{"SiO2":68.8,"Al2O3":18.2,"K2O":4.1,"Na2O":6.5,"CaO":1.5,"Fe2O3":0.07}`),
-      (
-        "neph-sy",
-        `{"SiO2":60.7,"Al2O3":23.3,"Na2O":9.8,"K2O":4.6,"CaO":0.7,"MgO":0.1,"Fe2O3":0.1}`,
-      ),
-    ])
+  var catalog = copy metal_oxides
+  catalog.analyses.append([
+    ("epk", `{"SiO2":45.7,"Al2O3":37.4,"K2O":0.33,"CaO":0.18,"Fe2O3":0.79,"TiO2":0.37}`),
+    (
+      "grolleg",
+      `{"SiO2":48,"Al2O3":37,"K2O":1.85,"Fe2O3":0.7,"MgO":0.3,"Na2O":0.1,"CaO":0.06,"TiO2":0.02}`,
+    ),
+    ("minspar", `{"SiO2":68.8,"Al2O3":18.2,"K2O":4.1,"Na2O":6.5,"CaO":1.5,"Fe2O3":0.07}`),
+    ("neph-sy", `{"SiO2":60.7,"Al2O3":23.3,"Na2O":9.8,"K2O":4.6,"CaO":0.7,"MgO":0.1,"Fe2O3":0.1}`),
+  ])
 
+  with_catalog(catalog, () => {
     lines = [("silica", 180), ("epk", 310), ("grolleg", 510)]
     shown = rework_for(sign_up("ann"), lines, ["silica", "flint", "epk", "minspar", "neph-sy"])
     expect mix(shown) == "close: epk 766, minspar 66, neph-sy 5, silica 163"
@@ -827,7 +728,7 @@ test "a potter follows others, until they stop or the other leaves" with scenari
 
 test "a feed has exact recipes, then close ones, then those that are one purchase away"
     with scenarios {
-  with_catalog(() => {
+  with_catalog(real_minerals, () => {
     (ann, bo, cy, reader) = (sign_up("ann"), sign_up("bo"), sign_up("cy"), sign_up("reader"))
     stock(reader, ["g200", "kaolin", "silica", "whiting"])
     _ = post(ann, "Wash", [("kaolin", 500), ("silica", 500)])
@@ -976,7 +877,7 @@ test "each feed agrees with a plain list of recipes, follows and shelves" (
   limit: recipes.PageSize,
   pick: u8,
 ) with scenarios {
-  with_catalog(() => {
+  with_catalog(real_minerals, () => {
     _ = enter(log_in("supplier"), "flint", `{"SiO2":100}`)
     clients = Potter.all.map(potter => sign_up(potter.name))
     var model = Model {}
@@ -1015,7 +916,7 @@ test "whatever fails, an acknowledged recipe is kept and a retry doesn't post it
 }
 
 test "a potter who leaves as they post and are followed leaves nothing behind" with scenarios {
-  with_catalog(() => {
+  with_catalog(real_minerals, () => {
     (ann, bo) = (sign_up("ann"), sign_up("bo"))
     replies = simulate(only: [], () => tasks.map_index(3, turn => match turn {
       0 => ann.delete("/me")
@@ -1051,7 +952,7 @@ test "an old session needs the password to delete the account" with scenarios {
 test "the admin can't leave, but staff whom they appointed can" with scenarios {
   body = each("", `{"password":"supplier password"}`, `{"password":"wrong password"}`)
   session_age = each(0s, day)
-  with_catalog(() => {
+  with_catalog(real_minerals, () => {
     (supplier, ann) = (log_in("supplier"), sign_up("ann"))
     _ = post_leach(supplier)
     wait(session_age)
@@ -1090,7 +991,7 @@ fn send_password(path: Str, name: Str, password: Str) -> Reply {
 }
 
 test "a start with a new password withdraws the admin's old one, and its tokens" with scenarios {
-  with_catalog(() => {
+  with_catalog(real_minerals, () => {
     (leaked, ann) = (log_in("supplier"), sign_up("ann"))
     stock(leaked, ["silica"])
     _ = post_leach(leaked)
@@ -1275,7 +1176,7 @@ test "nobody else can tell whether a new member has a shelf yet" with scenarios 
 }
 
 test "the log doesn't say what a potter puts on their shelf" with scenarios {
-  with_catalog(() => {
+  with_catalog(real_minerals, () => {
     (ann, since) = (sign_up("ann"), checkpoint())
     expect ann.put("/shelf/whiting", "").status() == 200
     wait(1m)
@@ -1286,7 +1187,7 @@ test "the log doesn't say what a potter puts on their shelf" with scenarios {
 // This finds each route by itself, and sends it requests that work and ones that are refused.
 test "no route that reads or edits a shelf lets its materials or tolerance reach the log"
     with scenarios {
-  with_catalog(() => {
+  with_catalog(real_minerals, () => {
     ann = sign_up("ann")
     id = post_leach(ann).text_at("id")
     _ = ann.put("/following/ann", "")
