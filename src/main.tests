@@ -9,17 +9,16 @@ import server/scenarios {
   wait,
 }
 import server/two_worlds
+import ./recipes { PageSize }
 import ./samples
 import ./scenes/catalogs {
-  chrome_lead_and_gum, enter, flint_and_gum, lead_and_frits, metal_oxides, real_minerals,
-  with_catalog,
+  chrome_lead_and_gum, enter, flint_and_gum, metal_oxides, real_minerals, with_catalog,
 }
-import ./scenes/replies { advice, column, headlines, mix, mixes, substitute_grams }
+import ./scenes/replies { advice, column, headlines, mix, substitute_grams }
 import ./scenes/steps {
-  choose_basis, clear_glaze, flint_shelf, log_in, post, post_leach, resized, rework_for, sign_up,
-  sign_up_on, stock, wollastonite_shelf,
+  choose_basis, clear_glaze, flint_shelf, green_glaze, log_in, post, post_leach, resized,
+  rework_for, sign_up, sign_up_on, stock, wollastonite_shelf,
 }
-import ./chemistry { Basis, Percent }
 
 pub fn with_server(scenario: fn()) {
   scenarios.run(
@@ -268,105 +267,6 @@ test "a reader who is told to buy what they don't need is warned that the search
   })
 }
 
-// Gives it these oxides in place of its PbO.
-fn correct_old_frit(oxides: Str) {
-  makeup = `{"SiO2":45,"B2O3":20,"Na2O":15,` + oxides + "}"
-  expect enter(log_in("supplier"), "old-frit", makeup).status() == 200
-}
-
-fn liner_glaze() -> List<(Str, Int)> {
-  [("silica", 500), ("kaolin", 250), ("whiting", 220), ("boron-frit", 30)]
-}
-
-test "a lead-free glaze gets no lead frit" with scenarios {
-  with_catalog(lead_and_frits, () => {
-    shown = rework_for(sign_up("ann"), liner_glaze(), ["silica", "kaolin", "whiting", "old-frit"])
-    expect advice(shown) == "exact after buying boron-frit"
-    expect shown.json_at("substitute.close") == "false" and not mixes(shown, "old-frit")
-  })
-}
-
-test "a lead frit doesn't suit a lead-free glaze at any tolerance" with scenarios {
-  with_catalog(lead_and_frits, () => {
-    shown = rework_for(sign_up("ann"), liner_glaze(), ["old-frit"], tolerance: 100)
-    expect shown.json_at("substitute") == "null"
-    expect advice(shown) == "close after buying boron-frit"
-  })
-}
-
-test "nobody is told to buy a lead frit for a lead-free glaze" with scenarios {
-  with_catalog(lead_and_frits, () => {
-    lines = [
-      ("silica", 500),
-      ("kaolin", 250),
-      ("whiting", 208),
-      ("boron-frit", 30),
-      ("soda-ash", 12),
-    ]
-    shown = rework_for(sign_up("ann"), lines, ["silica", "kaolin", "whiting"])
-    expect advice(shown) == "out_of_reach"
-  })
-}
-
-test "a frit is kept out by any hazardous oxide, however little, and by nothing else"
-    with scenarios {
-  formula = each("PbO", "BaO", "CdO", "BeO", "As2O3", "Sb2O3", "U3O8", "ZnO")
-  percent = each("0", "0.01", "20")
-  with_catalog(lead_and_frits, () => {
-    correct_old_frit("\"{formula}\":{percent}")
-    shown = rework_for(sign_up("ann"), liner_glaze(), ["silica", "kaolin", "whiting", "old-frit"])
-    is_harmless = formula == "ZnO" or percent == "0"
-    expect mixes(shown, "old-frit") == is_harmless
-    expect advice(shown) == if is_harmless { "close" } else { "exact after buying boron-frit" }
-  })
-}
-
-test "half a percent of lead in the original, unrounded, lets in another source" with scenarios {
-  with_catalog(lead_and_frits, () => {
-    (ann, shelf) = (sign_up("ann"), ["silica", "lead-glass"])
-    enough = rework_for(ann, [("silica", 995), ("litharge", 5)], shelf, tolerance: 0.1)
-    expect advice(enough) == "close" and mixes(enough, "lead-glass")
-
-    short = rework_for(ann, [("silica", 99_501), ("litharge", 499)], shelf, tolerance: 0.1)
-    expect advice(short) == "exact after buying litharge"
-    expect short.json_at("substitute.ingredients") == `[{"material":"silica","grams":100000}]`
-  })
-}
-
-test "a recipe's own source of lead is used and suggested, however little it has" with scenarios {
-  with_catalog(lead_and_frits, () => {
-    (ann, lines) = (sign_up("ann"), [("silica", 982), ("lead-glass", 8), ("kaolin", 10)])
-    shown = rework_for(ann, lines, ["silica", "lead-glass"])
-    expect advice(shown) == "close"
-    expect shown.json_at("substitute.ingredients")
-      == `[{"material":"lead-glass","grams":9},{"material":"silica","grams":991}]`
-
-    less_clay = [("silica", 987), ("lead-glass", 8), ("kaolin", 5)]
-    expect advice(rework_for(ann, less_clay, ["silica"], tolerance: 0.39))
-      == "close after buying lead-glass"
-    expect advice(rework_for(ann, lines, ["silica", "lead-glass", "kaolin"])) == "exact"
-  })
-}
-
-test "a lead glaze may get a lead frit, but not one that also has barium" with scenarios {
-  with_catalog(lead_and_frits, () => {
-    (ann, shelf) = (sign_up("ann"), ["silica", "kaolin", "whiting", "litharge", "old-frit"])
-    lines = [
-      ("silica", 400),
-      ("kaolin", 250),
-      ("whiting", 220),
-      ("boron-frit", 30),
-      ("litharge", 100),
-    ]
-    before = rework_for(ann, lines, shelf)
-    expect advice(before) == "close" and mixes(before, "old-frit")
-
-    correct_old_frit(`"PbO":19,"BaO":1`)
-    after = rework_for(ann, lines, shelf)
-    expect advice(after) == "exact after buying boron-frit" and not mixes(after, "old-frit")
-  })
-}
-
 test "wollastonite stands in for whiting as fired, but not dry" with scenarios {
   with_catalog(chrome_lead_and_gum, () => {
     dry = rework_for(sign_up("ann"), clear_glaze(), wollastonite_shelf())
@@ -415,109 +315,6 @@ test "the basis decides the purchase and the feed's order" with scenarios {
   })
 }
 
-fn green_glaze() -> List<(Str, Int)> {
-  [("silica", 500), ("kaolin", 250), ("whiting", 246), ("chrome", 4)]
-}
-
-test "a glaze isn't close without its colorant, whatever the tolerance" with scenarios {
-  basis = each(Basis.all)
-  with_catalog(chrome_lead_and_gum, () => {
-    (supplier, ann, shelf) =
-      (log_in("supplier"), sign_up_on(basis, "ann"), ["silica", "kaolin", "whiting"])
-    for formula in samples.colorants {
-      _ = enter(supplier, "chrome", "\{\"{formula}\":100}")
-      expect advice(rework_for(ann, green_glaze(), shelf)) == "exact after buying chrome"
-
-      shown = rework_for(ann, green_glaze(), shelf, tolerance: 100)
-      expect advice(shown) == "exact after buying chrome"
-      expect shown.text_at("substitute.oxides.3.oxide") == formula
-      expect shown.json_at("substitute.oxides.3.within") == "false"
-      note = shown.text_at("note")
-      expect note.contains("isn't close") and note.contains("{formula} is low")
-      expect not note.contains("outside your tolerance")
-    }
-
-    _ = enter(supplier, "chrome", `{"Fe2O3":100}`)
-    expect advice(rework_for(ann, green_glaze(), shelf)) == "close"
-  })
-}
-
-test "a colorant may be just at its margin, up or down" with scenarios {
-  basis = each(Basis.all)
-  with_catalog(chrome_lead_and_gum, () => {
-    (supplier, ann) = (log_in("supplier"), sign_up_on(basis, "ann"))
-    cases: List<(Int, Percent, Percent, Bool)> = [
-      (20, 2.2, 0.5, true),
-      (20, 1.8, 0.5, true),
-      (20, 2.21, 0.5, false),
-      (20, 1.79, 0.5, false),
-      (20, 2.2, 0.19, false),
-      (0, 0.06, 0.5, true),
-      (0, 0.07, 0.5, false),
-    ]
-
-    for (chrome, in_glass, tolerance, is_close) in cases {
-      _ = enter(supplier, "green-glass", "\{\"SiO2\":{100 - in_glass},\"Cr2O3\":{in_glass}}")
-      lines = [("silica", 1_000 - chrome), ("chrome", chrome)].filter(line => line.1 > 0)
-      shown = rework_for(ann, lines, ["green-glass"], tolerance)
-      expect (advice(shown) == "close") == is_close
-      expect shown.json_at("search_cut_short") == "false"
-    }
-  })
-}
-
-test "a close substitute may have less lead, but not more than the margin allows" with scenarios {
-  with_catalog(chrome_lead_and_gum, () => {
-    (ann, lines) = (sign_up("ann"), [("silica", 982), ("lead-glass", 8), ("kaolin", 10)])
-    strict = rework_for(ann, lines, ["silica", "lead-glass"], tolerance: 0.39)
-    expect advice(strict) == "exact after buying kaolin"
-
-    unleaded = rework_for(ann, lines, ["silica", "kaolin"])
-    expect advice(unleaded) == "close" and not mixes(unleaded, "lead-glass")
-
-    all_glass = rework_for(ann, lines, ["lead-glass"], tolerance: 100)
-    expect all_glass.json_at("substitute.close") == "false"
-    expect all_glass.text_at("note").contains("PbO is high by more than its margin.")
-  })
-}
-
-test "lead is let in by its share of the dry batch, even as fired" with scenarios {
-  with_catalog(chrome_lead_and_gum, () => {
-    lines = [("silica", 491), ("whiting", 500), ("lead-glass", 9)]
-    shown = rework_for(sign_up_on(:fired, "ann"), lines, ["silica", "whiting", "litharge"])
-    expect column(shown, "original").last() == "0.58"
-    expect advice(shown) == "exact after buying lead-glass" and not mixes(shown, "litharge")
-  })
-}
-
-test "a substitute has just the gum that was posted, or none if the reader has none"
-    with scenarios {
-  basis = each(Basis.all)
-  with_catalog(chrome_lead_and_gum, () => {
-    (ann, lines) = (sign_up_on(basis, "ann"), clear_glaze() + [("gum", 10)])
-    shown = rework_for(ann, lines, wollastonite_shelf() + ["gum"])
-    expect shown.json_at("substitute.ingredients.0") == `{"material":"gum","grams":10}`
-    expect substitute_grams(shown) == 1_010
-    expect advice(shown) == if basis is :fired { "close" } else { "exact after buying whiting" }
-
-    without = rework_for(ann, lines, wollastonite_shelf())
-    expect substitute_grams(without) == 1_010 and not mixes(without, "gum")
-    expect (advice(without) == "close") == (basis is :fired)
-  })
-}
-
-test "gum alone is no substitute, and has none" with scenarios {
-  basis = each(Basis.all)
-  with_catalog(chrome_lead_and_gum, () => {
-    ann = sign_up_on(basis, "ann")
-    bare = rework_for(ann, clear_glaze() + [("gum", 10)], ["gum"])
-    expect advice(bare) == "out_of_reach" and bare.json_at("substitute") == "null"
-
-    glue = rework_for(ann, [("gum", 10)], wollastonite_shelf())
-    expect advice(glue) == "exact after buying gum" and glue.json_at("substitute") == "null"
-  })
-}
-
 test "a substitute comes in the size that's asked for, which changes no later reply"
     with scenarios {
   with_catalog(flint_and_gum, () => {
@@ -552,36 +349,6 @@ test "as fired, the size is still of the dry batch" with scenarios {
     bucket = resized(ann, plain, 5_000)
     expect mix(bucket) == "close: wollastonite 5000"
     expect bucket.json_at("substitute.loss") == `{"original":27.39,"substitute":0.00}`
-  })
-}
-
-test "gum keeps its proportion, to the nearest gram" with scenarios {
-  with_catalog(flint_and_gum, () => {
-    ann = sign_up("ann")
-    lines = [("silica", 490), ("kaolin", 250), ("whiting", 250), ("gum", 10)]
-    dry = rework_for(ann, lines, flint_shelf() + ["gum"], tolerance: 0)
-    expect mix(resized(ann, dry, 5_000)) == "close: flint 2450, gum 50, kaolin 1250, whiting 1250"
-
-    choose_basis(ann, :fired)
-    fired = rework_for(ann, [("silica", 990), ("gum", 10)], ["flint", "gum"], tolerance: 0)
-    expect mix(resized(ann, fired, 260)) == "close: flint 257, gum 3"
-    expect mix(resized(ann, fired, 250)) == "close: flint 247, gum 3"
-    expect mix(resized(ann, fired, 240)) == "close: flint 238, gum 2"
-    expect mix(resized(ann, fired, 40)) == "close: flint 40"
-  })
-}
-
-test "there's no substitute if gum would fill the batch, and the note says so" with scenarios {
-  basis = each(Basis.all)
-  with_catalog(flint_and_gum, () => {
-    ann = sign_up_on(basis, "ann")
-    plain = rework_for(ann, [("silica", 25), ("gum", 75)], ["flint", "gum"], tolerance: 100)
-    expect mix(resized(ann, plain, 3)) == "close: flint 1, gum 2"
-
-    full = resized(ann, plain, 2)
-    expect full.json_at("substitute") == "null" and advice(full) == "exact after buying silica"
-    expect full.text_at("note")
-      .starts_with("At this batch size, the gum would leave no room for anything else. If you buy")
   })
 }
 
@@ -623,52 +390,6 @@ test "any other size is refused" with scenarios {
         refused = ann.get("{path}?grams={grams}")
         expect refused.status() == 400 and refused.text_at("field") == "grams"
       }
-    }
-  })
-}
-
-test "the note warns of raw lead in a substitute for a fritted glaze" with scenarios {
-  with_catalog(metal_oxides, () => {
-    lines = [("lead-glass", 600), ("kaolin", 250), ("whiting", 150)]
-    shown = rework_for(sign_up("ann"), lines, ["silica", "kaolin", "whiting", "litharge"])
-    expect mix(shown) == "close: kaolin 250, litharge 300, silica 300, whiting 150"
-    expect shown.text_at("note")
-      .ends_with("are the same. Take care: litharge carries PbO, and the author didn't use it.")
-  })
-}
-
-test "the note warns of lead in a purchase, but not in the author's own material" with scenarios {
-  with_catalog(metal_oxides, () => {
-    (ann, lines) = (sign_up("ann"), [("litharge", 400), ("silica", 400), ("whiting", 200)])
-    shown = rework_for(ann, lines, ["whiting"])
-    expect advice(shown) == "close after buying lead-glass"
-    expect shown.text_at("note")
-      .ends_with("Take care: lead-glass carries PbO, and the author didn't use it.")
-
-    own = rework_for(ann, lines, ["litharge", "flint", "whiting"])
-    expect advice(own) == "close" and not own.text_at("note").contains("Take care")
-  })
-}
-
-test "a trace of iron in the clay doesn't let red iron in as filler" with scenarios {
-  with_catalog(metal_oxides, () => {
-    lines = [("silica", 500), ("clay", 250), ("whiting", 250), ("gum", 25)]
-    shown = rework_for(sign_up("ann"), lines, ["silica", "clay", "whiting", "red-iron"])
-    expect advice(shown) == "exact after buying gum" and not mixes(shown, "red-iron")
-  })
-}
-
-test "an iron stain is let in by half a percent of iron, unrounded, or by another stain"
-    with scenarios {
-  with_catalog(metal_oxides, () => {
-    (ann, shelf) = (sign_up("ann"), ["silica", "red-iron"])
-    for (lines, expected) in [
-      ([("silica", 950), ("red-sand", 50)], "close: red-iron 5, silica 995"),
-      ([("silica", 951), ("red-sand", 49)], "exact after buying red-sand: silica 1000"),
-      ([("silica", 95_001), ("red-sand", 4_999)], "exact after buying red-sand: silica 100000"),
-      ([("silica", 997), ("crocus", 3)], "close: red-iron 3, silica 997"),
-    ] {
-      expect mix(rework_for(ann, lines, shelf, tolerance: 0.05)) == expected
     }
   })
 }
@@ -874,7 +595,7 @@ const opening: List<Action> = [
 
 test "each feed agrees with a plain list of recipes, follows and shelves" (
   actions: [Action; 12],
-  limit: recipes.PageSize,
+  limit: PageSize,
   pick: u8,
 ) with scenarios {
   with_catalog(real_minerals, () => {

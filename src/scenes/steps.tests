@@ -6,6 +6,10 @@ import ./replies { substitute_grams }
 
 pub fn clear_glaze() -> List<(Str, Int)> { [("silica", 500), ("kaolin", 250), ("whiting", 250)] }
 
+pub fn green_glaze() -> List<(Str, Int)> {
+  [("silica", 500), ("kaolin", 250), ("whiting", 246), ("chrome", 4)]
+}
+
 // The clear glaze's materials, with flint in place of silica.
 pub fn flint_shelf() -> List<Str> { ["flint", "kaolin", "whiting"] }
 
