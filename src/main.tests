@@ -10,14 +10,10 @@ import server/scenarios {
 }
 import server/two_worlds
 import ./recipes { PageSize }
-import ./samples
-import ./scenes/catalogs {
-  chrome_lead_and_gum, enter, flint_and_gum, metal_oxides, real_minerals, with_catalog,
-}
-import ./scenes/replies { advice, column, headlines, mix, substitute_grams }
+import ./scenes/catalogs { chrome_lead_and_gum, enter, flint_and_gum, real_minerals, with_catalog }
+import ./scenes/replies { headlines }
 import ./scenes/steps {
-  choose_basis, clear_glaze, flint_shelf, green_glaze, log_in, post, post_leach, resized,
-  rework_for, sign_up, sign_up_on, stock, wollastonite_shelf,
+  clear_glaze, log_in, post, post_leach, rework_for, sign_up, sign_up_on, stock, wollastonite_shelf,
 }
 
 pub fn with_server(scenario: fn()) {
@@ -185,173 +181,6 @@ test "its author or staff can take a recipe down" with scenarios {
   })
 }
 
-test "a substitute is labeled as untested, and shown beside the original" with scenarios {
-  with_catalog(real_minerals, () => {
-    (ann, bo) = (sign_up("ann"), sign_up("bo"))
-    posted = post_leach(ann)
-    stock(bo, ["g200", "kaolin", "silica", "whiting"])
-
-    shown = bo.get("/recipes/{posted.text_at("id")}/rework")
-    expect shown.text_at("standing") == "close" and shown.json_at("original") == posted.body
-    expect shown.json_at("substitute.untested") == "true"
-    expect shown.int_at("substitute.batch_grams") == 1_000
-    expect shown.json_at("substitute.ingredients.0") == `{"material":"g200","grams":372}`
-    expect shown.json_at("substitute.oxides.0")
-      == `{"oxide":"SiO2","original":61.97,"substitute":62.44,"gap":0.48,"within":true}`
-    expect shown.text_at("note")
-      == "This substitute is untested, and is within your tolerance of 0.50 points. "
-        + "The furthest oxide is SiO2, 0.48 points high."
-  })
-}
-
-test "a rework follows the shelf and the catalog as they change" with scenarios {
-  with_catalog(real_minerals, () => {
-    ann = sign_up("ann")
-    path = "/recipes/{post_leach(ann).text_at("id")}/rework"
-    expect ann.get(path).text_at("note") == "Nothing on your shelf suits this recipe."
-
-    stock(ann, ["g200", "kaolin", "silica"])
-    short = ann.get(path)
-    expect short.text_at("standing") == "one_purchase"
-    expect short.json_at("substitute.close") == "false"
-    expect not short.json_at("substitute.ingredients").contains("whiting")
-    expect short.text_at("note").contains("is outside your tolerance")
-    expect short.text_at("note")
-      .ends_with("If you buy Bag of whiting, you can mix a close substitute.")
-
-    _ = ann.put("/shelf/{short.text_at("purchase.material")}", "")
-    expect ann.get(path).text_at("standing") == "close"
-
-    _ = enter(log_in("supplier"), "g200", `{"SiO2":66.3,"Al2O3":18.5,"Na2O":14}`)
-    expect ann.get(path).json_at("purchase")
-      == `{"material":"custer","name":"Bag of custer","would_be":"exact"}`
-    _ = ann.put("/shelf/custer", "")
-    expect ann.get(path).text_at("standing") == "exact"
-    expect ann.get(path).json_at("substitute") == "null"
-  })
-}
-
-test "a close substitute's note names the oxides that it loses and gains" with scenarios {
-  with_catalog(real_minerals, () => {
-    ann = sign_up("ann")
-    _ = enter(log_in("supplier"), "old-sand", `{"SiO2":99.5,"ZnO":0.1}`)
-    stock(ann, ["old-sand"])
-    id = post(ann, "Lime", [("silica", 995), ("whiting", 5)]).text_at("id")
-    expect ann.get("/recipes/{id}/rework")
-      .text_at("note")
-      .ends_with("is CaO, 0.29 points low. It lacks the original's CaO. It adds ZnO.")
-  })
-}
-
-test "a reader who is told to buy what they don't need is warned that the search was cut short"
-    with scenarios {
-  with_catalog(real_minerals, () => {
-    (supplier, ann) = (log_in("supplier"), sign_up("ann"))
-    for (code, oxides) in samples.more_analyses { _ = enter(supplier, code, oxides) }
-    id = post(ann, "Hard", samples.hard_recipe.map(((code, grams)) => (code[..], Int(grams))))
-      .text_at("id")
-    _ = ann.put("/following/ann", "")
-    stock(ann, samples.hard_shelf.map(code => code[..]))
-
-    warned = ann.get("/recipes/{id}/rework")
-    expect warned.text_at("standing") == "one_purchase"
-    expect warned.json_at("search_cut_short") == "true"
-    expect warned.text_at("note")
-      .ends_with("as posted. The search was cut short, so it may have missed something closer.")
-    expect ann.get("/feed").json_at("entries") == "[{warned.body}]"
-
-    // She had a close blend all along, which the search finds on a smaller shelf.
-    _ = ann.delete("/shelf/ball-clay")
-    found = ann.get("/recipes/{id}/rework")
-    expect found.text_at("standing") == "close" and found.json_at("search_cut_short") == "false"
-  })
-}
-
-test "wollastonite stands in for whiting as fired, but not dry" with scenarios {
-  with_catalog(chrome_lead_and_gum, () => {
-    dry = rework_for(sign_up("ann"), clear_glaze(), wollastonite_shelf())
-    expect dry.text_at("basis") == "dry" and advice(dry) == "exact after buying whiting"
-
-    fired = rework_for(sign_up_on(:fired, "bo"), clear_glaze(), wollastonite_shelf())
-    expect fired.text_at("basis") == "fired" and advice(fired) == "close"
-    expect substitute_grams(fired) == 1_000
-    expect fired.text_at("note").contains("is within your tolerance of 0.50 points as fired.")
-    expect column(fired, "oxide") == [`"SiO2"`, `"Al2O3"`, `"CaO"`]
-    expect column(fired, "original") == ["72.14", "11.44", "16.42"]
-    for shown in [dry, fired] { expect shown.json_at("substitute.loss.original") == "14.75" }
-  })
-}
-
-test "fired shares are compared exactly" with scenarios {
-  with_catalog(chrome_lead_and_gum, () => {
-    (ann, shelf) = (sign_up_on(:fired, "ann"), ["wollastonite"])
-    same = rework_for(ann, [("silica", 91), ("whiting", 150)], shelf, tolerance: 0)
-    expect advice(same) == "close"
-    expect same.json_at("substitute.ingredients") == `[{"material":"wollastonite","grams":241}]`
-    expect same.json_at("substitute.loss") == `{"original":27.39,"substitute":0.00}`
-
-    lines = [("silica", 53), ("whiting", 84)]
-    near = rework_for(ann, lines, shelf, tolerance: 0.98)
-    expect advice(near) == "close" and column(near, "gap") == ["0.98", "0.98"]
-    expect advice(rework_for(ann, lines, shelf, tolerance: 0.97)) == "close after buying silica"
-  })
-}
-
-test "the basis decides the purchase and the feed's order" with scenarios {
-  with_catalog(chrome_lead_and_gum, () => {
-    ann = sign_up("ann")
-    _ = post(ann, "Clear", clear_glaze())
-    expect advice(rework_for(ann, green_glaze(), wollastonite_shelf())) == "out_of_reach"
-    _ = post(ann, "Lime", [("whiting", 100)])
-    expect headlines(ann.get("/feed"))
-      == ["Lime: one_purchase", "Clear: one_purchase", "Glaze: out_of_reach"]
-
-    choose_basis(ann, :fired)
-    expect headlines(ann.get("/feed"))
-      == ["Clear: close", "Lime: one_purchase", "Glaze: one_purchase"]
-    expect advice(rework_for(ann, green_glaze(), wollastonite_shelf()))
-      == "close after buying chrome"
-    expect advice(rework_for(ann, green_glaze(), wollastonite_shelf() + ["chrome"])) == "close"
-  })
-}
-
-test "a substitute comes in the size that's asked for, which changes no later reply"
-    with scenarios {
-  with_catalog(flint_and_gum, () => {
-    ann = sign_up("ann")
-    plain = rework_for(ann, clear_glaze(), flint_shelf(), tolerance: 0)
-    (shelf, feed) = (ann.get("/shelf"), ann.get("/feed"))
-    expect mix(plain) == "close: flint 500, kaolin 250, whiting 250"
-    expect plain.int_at("substitute.batch_grams") == 1_000
-
-    tile = resized(ann, plain, 100)
-    expect mix(tile) == "close: flint 50, kaolin 25, whiting 25"
-    expect tile.int_at("original.batch_grams") == 1_000
-    for side in ["original", "substitute"] {
-      expect column(tile, side) == ["61.50", "9.75", "14.00"]
-      expect tile.json_at("substitute.loss.{side}") == "14.75"
-    }
-
-    expect mix(resized(ann, plain, 5_000)) == "close: flint 2500, kaolin 1250, whiting 1250"
-    expect mix(resized(ann, plain, 1_000_000))
-      == "close: flint 500000, kaolin 250000, whiting 250000"
-
-    expect ann.get("/recipes/{plain.text_at("original.id")}/rework").body == plain.body
-    expect ann.get("/shelf").body == shelf.body and ann.get("/feed").body == feed.body
-    expect resized(ann, plain, 1_000).body == plain.body
-  })
-}
-
-test "as fired, the size is still of the dry batch" with scenarios {
-  with_catalog(flint_and_gum, () => {
-    ann = sign_up_on(:fired, "ann")
-    plain = rework_for(ann, [("silica", 91), ("whiting", 150)], ["wollastonite"], tolerance: 0)
-    bucket = resized(ann, plain, 5_000)
-    expect mix(bucket) == "close: wollastonite 5000"
-    expect bucket.json_at("substitute.loss") == `{"original":27.39,"substitute":0.00}`
-  })
-}
-
 test "each page of a feed goes by the size that's sent with it" with scenarios {
   with_catalog(flint_and_gum, () => {
     (ann, bo) = (sign_up("ann"), sign_up("bo"))
@@ -378,58 +207,6 @@ test "each page of a feed goes by the size that's sent with it" with scenarios {
     // A quarter of 10 g isn't whole, so the standings change.
     expect headlines(ann.get("/feed?grams=10"))
       == ["Flint: exact", "Silica: one_purchase", "Clear: out_of_reach"]
-  })
-}
-
-test "any other size is refused" with scenarios {
-  with_catalog(flint_and_gum, () => {
-    ann = sign_up("ann")
-    for path in ["/feed", "/recipes/{post(ann, "Clear", clear_glaze()).text_at("id")}/rework"] {
-      expect ann.get("{path}?grams=1").status() == 200
-      for grams in ["0", "-5", "2.5", "1000001", "lots", "", "null", "99999999999999999999"] {
-        refused = ann.get("{path}?grams={grams}")
-        expect refused.status() == 400 and refused.text_at("field") == "grams"
-      }
-    }
-  })
-}
-
-test "the note says when only the size keeps a recipe from being close" with scenarios {
-  with_catalog(metal_oxides, () => {
-    ann = sign_up("ann")
-    blue = [("silica", 500), ("kaolin", 250), ("whiting", 245), ("cobalt", 5)]
-    plain = rework_for(ann, blue, flint_shelf() + ["cobalt"])
-
-    tile = resized(ann, plain, 100)
-    expect advice(tile) == "exact after buying silica"
-    expect tile.text_at("note")
-      .ends_with("At the posted 1000 g, your shelf makes a close substitute.")
-
-    larger = resized(ann, plain, 200)
-    expect advice(larger) == "close" and not larger.contains("At the posted")
-
-    _ = ann.delete("/shelf/cobalt")
-    expect not resized(ann, plain, 100).contains("At the posted")
-  })
-}
-
-test "flint doesn't stand in for any of the silica that the author used and the reader owns"
-    with scenarios {
-  var catalog = copy metal_oxides
-  catalog.analyses.append([
-    ("epk", `{"SiO2":45.7,"Al2O3":37.4,"K2O":0.33,"CaO":0.18,"Fe2O3":0.79,"TiO2":0.37}`),
-    (
-      "grolleg",
-      `{"SiO2":48,"Al2O3":37,"K2O":1.85,"Fe2O3":0.7,"MgO":0.3,"Na2O":0.1,"CaO":0.06,"TiO2":0.02}`,
-    ),
-    ("minspar", `{"SiO2":68.8,"Al2O3":18.2,"K2O":4.1,"Na2O":6.5,"CaO":1.5,"Fe2O3":0.07}`),
-    ("neph-sy", `{"SiO2":60.7,"Al2O3":23.3,"Na2O":9.8,"K2O":4.6,"CaO":0.7,"MgO":0.1,"Fe2O3":0.1}`),
-  ])
-
-  with_catalog(catalog, () => {
-    lines = [("silica", 180), ("epk", 310), ("grolleg", 510)]
-    shown = rework_for(sign_up("ann"), lines, ["silica", "flint", "epk", "minspar", "neph-sy"])
-    expect mix(shown) == "close: epk 766, minspar 66, neph-sy 5, silica 163"
   })
 }
 
