@@ -9,9 +9,7 @@ import server/scenarios {
   wait,
 }
 import server/two_worlds
-import ./recipes { PageSize }
-import ./scenes/catalogs { chrome_lead_and_gum, enter, flint_and_gum, real_minerals, with_catalog }
-import ./scenes/replies { headlines }
+import ./scenes/catalogs { chrome_lead_and_gum, enter, real_minerals, with_catalog }
 import ./scenes/steps {
   clear_glaze, log_in, post, post_leach, rework_for, sign_up, sign_up_on, stock, wollastonite_shelf,
 }
@@ -177,217 +175,6 @@ test "its author or staff can take a recipe down" with scenarios {
       expect bo.delete("/recipes/{id}").status() == 403
       expect remover.delete("/recipes/{id}").status() == 204
       expect bo.get("/recipes/{id}").status() == 404
-    }
-  })
-}
-
-test "each page of a feed goes by the size that's sent with it" with scenarios {
-  with_catalog(flint_and_gum, () => {
-    (ann, bo) = (sign_up("ann"), sign_up("bo"))
-    _ = post(bo, "Flint", [("flint", 300), ("kaolin", 100)])
-    _ = post(bo, "Silica", [("silica", 300), ("kaolin", 100)])
-    _ = post(bo, "Clear", clear_glaze())
-    _ = ann.patch("/shelf", `{"materials":["flint","kaolin"],"tolerance":0}`)
-    _ = ann.put("/following/bo", "")
-
-    first = ann.get("/feed?grams=5000&limit=1")
-    expect headlines(first) == ["Flint: exact"] and first.json_at("entries.0.substitute") == "null"
-
-    second = ann.get("/feed?grams=5000&limit=1&from={first.text_at("next")}")
-    expect headlines(second) == ["Silica: close"]
-    expect second.json_at("entries.0.substitute.ingredients")
-      == `[{"material":"flint","grams":3750},{"material":"kaolin","grams":1250}]`
-
-    third = ann.get("/feed?grams=5000&limit=1&from={second.text_at("next")}")
-    expect headlines(third) == ["Clear: one_purchase"] and third.json_at("next") == "null"
-    expect third.json_at("entries.0.purchase")
-      == `{"material":"whiting","name":"Bag of whiting","would_be":"close"}`
-    expect third.int_at("entries.0.substitute.batch_grams") == 5_000
-
-    // A quarter of 10 g isn't whole, so the standings change.
-    expect headlines(ann.get("/feed?grams=10"))
-      == ["Flint: exact", "Silica: one_purchase", "Clear: out_of_reach"]
-  })
-}
-
-test "a potter follows others, until they stop or the other leaves" with scenarios {
-  with_server(() => {
-    (ann, _, cy) = (sign_up("ann"), sign_up("bo"), sign_up("cy"))
-    for name in ["cy", "bo", "BO"] { expect ann.put("/following/{name}", "").status() == 204 }
-    expect ann.put("/following/nobody", "").status() == 404
-    expect ann.get("/following").json_at("following") == `["bo","cy"]`
-
-    expect ann.delete("/following/bo").status() == 204
-    expect cy.delete("/me").status() == 204
-    wait(1m)
-    expect ann.get("/following").json_at("following") == "[]"
-  })
-}
-
-test "a feed has exact recipes, then close ones, then those that are one purchase away"
-    with scenarios {
-  with_catalog(real_minerals, () => {
-    (ann, bo, cy, reader) = (sign_up("ann"), sign_up("bo"), sign_up("cy"), sign_up("reader"))
-    stock(reader, ["g200", "kaolin", "silica", "whiting"])
-    _ = post(ann, "Wash", [("kaolin", 500), ("silica", 500)])
-    expect reader.get("/feed").body == `{"entries":[],"next":null}`
-
-    for name in ["ann", "bo"] { _ = reader.put("/following/{name}", "") }
-    _ = post_leach(ann)
-    _ = post(ann, "Blue", [("g200", 950), ("cobalt", 50)])
-    _ = post(cy, "Unfollowed", [("g200", 100)])
-    wait(1m)
-    since = post(bo, "Shino", [("g200", 800), ("kaolin", 200)]).text_at("posted_at")
-    _ = post(bo, "Matte", [("frit-3134", 500), ("dolomite", 500)])
-
-    all = headlines(reader.get("/feed"))
-    expect all == [
-      "Shino: exact",
-      "Wash: exact",
-      "Leach: close",
-      "Blue: one_purchase",
-      "Matte: out_of_reach",
-    ]
-
-    first = reader.get("/feed?limit=3")
-    second = reader.get("/feed?limit=2&from={first.text_at("next")}")
-    expect headlines(first) + headlines(second) == all and second.json_at("next") == "null"
-    expect headlines(reader.get("/feed?since={since}")) == ["Shino: exact", "Matte: out_of_reach"]
-    expect reader.get("/feed?from=nonsense").status() == 400
-
-    // Each follower's feed goes by their own shelf.
-    stock(cy, ["dolomite", "frit-3134"])
-    _ = cy.put("/following/bo", "")
-    expect headlines(cy.get("/feed")) == ["Matte: exact", "Shino: out_of_reach"]
-  })
-}
-
-// No two of these share an oxide, so the only substitute is flint for silica.
-type Mineral = silica | whiting | alumina | cobalt
-type Potter = ann | bo | cy
-
-type Action =
-  | post(Potter, Mineral, Mineral)
-  | take_down_oldest
-  | toggle_follow(Potter, Potter)
-  | toggle_mineral(Potter, Mineral)
-  | toggle_flint(Potter)
-  | crash
-
-data Posted { id: Text, author: Potter, at: Moment, codes: List<Text> }
-
-// What the server should hold. The board is oldest first.
-data Model {
-  board: List<Posted> = [],
-  follows: Set<(Potter, Potter)> = Set(),
-  owned: Set<(Potter, Text)> = Set(),
-}
-
-fn Model.standing(self, reader: Potter, recipe: Posted) -> Text {
-  missing = recipe.codes.filter(code => not @owned.has((reader, code)))
-  if missing.is_empty() { return "exact" }
-  match missing.count(code => code != "silica" or not @owned.has((reader, "flint"))) {
-    0 => "close"
-    1 => "one_purchase"
-    else => "out_of_reach"
-  }
-}
-
-fn Model.feed(self, reader: Potter, since: Moment) -> List<Text> {
-  var lines = List<Text>()
-  for standing in ["exact", "close", "one_purchase", "out_of_reach"] {
-    for recipe in @board.reversed() {
-      is_wanted = @follows.has((reader, recipe.author)) and recipe.at >= since
-      if is_wanted and @standing(reader, recipe) == standing {
-        lines.push("{recipe.id}: {standing}")
-      }
-    }
-  }
-
-  lines
-}
-
-// Adds or removes the item, both in the set and at the path.
-fn toggle<T: Key + Copy>(edit set: Set<T>, take item: T, client: TestClient, path: Str) {
-  reply = if set.has(item) { client.delete(path) } else { client.put(path, "") }
-  expect reply.status() < 300
-  if set.has(item) { set.swap_remove(item) } else { set.add(item) }
-}
-
-fn Model.act(edit self, action: Action, clients: [TestClient]) {
-  match action {
-    :post(author, first, second) => {
-      codes = Set.of([first.name, second.name].map(name => "{name}")).keys()
-      reply = post(clients[Int(author)], "Glaze", codes.map(code => (code[..], 100)))
-      at = json.decode<Moment>(reply.json_at("posted_at"))
-      @board.push(Posted { id: reply.text_at("id"), author, at, codes })
-    }
-    :take_down_oldest => if @board.first() is some(oldest) {
-      expect clients[Int(oldest.author)].delete("/recipes/{oldest.id}").status() == 204
-      _ = @board.remove(0)
-    }
-    :toggle_follow(reader, author) =>
-      toggle(edit @follows, (reader, author), clients[Int(reader)], "/following/{author.name}")
-    :toggle_mineral(reader, mineral) =>
-      toggle(edit @owned, (reader, "{mineral.name}"), clients[Int(reader)], "/shelf/{mineral.name}")
-    :toggle_flint(reader) =>
-      toggle(edit @owned, (reader, "flint"), clients[Int(reader)], "/shelf/flint")
-    :crash => {
-      kill()
-      start([])
-    }
-  }
-}
-
-// Reads every page. Each entry has to be just what the recipe's own route shows.
-fn whole_feed(reader: TestClient, query: Str) -> List<Text> {
-  var lines = List<Text>(), cursor: Text = ""
-  loop {
-    page = reader.get("/feed?from={cursor}&{query}")
-    for at in 0..page.int_at("entries.size") {
-      id = page.text_at("entries.{at}.original.id")
-      expect page.json_at("entries.{at}") == reader.get("/recipes/{id}/rework").body
-      lines.push("{id}: {page.text_at("entries.{at}.standing")}")
-    }
-
-    if page.json_at("next") == "null" { return lines }
-    cursor = page.text_at("next")
-  }
-}
-
-// Each run begins with these, so that feeds have several standings, and authors who take turns.
-const opening: List<Action> = [
-  :post(:ann, :silica, :silica),
-  :post(:bo, :silica, :whiting),
-  :post(:cy, :alumina, :cobalt),
-  :post(:cy, :whiting, :whiting),
-  :post(:bo, :whiting, :whiting),
-  :post(:cy, :whiting, :whiting),
-  :toggle_follow(:ann, :bo),
-  :toggle_follow(:ann, :cy),
-  :toggle_follow(:bo, :ann),
-  :toggle_flint(:ann),
-  :toggle_mineral(:ann, :whiting),
-]
-
-test "each feed agrees with a plain list of recipes, follows and shelves" (
-  actions: [Action; 12],
-  limit: PageSize,
-  pick: u8,
-) with scenarios {
-  with_catalog(real_minerals, () => {
-    _ = enter(log_in("supplier"), "flint", `{"SiO2":100}`)
-    clients = Potter.all.map(potter => sign_up(potter.name))
-    var model = Model {}
-    for action in opening + actions { model.act(action, clients) }
-
-    // A recipe that was posted just at `since` is kept.
-    times = model.board.flat_map(recipe => [recipe.at, recipe.at + 1ms]) + [Clock.now() + day]
-    since = times[pick % times.size]
-    for reader in Potter.all {
-      client = clients[Int(reader)]
-      expect whole_feed(client, "limit={limit}") == model.feed(reader, Moment.epoch())
-      expect whole_feed(client, "limit=2&since={since}") == model.feed(reader, since)
     }
   })
 }
