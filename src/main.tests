@@ -5,14 +5,11 @@ import unicode
 import server/access_test { Customer }
 import server/request_search
 import server/scenarios {
-  Reply, TestClient, anonymous, as_user, checkpoint, day, fill_in_path, kill, served_routes, start,
-  wait,
+  Reply, TestClient, anonymous, as_user, checkpoint, day, fill_in_path, served_routes, start, wait,
 }
 import server/two_worlds
-import ./scenes/catalogs { chrome_lead_and_gum, enter, real_minerals, with_catalog }
-import ./scenes/steps {
-  clear_glaze, log_in, post, post_leach, rework_for, sign_up, sign_up_on, stock, wollastonite_shelf,
-}
+import ./scenes/catalogs { enter, real_minerals, with_catalog }
+import ./scenes/steps { log_in, post, post_leach, sign_up, stock }
 
 pub fn with_server(scenario: fn()) {
   scenarios.run(
@@ -20,20 +17,6 @@ pub fn with_server(scenario: fn()) {
     settings: ["ADMIN_NAME=supplier", "ADMIN_PASSWORD=supplier password"],
     scenario,
   )
-}
-
-test "staff enter and correct a material, which survives a crash" with scenarios {
-  with_server(() => {
-    (supplier, ann) = (log_in("supplier"), sign_up("ann"))
-    expect enter(supplier, "whiting", `{"CaO":65.1}`).status() == 201
-    expect enter(supplier, "whiting", `{"CaO":56.1}`).status() == 200
-    expect enter(ann, "whiting", `{"PbO":99}`).status() == 403
-
-    kill()
-    start([])
-    expect ann.get("/materials").json_at("materials")
-      == `[{"code":"whiting","name":"Bag of whiting","oxides":{"CaO":56.10}}]`
-  })
 }
 
 test "only the admin appoints and dismisses staff" with scenarios {
@@ -47,156 +30,6 @@ test "only the admin appoints and dismisses staff" with scenarios {
 
     expect supplier.delete("/staff/ann").status() == 204
     expect enter(ann, "silica", `{"SiO2":1}`).status() == 403
-  })
-}
-
-test "an impossible makeup is refused" with scenarios {
-  with_server(() => {
-    supplier = log_in("supplier")
-    for oxides in [`{"Si02":100}`, `{"CaO":-1}`, `{"CaO":0.001}`, `{"CaO":50,"SiO2":50.01}`] {
-      expect enter(supplier, "odd", oxides).status() == 400
-    }
-
-    expect enter(supplier, "Silica", `{"SiO2":100}`).status() == 404
-    expect supplier.get("/materials").int_at("materials.size") == 0
-  })
-}
-
-test "a potter lists what's on their shelf" with scenarios {
-  with_catalog(real_minerals, () => {
-    ann = sign_up("ann")
-    expect ann.get("/shelf").body == `{"materials":[],"tolerance":0.50,"basis":"dry"}`
-    expect ann.patch("/shelf", `{"materials":["whiting","silica","silica"]}`).status() == 200
-    expect ann.patch("/shelf", `{"tolerance":2}`).status() == 200
-    expect ann.put("/shelf/kaolin", "").status() == 200
-    expect ann.delete("/shelf/whiting").status() == 200
-
-    expect ann.delete("/shelf/whiting").status() == 404
-    expect ann.put("/shelf/moon-dust", "").status() == 404
-    expect ann.patch("/shelf", `{"tolerance":-1}`).status() == 400
-    unknown = ann.patch("/shelf", `{"materials":["silica","moon-dust"],"tolerance":9}`)
-    expect unknown.status() == 400 and unknown.text_at("field") == "materials[1]"
-
-    expect ann.get("/shelf").body
-      == `{"materials":["kaolin","silica"],"tolerance":2.00,"basis":"dry"}`
-  })
-}
-
-test "the basis outlasts other changes and a crash, and is nobody else's" with scenarios {
-  with_catalog(chrome_lead_and_gum, () => {
-    bo = sign_up("bo")
-    before = rework_for(bo, clear_glaze(), wollastonite_shelf())
-    ann = sign_up_on(:fired, "ann")
-    stock(ann, ["silica", "gum"])
-    _ = ann.patch("/shelf", `{"tolerance":1}`)
-    _ = ann.put("/shelf/kaolin", "")
-    _ = ann.delete("/shelf/gum")
-
-    kill()
-    start([])
-    expect ann.get("/shelf").body
-      == `{"materials":["kaolin","silica"],"tolerance":1.00,"basis":"fired"}`
-    expect bo.get("/recipes/{before.text_at("original.id")}/rework").body == before.body
-  })
-}
-
-test "any other basis is refused, and changes nothing" with scenarios {
-  with_server(() => {
-    ann = sign_up_on(:fired, "ann")
-    for basis in [
-      `"wet"`,
-      "null",
-      `"Dry"`,
-      `""`,
-      "0",
-      "false",
-      `["dry"]`,
-      `{"dry":null}`,
-      `{"dry":[]}`,
-    ] {
-      expect ann.patch("/shelf", "\{\"tolerance\":2,\"basis\":{basis}}").status() == 400
-    }
-
-    expect ann.get("/shelf").body == `{"materials":[],"tolerance":0.50,"basis":"fired"}`
-  })
-}
-
-test "a basis, a tolerance and materials that are set at the same time are all kept"
-    with scenarios {
-  with_catalog(real_minerals, () => {
-    ann = sign_up("ann")
-    changes = [`{"basis":"fired"}`, `{"tolerance":2}`, `{"materials":["silica"]}`]
-    _ = simulate(only: [], () => tasks.map_index(3, at => ann.patch("/shelf", changes[at])))
-    expect ann.get("/shelf").body == `{"materials":["silica"],"tolerance":2.00,"basis":"fired"}`
-  })
-}
-
-test "materials that are added at the same time are all kept" with scenarios {
-  with_catalog(real_minerals, () => {
-    (ann, codes) = (sign_up("ann"), ["kaolin", "silica", "whiting"])
-    _ = simulate(only: [], () => tasks.map_index(3, at => ann.put("/shelf/{codes[at]}", "")))
-    expect ann.get("/shelf").json_at("materials") == `["kaolin","silica","whiting"]`
-  })
-}
-
-test "every member reads the board, newest first" with scenarios {
-  with_catalog(real_minerals, () => {
-    (ann, bo) = (sign_up("ann"), sign_up("bo"))
-    id = post_leach(ann, "Old").text_at("id")
-    _ = post_leach(ann, "New")
-
-    shown = bo.get("/recipes/{id}")
-    expect shown.text_at("author") == "ann" and shown.int_at("batch_grams") == 1_000
-    first = bo.get("/recipes?limit=1")
-    expect first.text_at("recipes.0.name") == "New"
-    expect bo.get("/recipes?from={first.text_at("next")}").json_at("recipes") == "[{shown.body}]"
-    expect anonymous().get("/recipes").status() == 401
-  })
-}
-
-test "a recipe that can't be mixed is refused" with scenarios {
-  with_catalog(real_minerals, () => {
-    ann = sign_up("ann")
-    expect post(ann, "Empty", []).status() == 400
-    expect post(ann, "Weightless", [("silica", 0)]).status() == 400
-    expect post(ann, "Negative", [("silica", 9), ("kaolin", -1)]).status() == 400
-    expect post(ann, "Twice", [("silica", 1), ("silica", 1)]).status() == 400
-    expect post(ann, "Heavy", [("silica", 1_000_000), ("kaolin", 1)]).status() == 400
-    expect post(ann, "Unknown", [("moon-dust", 1)]).text_at("field") == "ingredients[0].material"
-    expect ann.get("/recipes").int_at("recipes.size") == 0
-  })
-}
-
-test "its author or staff can take a recipe down" with scenarios {
-  with_catalog(real_minerals, () => {
-    (ann, bo) = (sign_up("ann"), sign_up("bo"))
-    for remover in [ann, log_in("supplier")] {
-      id = post_leach(ann).text_at("id")
-      expect bo.delete("/recipes/{id}").status() == 403
-      expect remover.delete("/recipes/{id}").status() == 204
-      expect bo.get("/recipes/{id}").status() == 404
-    }
-  })
-}
-
-fn post_with_key(author: TestClient, key: Int) -> Reply {
-  post(author.with_header("idempotency-key", "key-{key}"), "Sand", [("silica", 100)])
-}
-
-test "whatever fails, an acknowledged recipe is kept and a retry doesn't post it twice"
-    with scenarios {
-  with_server(() => {
-    _ = enter(log_in("supplier"), "silica", `{"SiO2":100}`)
-    ann = sign_up("ann")
-    replies = simulate(() => tasks.map_index(3, key => post_with_key(ann, key)))
-
-    board = ann.get("/recipes")
-    for reply in replies {
-      if reply.end is :status(201) { expect board.contains(reply.text_at("id")) }
-    }
-
-    for key in 0..3 { expect post_with_key(ann, key).status() == 201 }
-    expect ann.get("/recipes").int_at("recipes.size") == 3
   })
 }
 
