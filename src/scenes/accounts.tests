@@ -2,8 +2,8 @@
 import tasks
 import server/scenarios { anonymous, day, start, wait }
 import /src/main { with_server }
-import ./catalogs { enter, real_minerals, with_catalog }
-import ./steps { log_in, post_leach, sign_up }
+import ./catalogs { enter, real_minerals, silicas_and_whiting, with_catalog }
+import ./steps { log_in, post, post_leach, sign_up, sign_up_following }
 
 test "only the admin appoints and dismisses staff" with scenarios {
   with_server(() => {
@@ -50,6 +50,26 @@ test "a potter who leaves as they post and are followed leaves nothing behind" w
     wait(1m)
     expect bo.get("/recipes").int_at("recipes.size") == 0
     expect bo.get("/following").int_at("following.size") == 0
+  })
+}
+
+test "someone who joins under a name that has left gets nothing of the old member's"
+    with scenarios {
+  with_catalog(silicas_and_whiting, () => {
+    (ann, bo) = (sign_up("ann"), sign_up_following("ann", "bo"))
+    shelf = `{"materials":["silica"],"tolerance":2,"basis":"fired"}`
+    expect ann.patch("/shelf", shelf).status() == 200
+    expect post(ann, "Old", [("silica", 100)]).status() == 201
+    expect ann.delete("/me").status() == 204
+
+    wait(1m)
+    newcomer = sign_up("ann")
+    posted = post(newcomer, "New", [("silica", 100)])
+    expect newcomer.get("/shelf").body == `{"materials":[],"tolerance":0.50,"basis":"dry"}`
+    expect ann.get("/shelf").status() == 401
+    expect bo.get("/following").json_at("following") == "[]"
+    expect bo.get("/feed").body == `{"entries":[],"next":null}`
+    expect bo.get("/recipes").json_at("recipes") == "[{posted.body}]"
   })
 }
 

@@ -1,9 +1,11 @@
 // Posting recipes, reading them as posted, and taking them down.
+import json
 import tasks
 import server/scenarios { Reply, TestClient, anonymous }
 import /src/main { with_server }
-import ./catalogs { enter, real_minerals, with_catalog }
-import ./steps { log_in, post, post_leach, sign_up }
+import /src/state { Line }
+import ./catalogs { enter, real_minerals, silicas_and_whiting, with_catalog }
+import ./steps { log_in, post, post_leach, sign_up, sign_up_following }
 
 test "every member reads the board, newest first" with scenarios {
   with_catalog(real_minerals, () => {
@@ -30,6 +32,43 @@ test "a recipe that can't be mixed is refused" with scenarios {
     expect post(ann, "Heavy", [("silica", 1_000_000), ("kaolin", 1)]).status() == 400
     expect post(ann, "Unknown", [("moon-dust", 1)]).text_at("field") == "ingredients[0].material"
     expect ann.get("/recipes").int_at("recipes.size") == 0
+  })
+}
+
+fn post_with_notes(author: TestClient, name: Str, notes: Str) -> Reply {
+  lines = [Line { material: "silica", grams: 100 }]
+  body = json.object().put("name", name).put("notes", notes).put("ingredients", lines)
+  author.post("/recipes", body.finish())
+}
+
+test "a recipe's name has up to 200 bytes and isn't blank, and its notes have up to 4,000"
+    with scenarios {
+  with_catalog(silicas_and_whiting, () => {
+    (ann, bo) = (sign_up("ann"), sign_up_following("ann", "bo"))
+    (name, notes) = ("é".repeat(100), "é".repeat(2_000))
+    posted = post_with_notes(ann, name, notes)
+    expect posted.status() == 201
+
+    shown = bo.get("/recipes/{posted.text_at("id")}/rework")
+    expect shown.text_at("original.name") == name and shown.text_at("original.notes") == notes
+
+    expect post_with_notes(ann, name + "a", notes).status() == 400
+    expect post_with_notes(ann, name, notes + "a").status() == 400
+    expect post_with_notes(ann, "   ", notes).status() == 400
+  })
+}
+
+test "a recipe has up to 50 materials" with scenarios {
+  with_catalog(silicas_and_whiting, () => {
+    (ann, bo) = (sign_up("ann"), sign_up_following("ann", "bo"))
+    (supplier, codes) = (log_in("supplier"), List.filled_by(51, at => "m{at + 1}"))
+    for code in codes { expect enter(supplier, code, `{"SiO2":100}`).status() == 201 }
+    lines = codes.map(code => (code[..], 100))
+
+    posted = post(ann, "Fifty", lines[..50])
+    expect posted.status() == 201 and posted.int_at("batch_grams") == 5_000
+    expect post(ann, "Fifty-one", lines).status() == 400
+    expect bo.get("/recipes").json_at("recipes") == "[{posted.body}]"
   })
 }
 

@@ -10,6 +10,11 @@ pub data Catalog { analyses: List<(Text, Text)>, name_prefix: Text = "Bag of " }
 
 pub const real_minerals = Catalog { analyses: samples.analyses }
 
+pub const silicas_and_whiting = Catalog {
+  analyses: simplified(["silica", "flint", "quartz", "whiting"]),
+  name_prefix: "",
+}
+
 pub const lead_and_frits = Catalog {
   analyses: simplified([
     "silica", "kaolin", "whiting", "soda-ash", "boron-frit", "old-frit", "litharge", "lead-glass",
@@ -49,6 +54,7 @@ const simple_analyses: List<(Text, Text)> = [
   ("lead-glass", `{"SiO2":50,"PbO":50}`),
   ("litharge", `{"PbO":100}`),
   ("old-frit", `{"SiO2":45,"B2O3":20,"Na2O":15,"PbO":20}`),
+  ("quartz", `{"SiO2":100}`),
   ("red-iron", `{"Fe2O3":95}`),
   ("red-sand", `{"SiO2":90,"Fe2O3":10}`),
   ("silica", `{"SiO2":100}`),

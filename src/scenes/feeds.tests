@@ -1,9 +1,9 @@
 // Following potters, and the order and the pages of a feed.
 import server/scenarios { wait }
 import /src/main { with_server }
-import ./catalogs { flint_and_gum, real_minerals, with_catalog }
+import ./catalogs { flint_and_gum, real_minerals, silicas_and_whiting, with_catalog }
 import ./replies { headlines }
-import ./steps { clear_glaze, post, post_leach, sign_up, stock }
+import ./steps { clear_glaze, post, post_leach, sign_up, sign_up_following, stock }
 
 test "a potter follows others, until they stop or the other leaves" with scenarios {
   with_server(() => {
@@ -54,6 +54,40 @@ test "a feed has exact recipes, then close ones, then those that are one purchas
     stock(cy, ["dolomite", "frit-3134"])
     _ = cy.put("/following/bo", "")
     expect headlines(cy.get("/feed")) == ["Matte: exact", "Shino: out_of_reach"]
+  })
+}
+
+test "a page of the board or a feed has 20 recipes, or from 1 to 100 if that's asked for"
+    with scenarios {
+  with_catalog(silicas_and_whiting, () => {
+    (ann, bo) = (sign_up("ann"), sign_up_following("ann", "bo"))
+    for _ in 0..21 { _ = post(ann, "Sand", [("silica", 100)]) }
+
+    for (path, count) in [("/recipes", "recipes.size"), ("/feed", "entries.size")] {
+      first = bo.get(path)
+      second = bo.get("{path}?from={first.text_at("next")}")
+      expect first.int_at(count) == 20
+      expect second.int_at(count) == 1 and second.json_at("next") == "null"
+      expect bo.get("{path}?limit=100").int_at(count) == 21
+      for limit in [0, 101] { expect bo.get("{path}?limit={limit}").status() == 400 }
+    }
+
+    expect bo.get("/feed?since=").body == bo.get("/feed").body
+  })
+}
+
+test "a feed goes on past a recipe that's taken down between its pages" with scenarios {
+  with_catalog(silicas_and_whiting, () => {
+    (ann, bo) = (sign_up("ann"), sign_up_following("ann", "bo"))
+    stock(bo, ["silica"])
+    ids = ["One", "Two", "Three"].map(name => post(ann, name, [("silica", 100)]).text_at("id"))
+    first = bo.get("/feed?limit=1")
+    expect headlines(first) == ["Three: exact"]
+
+    expect ann.delete("/recipes/{ids[1]}").status() == 204
+    second = bo.get("/feed?limit=1&from={first.text_at("next")}")
+    expect headlines(second) == ["One: exact"] and second.json_at("next") == "null"
+    expect bo.get("/recipes/{ids[1]}/rework").status() == 404
   })
 }
 

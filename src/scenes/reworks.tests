@@ -1,9 +1,9 @@
 // What a reworked recipe shows: its substitute, its purchase and its note.
 import server/scenarios
 import /src/samples
-import ./catalogs { enter, metal_oxides, real_minerals, with_catalog }
-import ./replies { mix }
-import ./steps { log_in, post, post_leach, rework_for, sign_up, stock }
+import ./catalogs { enter, metal_oxides, real_minerals, silicas_and_whiting, with_catalog }
+import ./replies { advice, mix }
+import ./steps { log_in, post, post_leach, rework_for, sign_up, sign_up_following, stock }
 
 test "a substitute is labeled as untested, and shown beside the original" with scenarios {
   with_catalog(real_minerals, () => {
@@ -80,6 +80,19 @@ test "flint doesn't stand in for any of the silica that the author used and the 
     lines = [("silica", 180), ("epk", 310), ("grolleg", 510)]
     shown = rework_for(sign_up("ann"), lines, ["silica", "flint", "epk", "minspar", "neph-sy"])
     expect mix(shown) == "close: epk 766, minspar 66, neph-sy 5, silica 163"
+  })
+}
+
+test "of purchases with the same makeup, the author's come first, in order of code" with scenarios {
+  with_catalog(silicas_and_whiting, () => {
+    (ann, bo) = (sign_up("ann"), sign_up_following("ann", "bo"))
+    id = post(ann, "Sand", [("silica", 900), ("quartz", 100)]).text_at("id")
+
+    shown = bo.get("/recipes/{id}/rework")
+    expect advice(shown) == "close after buying quartz" and shown.json_at("substitute") == "null"
+    expect shown.text_at("note")
+      == "Nothing on your shelf suits this recipe. "
+        + "If you buy quartz, you can mix a close substitute."
   })
 }
 

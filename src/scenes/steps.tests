@@ -35,6 +35,12 @@ pub fn sign_up_on(basis: Basis, name: Str) -> TestClient {
   potter
 }
 
+pub fn sign_up_following(author: Str, name: Str) -> TestClient {
+  potter = sign_up(name)
+  expect potter.put("/following/{author}", "").status() == 204
+  potter
+}
+
 pub fn stock(potter: TestClient, codes: [Str]) {
   expect potter.patch("/shelf", json.object().put("materials", codes).finish()).status() == 200
 }
