@@ -61,7 +61,7 @@ fn has_close_blend(
   materials: [Material],
   tolerance: Percent,
   basis: Basis,
-  size: BatchGrams? = none,
+  size: BatchGrams?,
 ) -> Bool {
   (batch, barred) = (size else weight(original), hazards.barred_oxides(original))
   for a in 0..=batch {
@@ -77,63 +77,44 @@ fn has_close_blend(
   false
 }
 
-test "a small batch is close just when trying every blend finds one" {
-  basis = each(Basis.all)
-  var rng = random.new(1), close_count = 0
+// Fits three materials to 300 drawn recipes, each at a tolerance below `widest`, and compares that
+// with trying every blend. A substitute has up to 20 g. So does its recipe, unless `is_sized`.
+fn compare_with_every_blend(
+  seed: u64,
+  basis: Basis,
+  widest: Percent,
+  has_margins: Bool = false,
+  is_sized: Bool = false,
+) {
+  var rng = random.new(seed), close_count = 0
   for _ in 0..300 {
-    materials = samples.random_materials(edit rng, 6, oxides: 3)
-    batch = 1 + rng.below(20)
-    original = samples.random_blend(edit rng, materials[3..], batch)
-    tolerance = Hundredths.units(rng.below(1_500))
-
-    exists = has_close_blend(original, materials[..3], tolerance, basis)
-    found = fit(original, materials[..3], tolerance, basis)
-    expect found.is_close(original, tolerance, basis) == exists and not found.was_cut_short
-    if exists { close_count += 1 }
-  }
-
-  expect 50 < close_count < 250
-}
-
-test "a small batch keeps its margins just when trying every blend finds one that does" {
-  basis = each(Basis.all)
-  var rng = random.new(6), close_count = 0
-  for _ in 0..300 {
-    materials = samples.tinted_materials(edit rng, 6, oxides: 3)
-    original = samples.random_blend(edit rng, materials[3..], 1 + rng.below(20))
-    tolerance = Hundredths.units(rng.below(4_000))
-
-    exists = has_close_blend(original, materials[..3], tolerance, basis)
-    found = fit(original, materials[..3], tolerance, basis)
-    expect found.is_close(original, tolerance, basis) == exists and not found.was_cut_short
-    if exists { close_count += 1 }
-  }
-
-  expect 50 < close_count < 250
-}
-
-test "a recipe of any weight is close at a small size just when trying every blend finds one" {
-  (has_margins, basis) = (each(false, true), each(Basis.all))
-  var rng = random.new(7), close_count = 0
-  for _ in 0..300 {
-    materials = if has_margins {
-      samples.tinted_materials(edit rng, 6, oxides: 3)
-    } else {
-      samples.random_materials(edit rng, 6, oxides: 3)
-    }
-
-    posted = 1 + rng.below([10, 2_000, 1_000_000][rng.below(3)])
-    original = samples.random_blend(edit rng, materials[3..], posted)
-    (tolerance, size) = (Hundredths.units(rng.below(3_000)), 1 + rng.below(20))
+    materials = samples.random_catalog(edit rng, 6, oxides: 3, has_margins)
+    most_posted = if is_sized { [10, 2_000, 1_000_000][rng.below(3)] } else { 20 }
+    original = samples.random_blend(edit rng, materials[3..], 1 + rng.below(most_posted))
+    tolerance = Hundredths.units(rng.below(widest.units))
+    size: BatchGrams? = if is_sized { 1 + rng.below(20) } else { none }
 
     exists = has_close_blend(original, materials[..3], tolerance, basis, size)
     found = fit(original, materials[..3], tolerance, basis, size)
     expect found.is_close(original, tolerance, basis) == exists and not found.was_cut_short
-    if found.blend is some(mixed) { expect weight(mixed) == size }
+    if found.blend is some(mixed) { expect weight(mixed) == (size else weight(original)) }
     if exists { close_count += 1 }
   }
 
   expect 50 < close_count < 250
+}
+
+test "a small batch is close just when trying every blend finds one" {
+  compare_with_every_blend(seed: 1, each(Basis.all), widest: 15)
+}
+
+test "a small batch keeps its margins just when trying every blend finds one that does" {
+  compare_with_every_blend(seed: 6, each(Basis.all), widest: 40, has_margins: true)
+}
+
+test "a recipe of any weight is close at a small size just when trying every blend finds one" {
+  (has_margins, basis) = (each(false, true), each(Basis.all))
+  compare_with_every_blend(seed: 7, basis, widest: 30, has_margins, is_sized: true)
 }
 
 // Half and half is within 0.00003 g of each oxide in 100 g.

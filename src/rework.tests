@@ -71,26 +71,18 @@ test "gum that would spoil a blend doesn't rule out another purchase" {
   expect reworked.purchase == Purchase { material: sand, would_be: :close }
 }
 
-test "a purchase is found just when trying each material finds one" {
-  (has_margins, basis) = (each(false, true), each(Basis.all))
-  var rng = random.new(4), purchases = 0, hopeless = 0
+// Shops for 300 cases, and compares that with trying each material. `draw` returns a recipe, a
+// shelf and the materials that are for sale.
+fn compare_with_each_purchase(
+  seed: u64,
+  draw: fn(edit random.Rng) -> (Blend, Shelf, List<Material>),
+) {
+  var rng = random.new(seed), purchases = 0, hopeless = 0
   for _ in 0..300 {
-    catalog = if has_margins {
-      samples.tinted_materials(edit rng, 30, oxides: 6)
-    } else {
-      samples.random_materials(edit rng, 30, oxides: 6)
-    }
-
-    original = samples.random_blend(edit rng, catalog[26..], 1_000)
-    shelf = Shelf {
-      materials: copy catalog[..rng.below(8)],
-      tolerance: Hundredths.units(50 + rng.below(400)),
-      basis,
-    }
-
-    for_sale = catalog[shelf.materials.size..]
+    (original, shelf, for_sale) = draw(edit rng)
     reworked = with_shopping(original, shelf, for_sale)
-    if reworked.standing is :close { continue }
+    expect (reworked.standing is :exact) == original.all(each => not for_sale.has(each.material))
+    if reworked.standing is :exact | :close { continue }
 
     exists =
       for_sale.any(each => from_shelf(original, shelf.plus(each)).standing is not :out_of_reach)
@@ -99,6 +91,38 @@ test "a purchase is found just when trying each material finds one" {
   }
 
   expect purchases > 30 and hopeless > 30
+}
+
+test "a purchase is found just when trying each material finds one" {
+  (has_margins, basis) = (each(false, true), each(Basis.all))
+  compare_with_each_purchase(seed: 4, rng => {
+    catalog = samples.random_catalog(edit rng, 30, oxides: 6, has_margins)
+    original = samples.random_blend(edit rng, catalog[26..], 1_000)
+    shelf = Shelf {
+      materials: copy catalog[..rng.below(8)],
+      tolerance: Hundredths.units(50 + rng.below(400)),
+      basis,
+    }
+
+    (original, shelf, copy catalog[shelf.materials.size..])
+  })
+}
+
+test "at any size, a purchase for a recipe with gum is found just when trying each finds one" {
+  basis = each(Basis.all)
+  compare_with_each_purchase(seed: 8, rng => {
+    var catalog = samples.random_materials(edit rng, 8, oxides: 3) + [made_of("gum", `{}`)]
+    original = samples.random_blend(edit rng, catalog[6..].reversed(), 1_077)
+    rng.shuffle(edit catalog)
+    shelf = Shelf {
+      materials: catalog[..rng.below(6)].sorted_by(each => each.code[..]),
+      tolerance: Hundredths.units(rng.below(300)),
+      basis,
+      size: 1 + rng.below([10, 100, 5_000][rng.below(3)]),
+    }
+
+    (original, shelf, copy catalog[shelf.materials.size..])
+  })
 }
 
 // Where the gum rounds up, as to 3 g in 260, no blend has enough silica.
@@ -115,33 +139,6 @@ test "the one material that's missing is suggested, though no blend of this size
       expect reworked.purchase == Purchase { material: material(missing), would_be: :exact }
     }
   }
-}
-
-test "at any size, a purchase for a recipe with gum is found just when trying each finds one" {
-  basis = each(Basis.all)
-  var rng = random.new(8), purchases = 0, hopeless = 0
-  for _ in 0..300 {
-    var catalog = samples.random_materials(edit rng, 8, oxides: 3) + [made_of("gum", `{}`)]
-    original = samples.random_blend(edit rng, catalog[6..].reversed(), 1_077)
-    rng.shuffle(edit catalog)
-    shelf = Shelf {
-      materials: catalog[..rng.below(6)].sorted_by(each => each.code[..]),
-      tolerance: Hundredths.units(rng.below(300)),
-      basis,
-      size: 1 + rng.below([10, 100, 5_000][rng.below(3)]),
-    }
-
-    for_sale = catalog[shelf.materials.size..]
-    reworked = with_shopping(original, shelf, for_sale)
-    if reworked.standing is :exact | :close { continue }
-
-    exists =
-      for_sale.any(each => from_shelf(original, shelf.plus(each)).standing is not :out_of_reach)
-    expect (reworked.standing is :one_purchase) == exists and not reworked.was_cut_short
-    if exists { purchases += 1 } else { hopeless += 1 }
-  }
-
-  expect purchases > 30 and hopeless > 30
 }
 
 test "a search for a purchase that runs out of work says so" {

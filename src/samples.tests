@@ -76,9 +76,15 @@ pub fn random_materials(edit rng: random.Rng, count: Size, oxides: Size) -> List
   })
 }
 
-// The same, but the first oxide is a colorant, and the second is lead, so both have margins.
-pub fn tinted_materials(edit rng: random.Rng, count: Size, oxides: Size) -> List<Material> {
+// The same, but if `has_margins`, the first oxide is a colorant and the second is lead.
+pub fn random_catalog(
+  edit rng: random.Rng,
+  count: Size,
+  oxides: Size,
+  has_margins: Bool,
+) -> List<Material> {
   var materials = random_materials(edit rng, count, oxides)
+  if not has_margins { return materials }
   for edit each in materials {
     for at, formula in ["CuO", "PbO"] {
       each.shares.swap(at, chemistry.formulas.find(formula) else panic("it's a known oxide"))
