@@ -9,17 +9,6 @@ type Limit = Int where 1 <= it <= 4
 
 fn code(sample: Sample) -> Text { samples.analyses[sample].0 }
 
-fn recipe_of(lines: [Line]) -> Recipe {
-  Recipe {
-    author_id: "ann",
-    author_name: "ann",
-    posted_at: Moment.epoch(),
-    name: "Glaze",
-    notes: "",
-    lines: copy lines,
-  }
-}
-
 fn board(drafts: [[(Sample, Part); 3]]) -> State {
   var state = State {}
   for (name, oxides) in samples.analyses {
@@ -28,7 +17,7 @@ fn board(drafts: [[(Sample, Part); 3]]) -> State {
 
   for number, draft in drafts {
     lines = Map.of_pairs(draft).map((sample, grams) => Line { material: code(sample), grams })
-    state.recipes.put(number.zero_pad(4), recipe_of(lines))
+    state.recipes.put(number.zero_pad(4), samples.recipe(lines))
   }
 
   state
@@ -95,7 +84,7 @@ fn crowded_board(used: Size) -> State {
   }
 
   lines = List.filled_by(used, at => Line { material: numbered(999 - at), grams: 20 })
-  for number in 0..300 { state.recipes.put(number.zero_pad(4), recipe_of(lines)) }
+  for number in 0..300 { state.recipes.put(number.zero_pad(4), samples.recipe(lines)) }
   state
 }
 

@@ -25,15 +25,7 @@ fn send(makeups: Makeups, stock: Stock, lines: [Line], size: BatchGrams?) -> Sen
     state.materials.put(code, Analysis { name: "Bag of {code}", oxides })
   }
 
-  recipe = Recipe {
-    author_id: "ann",
-    author_name: "ann",
-    posted_at: Moment.epoch(),
-    name: "Glaze",
-    notes: "",
-    lines: copy lines,
-  }
-
+  recipe = samples.recipe(lines)
   mine = Studio(state, stock, size)
   reworked = rework.with_shopping(mine.ingredients(recipe), mine.shelf, mine.for_sale)
   json.decode<Sent>(json.encode(mine.report("1", recipe, reworked)))

@@ -2,6 +2,7 @@
 import json
 import random
 import ./chemistry { Blend, Grams, Ingredient, Makeup, Material }
+import ./state { Line, Recipe }
 
 // In the order of their codes, as the store keeps them.
 pub const analyses: List<(Text, Text)> = [
@@ -59,6 +60,17 @@ pub fn blend(lines: [(Str, Grams)]) -> Blend {
 
 pub fn leach_4321() -> Blend {
   blend([("custer", 400), ("silica", 300), ("whiting", 200), ("kaolin", 100)])
+}
+
+pub fn recipe(lines: [Line], author: Str = "ann") -> Recipe {
+  Recipe {
+    author_id: author,
+    author_name: author,
+    posted_at: Moment.epoch(),
+    name: "Glaze",
+    notes: "",
+    lines: copy lines,
+  }
 }
 
 // Each has some of the first few oxides that aren't hazardous, so any may stand in for any other.

@@ -2,6 +2,7 @@
 // would notice if a rule were weakened or removed.
 
 import bytes
+import ./samples
 
 fn sample_state() -> State {
   var state = State {}
@@ -28,14 +29,7 @@ fn add_material(edit state: State, code: Str, oxides: Str = "\{}") {
 }
 
 fn add_recipe(edit state: State, id: Str, author: Str, material: Code = "silica") {
-  state.recipes.put(id, Recipe {
-    author_id: author,
-    author_name: author,
-    posted_at: Moment.epoch(),
-    name: "Clear",
-    notes: "",
-    lines: [Line { material, grams: 100 }],
-  })
+  state.recipes.put(id, samples.recipe([Line { material, grams: 100 }], author))
 }
 
 fn add_follow(edit state: State, follower: Str, author: Str) {
