@@ -19,14 +19,23 @@ data Sent is Json {
 // Each material's makeup, by its code.
 type Makeups = Map<Text, Makeup>
 
-fn send(makeups: Makeups, stock: Stock, lines: [Line], size: BatchGrams?) -> Sent {
+// All that a report is made from: the catalog, the reader's shelf, the recipe and the size.
+data Case { makeups: Makeups, stock: Stock, lines: List<Line>, size: BatchGrams? = none }
+
+fn Case.posted_grams(self) -> Int { @lines.sum(line => Int(line.grams)) }
+
+fn Case.batch_grams(self) -> Int { @size else @posted_grams() }
+
+fn Case.owns_everything(self) -> Bool { @lines.all(line => @stock.materials.has(line.material)) }
+
+fn Case.send(self) -> Sent {
   var state = State {}
-  for code, oxides in makeups {
+  for code, oxides in @makeups {
     state.materials.put(code, Analysis { name: "Bag of {code}", oxides })
   }
 
-  recipe = samples.recipe(lines)
-  mine = Studio(state, stock, size)
+  recipe = samples.recipe(@lines)
+  mine = Studio(state, @stock, @size)
   reworked = rework.with_shopping(mine.ingredients(recipe), mine.shelf, mine.for_sale)
   json.decode<Sent>(json.encode(mine.report("1", recipe, reworked)))
 }
@@ -73,6 +82,15 @@ fn expect_table(shown: [Comparison], amounts: [Amounts], tolerance: Percent) {
 fn expect_loss(shown: Hundredths, makeups: Makeups, lines: [Line]) {
   (dry, fired) = (whole(makeups, lines, :dry), whole(makeups, lines, :fired))
   expect -dry < 2 * (shown.units * dry - 10_000 * (dry - fired)) <= dry
+}
+
+fn closeness_in_words(rows: [Comparison], stock: Stock) -> Text {
+  is_close = rows.all(row => row.within)
+  side = if is_close { "within" } else { "outside" }
+  var words = "is {side} your tolerance of {stock.tolerance} points"
+  if not is_close and rows.all(row => row.gap <= stock.tolerance) { words = "isn't close" }
+  if stock.basis is :fired { words.add(" as fired") }
+  words
 }
 
 // Returns the sentences that are due about the oxides. Of those that tie for furthest, the note may
@@ -141,12 +159,12 @@ fn suits(makeups: Makeups, lines: [Line], code: Str) -> Bool {
 
 fn is_gum(makeup: Makeup) -> Bool { makeup.all((_, share) => share == 0) }
 
-// The grams of each gum that a substitute of this weight has to have.
-fn gum_due(makeups: Makeups, stock: Stock, lines: [Line], batch: Int) -> Map<Text, Int> {
-  posted = lines.sum(line => Int(line.grams))
+// The grams of each gum that a substitute has to have.
+fn Case.gum_due(self) -> Map<Text, Int> {
+  (posted, batch) = (@posted_grams(), @batch_grams())
   var due = Map<Text, Int>()
-  for line in lines {
-    if not is_gum(makeups[line.material]) or not stock.materials.has(line.material) { continue }
+  for line in @lines {
+    if not is_gum(@makeups[line.material]) or not @stock.materials.has(line.material) { continue }
     var grams = line.grams * batch / posted
     if 2 * (line.grams * batch % posted) >= posted { grams += 1 }
     if grams > 0 { due[line.material] = grams }
@@ -155,84 +173,112 @@ fn gum_due(makeups: Makeups, stock: Stock, lines: [Line], batch: Int) -> Map<Tex
   due
 }
 
-// Checks the whole report, and returns its note.
-fn checked_note(makeups: Makeups, stock: Stock, lines: [Line], size: BatchGrams? = none) -> Text {
-  sent = send(makeups, stock, lines, size)
-  posted = lines.sum(line => Int(line.grams))
-  batch = size else posted
-  gum = gum_due(makeups, stock, lines, batch)
-  has_room = gum.values().sum() < batch
-  expect sent.original.ingredients == lines and sent.original.batch_grams == posted
-  expect sent.basis == stock.basis.name
-  if size is none { expect send(makeups, stock, lines, posted) == sent }
+fn Case.gum_leaves_room(self) -> Bool { @gum_due().values().sum() < @batch_grams() }
 
-  var note: Text = "Nothing on your shelf suits this recipe."
-  if lines.all(line => stock.materials.has(line.material)) {
+fn Case.owns_suitable_mineral(self) -> Bool {
+  @stock.materials.any(code => suits(@makeups, @lines, code) and not is_gum(@makeups[code]))
+}
+
+// The oxides that the recipe or the substitute has any of.
+fn Case.amounts(self, substitute: [Line]) -> List<Amounts> {
+  was = whole(@makeups, @lines, @stock.basis)
+  now = whole(@makeups, substitute, @stock.basis)
+  formulas
+    .map(formula => Amounts {
+      formula,
+      before: 10_000 * now * amount(@makeups, @lines, formula),
+      after: 10_000 * was * amount(@makeups, substitute, formula),
+      scale: was * now,
+    })
+    .filter(each => each.before + each.after > 0)
+}
+
+// Makes the report, checks every part of it, and returns it.
+fn Case.checked_report(self) -> Sent {
+  sent = @send()
+  expect sent.original.ingredients == @lines and sent.original.batch_grams == @posted_grams()
+  expect sent.basis == @stock.basis.name
+  if @size is none { expect Case { ..self, size: @posted_grams() }.send() == sent }
+
+  @expect_standing(sent)
+  if sent.substitute is some(shown) {
+    @expect_weights(shown)
+    @expect_chemistry(shown)
+  }
+
+  if sent.purchase is some(purchase) { @expect_purchase(purchase) }
+  expect sent.note == @note_due(sent)
+  sent
+}
+
+// The standing agrees with the shelf, and with whether there's a substitute or a purchase.
+fn Case.expect_standing(self, sent: Sent) {
+  expect (sent.standing == "one_purchase") == (sent.purchase is not none)
+  if @owns_everything() {
     expect sent.standing == "exact" and sent.substitute is none
+  } else if sent.substitute is some(shown) {
+    expect shown.untested and (sent.standing == "close") == shown.close
+  } else if @owns_suitable_mineral() {
+    expect not @gum_leaves_room()
+  }
+}
+
+fn Case.expect_weights(self, shown: Substitute) {
+  mixed = shown.ingredients
+  expect mixed.all(line => @stock.materials.has(line.material) and line.grams > 0)
+  expect mixed.all(line => suits(@makeups, @lines, line.material))
+  expect Set.of(mixed.map(line => line.material)).size == mixed.size
+  expect mixed.sum(line => Int(line.grams)) == @batch_grams()
+  expect shown.batch_grams == @batch_grams() and @gum_leaves_room()
+
+  (gum, due) = (mixed.filter(line => is_gum(@makeups[line.material])), @gum_due())
+  expect gum.size == due.size and gum.all(line => due.get(line.material) == line.grams)
+}
+
+fn Case.expect_chemistry(self, shown: Substitute) {
+  expect_table(shown.oxides, @amounts(shown.ingredients), @stock.tolerance)
+  expect shown.close == shown.oxides.all(row => row.within)
+  expect_loss(shown.loss.original, @makeups, @lines)
+  expect_loss(shown.loss.substitute, @makeups, shown.ingredients)
+}
+
+fn Case.expect_purchase(self, purchase: PurchaseView) {
+  expect purchase.name == "Bag of {purchase.material}"
+  expect suits(@makeups, @lines, purchase.material)
+
+  var richer = copy self
+  richer.stock.materials.add(purchase.material)
+  expect richer.send().standing == purchase.would_be.name
+}
+
+// The note that goes with the rest of this report.
+fn Case.note_due(self, sent: Sent) -> Text {
+  var note: Text = "Nothing on your shelf suits this recipe."
+  if @owns_everything() {
     note = "You have every material, so you can mix it as posted."
   } else if sent.substitute is some(shown) {
-    expect shown.ingredients.all(line => stock.materials.has(line.material) and line.grams > 0)
-    expect shown.ingredients.all(line => suits(makeups, lines, line.material))
-    expect Set.of(shown.ingredients.map(line => line.material)).size == shown.ingredients.size
-    expect shown.ingredients.sum(line => Int(line.grams)) == batch and shown.untested
-    expect shown.batch_grams == batch and has_room
-    shown_gum = shown.ingredients.filter(line => is_gum(makeups[line.material]))
-    expect shown_gum.size == gum.size
-      and shown_gum.all(line => gum.get(line.material) == line.grams)
-
-    was = whole(makeups, lines, stock.basis)
-    now = whole(makeups, shown.ingredients, stock.basis)
-    amounts = formulas
-      .map(formula => Amounts {
-        formula,
-        before: 10_000 * now * amount(makeups, lines, formula),
-        after: 10_000 * was * amount(makeups, shown.ingredients, formula),
-        scale: was * now,
-      })
-      .filter(each => each.before + each.after > 0)
-    expect_table(shown.oxides, amounts, stock.tolerance)
-    expect_loss(shown.loss.original, makeups, lines)
-    expect_loss(shown.loss.substitute, makeups, shown.ingredients)
-
-    is_close = shown.oxides.all(row => row.within)
-    expect shown.close == is_close and (sent.standing == "close") == is_close
-    side = if is_close { "within" } else { "outside" }
-    var judged = "is {side} your tolerance of {stock.tolerance} points"
-    if not is_close and shown.oxides.all(row => row.gap <= stock.tolerance) {
-      judged = "isn't close"
-    }
-
-    if stock.basis is :fired { judged.add(" as fired") }
-
-    note = "This substitute is untested, and {judged}.{chemistry_in_words(amounts, sent.note)}"
-    for line in shown.ingredients { note.add(warning_in_words(makeups, lines, line.material)) }
-  } else if stock.materials.any(code => suits(makeups, lines, code) and not is_gum(makeups[code])) {
-    expect not has_room
+    note = "This substitute is untested, and {closeness_in_words(shown.oxides, @stock)}."
+    note.add(chemistry_in_words(@amounts(shown.ingredients), sent.note))
+    for line in shown.ingredients { note.add(warning_in_words(@makeups, @lines, line.material)) }
+  } else if @owns_suitable_mineral() {
     note = "At this batch size, the gum would leave no room for anything else."
   }
 
-  expect (sent.standing == "one_purchase") == (sent.purchase is not none)
   if sent.purchase is some(purchase) {
-    expect purchase.name == "Bag of {purchase.material}"
-    expect suits(makeups, lines, purchase.material)
-    var richer = copy stock
-    richer.materials.add(purchase.material)
-    expect send(makeups, richer, lines, size).standing == purchase.would_be.name
     gain = if purchase.would_be is :exact { "it as posted" } else { "a close substitute" }
     note.add(" If you buy {purchase.name}, you can mix {gain}.")
-    note.add(warning_in_words(makeups, lines, purchase.material))
+    note.add(warning_in_words(@makeups, @lines, purchase.material))
   }
 
   if sent.standing is "one_purchase" | "out_of_reach"
-      and send(makeups, stock, lines, none).standing == "close" {
-    note.add(" At the posted {posted} g, your shelf makes a close substitute.")
+      and Case { ..self, size: none }.send().standing == "close" {
+    note.add(" At the posted {@posted_grams()} g, your shelf makes a close substitute.")
   }
 
   if sent.search_cut_short {
     note.add(" The search was cut short, so it may have missed something closer.")
   }
 
-  expect sent.note == note
   note
 }
 
@@ -248,12 +294,7 @@ fn draw_makeup(edit rng: random.Rng, oxides: [Text]) -> Makeup {
 }
 
 // Its materials are made of four of the oxides in `pool`.
-fn check_drawn_case(
-  edit rng: random.Rng,
-  basis: Basis,
-  is_sized: Bool,
-  pool: [Text] = formulas,
-) -> Text {
+fn draw_case(edit rng: random.Rng, basis: Basis, is_sized: Bool, pool: [Text] = formulas) -> Case {
   var oxides = copy pool, makeups = Makeups()
   rng.shuffle(edit oxides)
   for number in 0..7 { makeups["m{number}"] = draw_makeup(edit rng, oxides[..4]) }
@@ -269,19 +310,19 @@ fn check_drawn_case(
   rng.shuffle(edit codes)
   tolerance = Hundredths.units([0, 1, 50, 500, 10_000][rng.below(5)])
   stock = Stock { materials: Set.of(codes[..rng.below(9)]), tolerance, basis }
-  if not is_sized { return checked_note(makeups, stock, lines) }
-  checked_note(makeups, stock, lines, 1 + rng.below([2, 200, 1_000_000][rng.below(3)]))
+  size: BatchGrams? = if is_sized { 1 + rng.below([2, 200, 1_000_000][rng.below(3)]) } else { none }
+  Case { makeups, stock, lines, size }
 }
 
 test "a report's table and note follow from its weights" (seed: u64) {
   var rng = random.new(seed)
-  _ = check_drawn_case(edit rng, each(Basis.all), is_sized: each(false, true))
+  _ = draw_case(edit rng, each(Basis.all), is_sized: each(false, true)).checked_report()
 }
 
 test "the drawn reports have every kind of sentence" {
   (basis, is_sized) = (each(Basis.all), each(false, true))
   var rng = random.new(1)
-  notes = List.filled_by(500, _ => check_drawn_case(edit rng, basis, is_sized))
+  notes = List.filled_by(500, _ => draw_case(edit rng, basis, is_sized).checked_report().note)
   expect notes.any(note => note.contains("no room")) == is_sized
   expect notes.any(note => note.contains("At the posted")) == is_sized
   for words in [
@@ -308,7 +349,8 @@ test "a note warns of just the hazardous materials that are offered and the auth
   (basis, is_sized) = (each(Basis.all), each(false, true))
   pool = samples.hazardous + ["SiO2", "Al2O3", "CaO"]
   var rng = random.new(2)
-  notes = List.filled_by(1_000, _ => check_drawn_case(edit rng, basis, is_sized, pool))
+  notes =
+    List.filled_by(1_000, _ => draw_case(edit rng, basis, is_sized, pool).checked_report().note)
 
   // The cases have each oxide, two in one material, two materials in one note, and a purchase.
   for formula in samples.hazardous { expect notes.any(note => note.contains("carries {formula}")) }
@@ -321,7 +363,7 @@ test "an iron stain is offered only for a recipe that calls for iron" {
   (basis, is_sized) = (each(Basis.all), each(false, true))
   var rng = random.new(3)
   for _ in 0..500 {
-    _ = check_drawn_case(edit rng, basis, is_sized, ["SiO2", "CaO", "Fe2O3", "FeO"])
+    _ = draw_case(edit rng, basis, is_sized, ["SiO2", "CaO", "Fe2O3", "FeO"]).checked_report()
   }
 }
 
@@ -331,7 +373,7 @@ test "a material is an iron stain just when its two iron oxides are over half of
   var makeups = json.decode<Makeups>(`{"clay":{"SiO2":60,"Fe2O3":0.2,"FeO":0.2}}`)
   makeups["ochre"] = json.decode<Makeup>(`{"Fe2O3":20,"FeO":20,"SiO2":` + silica + "}")
   stock = Stock { materials: Set.of(["ochre"]), tolerance: 100, basis: each(Basis.all) }
-  sent = send(makeups, stock, [Line { material: "clay", grams: 100 }], none)
+  sent = Case { makeups, stock, lines: [Line { material: "clay", grams: 100 }] }.send()
   expect (sent.substitute is none) == is_stain
 }
 
@@ -352,7 +394,7 @@ test "at every size that isn't close, the note says that the posted one is" {
   }
 
   for size in 1..=40 {
-    note = checked_note(makeups, stock, lines, size)
+    note = Case { makeups, stock, lines, size }.checked_report().note
     expect note.contains("At the posted 20 g") != note.contains("is within your tolerance")
   }
 }
@@ -366,6 +408,7 @@ test "the furthest oxide is named though another's gap rounds to the same" {
     Line { material: "old", grams: 400 },
     Line { material: "alumina", grams: 600 },
   ]
-  note = checked_note(makeups, Stock { materials: Set.of(["new", "alumina"]) }, lines)
+  stock = Stock { materials: Set.of(["new", "alumina"]) }
+  note = Case { makeups, stock, lines }.checked_report().note
   expect note.ends_with("The furthest oxide is CaO, 0.01 points low.")
 }
