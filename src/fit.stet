@@ -6,68 +6,13 @@ import ./chemistry {
   Basis, BatchGrams, Blend, Grams, Ingredient, Material, oxide_count, Percent, weight,
 }
 import ./closeness
+import ./fit_specs {
+  batch_for, by_code, gum_due, has_minerals, in_proportion, is_allowed, is_made_of, is_needless,
+  keeps_gum, rescaled,
+}
 import ./hazards
 import ./iron
 import ./linear { Program, Term }
-
-// The blend uses only these materials, and weighs just this much.
-pub spec fn is_made_of(blend: [Ingredient], materials: [Material], grams: Int) -> Bool {
-  blend.sum(each => Int(each.grams)) == grams
-    and every each in blend { materials.has(each.material) }
-}
-
-// The blend's gum, or whatever else has no oxides, is just the original's that's among these
-// materials, in the same proportions of the batch.
-pub spec fn keeps_gum(
-  blend: [Ingredient],
-  materials: [Material],
-  original: [Ingredient],
-  batch: Int,
-) -> Bool {
-  is_permutation(
-    by_code(blend.filter(each => not each.material.has_oxides())),
-    gum_due(materials, original, batch),
-  )
-}
-
-pub spec fn by_code(blend: [Ingredient]) -> List<(Text, Int)> {
-  blend.map(each => (each.material.code, Int(each.grams)))
-}
-
-spec fn gum_due(materials: [Material], original: [Ingredient], batch: Int) -> List<(Text, Int)> {
-  owned = original.filter(each => not each.material.has_oxides() and materials.has(each.material))
-  rescaled(by_code(owned), batch, original.sum(each => Int(each.grams)))
-}
-
-// Takes weights from a batch of `posted` grams to one of `batch`, and leaves out any that come
-// to 0.
-pub spec fn rescaled(weights: [(Text, Int)], batch: Int, posted: Int) -> List<(Text, Int)> {
-  weights.map(each => (each.0, in_proportion(each.1, batch, posted))).filter(each => each.1 > 0)
-}
-
-// `grams` times `batch` over `posted`, to the nearest gram, halves up.
-spec fn in_proportion(grams: Int, batch: Int, posted: Int) -> Int {
-  if posted > 0 { (2 * grams * batch + posted) / (2 * posted) } else { 0 }
-}
-
-pub spec fn has_minerals(blend: [Ingredient]) -> Bool {
-  any each in blend { each.grams > 0 and each.material.has_oxides() }
-}
-
-pub spec fn is_allowed(material: Material, original: [Ingredient]) -> Bool {
-  hazards.is_allowed(material, original) and iron.is_allowed(material, original)
-}
-
-// The original doesn't use the material, but does use one of these that has the same makeup.
-pub spec fn is_needless(material: Material, materials: [Material], original: [Ingredient]) -> Bool {
-  (every each in original { each.material.code != material.code }) and any each in original {
-    materials.has(each.material) and each.material.shares == material.shares
-  }
-}
-
-pub spec fn batch_for(original: [Ingredient], size: BatchGrams?) -> Int {
-  if size is some(grams) { grams } else { original.sum(each => Int(each.grams)) }
-}
 
 // Whether the original uses the material, or its `oxides` are most of what the material supplies.
 // Another might bring a blend within the tolerance, but a clear glaze that's padded with cobalt is

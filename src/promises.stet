@@ -2,7 +2,7 @@
 // None of this shares any arithmetic with the code that makes a report.
 import ./chemistry { BatchGrams, oxide_count, share_in }
 import ./closeness { may_change }
-import ./fit { rescaled }
+import ./fit_specs { rescaled }
 import ./hazards { is_hazardous }
 import ./iron { ferric, ferrous }
 import ./report { Report, Substitute, warns_of }

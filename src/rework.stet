@@ -2,6 +2,7 @@
 import ./chemistry { Basis, BatchGrams, Blend, Ingredient, Material, Percent, weight }
 import ./closeness { every_oxide_is_within }
 import ./fit { Fit, Obstacle }
+import ./fit_specs
 import ./hazards
 import ./iron
 
@@ -180,19 +181,21 @@ fn shopping_order(original: [Ingredient], for_sale: [Material]) -> List<Int> {
 // it nor the purchase has a material that hazards.stet or iron.stet keeps out.
 pub spec fn is_truthful(reworked: Rework, original: [Ingredient], shelf: Shelf) -> Bool {
   owns_everything = every each in original { shelf.materials.has(each.material) }
-  batch = fit.batch_for(original, shelf.size)
+  batch = fit_specs.batch_for(original, shelf.size)
   (reworked.standing is :exact) == owns_everything
     and (reworked.standing is :one_purchase) == (reworked.purchase is not none)
-    and (if reworked.purchase is some(purchase) { fit.is_allowed(purchase.material, original) })
+    and (if reworked.purchase is some(purchase) {
+      fit_specs.is_allowed(purchase.material, original)
+    })
     and match reworked.substitute {
       none => reworked.standing is not :close
       some(blend) => not owns_everything
-        and fit.is_made_of(blend, shelf.materials, batch)
-        and fit.keeps_gum(blend, shelf.materials, original, batch)
-        and fit.has_minerals(blend)
-        and (every each in blend { fit.is_allowed(each.material, original) })
+        and fit_specs.is_made_of(blend, shelf.materials, batch)
+        and fit_specs.keeps_gum(blend, shelf.materials, original, batch)
+        and fit_specs.has_minerals(blend)
+        and (every each in blend { fit_specs.is_allowed(each.material, original) })
         and (every each in blend {
-          not fit.is_needless(each.material, shelf.materials, original)
+          not fit_specs.is_needless(each.material, shelf.materials, original)
         })
         and (reworked.standing is :close)
           == every_oxide_is_within(original, blend, shelf.tolerance, shelf.basis)

@@ -2,7 +2,7 @@
 // afresh for each request, so a rework never outlives a change to a shelf or a material.
 import ./chemistry { BatchGrams, Blend, Ingredient, Material, oxide_count, share_in }
 import ./closeness
-import ./fit
+import ./fit_specs
 import ./hazards
 import ./iron
 import ./promises
@@ -183,11 +183,11 @@ proof fn same_gum(
   mine: Studio,
 ) {
   require is_weighed_from(original, posted, mine.saved), is_weighed_from(blend, shown, mine.saved)
-  require fit.keeps_gum(
+  require fit_specs.keeps_gum(
     blend,
     mine.shelf.materials,
     original,
-    fit.batch_for(original, mine.shelf.size),
+    fit_specs.batch_for(original, mine.shelf.size),
   )
   require every each in original {
     mine.shelf.materials.has(each.material) == mine.stock.materials.has(each.material.code)
@@ -216,7 +216,7 @@ proof fn same_gum(
 }
 
 proof fn same_minerals(blend: [Ingredient], lines: [Line], saved: Catalog) {
-  require is_weighed_from(blend, lines, saved), fit.has_minerals(blend)
+  require is_weighed_from(blend, lines, saved), fit_specs.has_minerals(blend)
   claim promises.has_minerals(lines, saved)
 
   at = blend.find_where(each => each.grams > 0 and each.material.has_oxides()) else return
@@ -236,7 +236,7 @@ proof fn same_lines(
       and picks(each) == picks_line(lines[at])
   }
 
-  claim fit.by_code(blend.filter(picks)) == promises.weights(lines.filter(picks_line))
+  claim fit_specs.by_code(blend.filter(picks)) == promises.weights(lines.filter(picks_line))
 
   if blend.size > 0 {
     same_lines(blend[..blend.size - 1], lines[..lines.size - 1], picks, picks_line)
@@ -279,7 +279,7 @@ proof fn same_need(material: Material, original: [Ingredient], lines: [Line], mi
     mine.shelf.materials.has(each.material) == mine.stock.materials.has(each.material.code)
   }
 
-  claim fit.is_needless(material, mine.shelf.materials, original)
+  claim fit_specs.is_needless(material, mine.shelf.materials, original)
     == promises.is_needless(material.code, lines, mine.stock, mine.saved)
 }
 

@@ -1,0 +1,68 @@
+// What a fitted blend has to be, in the terms that claims use. The code calls none of this, so that
+// one slip can't change both.
+import ./chemistry { BatchGrams, Ingredient, Material }
+import ./hazards
+import ./iron
+
+pub spec fn batch_for(original: [Ingredient], size: BatchGrams?) -> Int {
+  if size is some(grams) { grams } else { original.sum(each => Int(each.grams)) }
+}
+
+// The blend uses only these materials, and weighs just this much.
+pub spec fn is_made_of(blend: [Ingredient], materials: [Material], grams: Int) -> Bool {
+  blend.sum(each => Int(each.grams)) == grams
+    and every each in blend { materials.has(each.material) }
+}
+
+pub spec fn has_minerals(blend: [Ingredient]) -> Bool {
+  any each in blend { each.grams > 0 and each.material.has_oxides() }
+}
+
+// The blend's gum, or whatever else has no oxides, is just the original's that's among these
+// materials, in the same proportions of the batch.
+pub spec fn keeps_gum(
+  blend: [Ingredient],
+  materials: [Material],
+  original: [Ingredient],
+  batch: Int,
+) -> Bool {
+  is_permutation(
+    by_code(blend.filter(each => not each.material.has_oxides())),
+    gum_due(materials, original, batch),
+  )
+}
+
+pub spec fn by_code(blend: [Ingredient]) -> List<(Text, Int)> {
+  blend.map(each => (each.material.code, Int(each.grams)))
+}
+
+pub spec fn gum_due(
+  materials: [Material],
+  original: [Ingredient],
+  batch: Int,
+) -> List<(Text, Int)> {
+  owned = original.filter(each => not each.material.has_oxides() and materials.has(each.material))
+  rescaled(by_code(owned), batch, original.sum(each => Int(each.grams)))
+}
+
+// Takes weights from a batch of `posted` grams to one of `batch`, and leaves out any that come
+// to 0.
+pub spec fn rescaled(weights: [(Text, Int)], batch: Int, posted: Int) -> List<(Text, Int)> {
+  weights.map(each => (each.0, in_proportion(each.1, batch, posted))).filter(each => each.1 > 0)
+}
+
+// `grams` times `batch` over `posted`, to the nearest gram, halves up.
+pub spec fn in_proportion(grams: Int, batch: Int, posted: Int) -> Int {
+  if posted > 0 { (2 * grams * batch + posted) / (2 * posted) } else { 0 }
+}
+
+// The original doesn't use the material, but does use one of these that has the same makeup.
+pub spec fn is_needless(material: Material, materials: [Material], original: [Ingredient]) -> Bool {
+  (every each in original { each.material.code != material.code }) and any each in original {
+    materials.has(each.material) and each.material.shares == material.shares
+  }
+}
+
+pub spec fn is_allowed(material: Material, original: [Ingredient]) -> Bool {
+  hazards.is_allowed(material, original) and iron.is_allowed(material, original)
+}
