@@ -10,17 +10,8 @@ import ./fit_specs {
   batch_for, by_code, gum_due, has_minerals, in_proportion, is_allowed, is_made_of, is_needless,
   keeps_gum, rescaled,
 }
-import ./hazards
-import ./iron
 import ./linear { Program, Term }
-
-// Whether the original uses the material, or its `oxides` are most of what the material supplies.
-// Another might bring a blend within the tolerance, but a clear glaze that's padded with cobalt is
-// blue, whatever the tolerance says. NOTES.md has what this rule costs.
-pub fn is_useful(material: Material, original: [Ingredient], oxides: [Int]) -> Bool {
-  wanted = oxides.sum(oxide => Int(material.shares[oxide]))
-  2 * wanted > material.fired_share() or material.is_in(original)
-}
+import ./offers { Screen }
 
 // A cost isn't enough to keep out the twin of an author's material: the search would turn to it as
 // soon as it had capped the other's weight.
@@ -28,11 +19,8 @@ fn has_twin_in(material: Material, blend: [Ingredient]) -> Bool {
   blend.any(each => each.material.shares == material.shares)
 }
 
-// About what it takes to copy a material and see whether it's useful.
-pub fn steps_per_material(original: [Ingredient]) -> Int { 200 + 10 * original.size }
-
 pub data Fit {
-  blend: Blend? = none,         // It's none if nothing that has oxides is both useful and allowed.
+  blend: Blend? = none,         // It's none if nothing that has oxides may be offered.
   has_no_room: Bool = false,    // It's also none if gum would fill the batch.
   was_cut_short: Bool = false,  // The blend isn't close, but one that is wasn't ruled out.
   obstacle: Obstacle? = none,   // Why none is close, if not even fractions of a gram would do.
@@ -62,18 +50,15 @@ pub fn fit(
 
   claim if result.blend is some(blend) { has_minerals(blend) }
 
-  (oxides, barred) = (chemistry.oxides_in(original), hazards.barred_oxides(original))
-  admits_stains = iron.admits_stains(original)
+  screen = Screen(original)
   owned = original.filter(each => materials.has(each.material))
   useful = materials.filter(material => {
-    is_useful(material, original, oxides)
-      and hazards.allows(material, original, barred)
-      and (admits_stains or not iron.is_stain(material))
+    screen.may_offer(material)
       and material.has_oxides()
       and (not has_twin_in(material, owned) or material.is_in(original))
   })
 
-  steps = steps_per_blend + materials.size * steps_per_material(original)
+  steps = steps_per_blend + materials.size * offers.steps_per_material(original)
   if useful.is_empty() { return Fit { steps } }
 
   batch = size else weight(original)

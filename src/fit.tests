@@ -55,6 +55,15 @@ fn Fit.is_close(self, original: [Ingredient], tolerance: Percent, basis: Basis) 
   @blend is some(found) and closeness.is_close(original, found, tolerance, basis)
 }
 
+// Whether the powder has a hazardous oxide that's under 0.5% of the original.
+fn brings_new_hazard(powder: Material, original: [Ingredient]) -> Bool {
+  any oxide, formula in chemistry.formulas {
+    samples.hazardous.has(formula)
+      and powder.shares[oxide] > 0
+      and chemistry.total(original, oxide) < 50 * weight(original)
+  }
+}
+
 // Tries every blend of three materials.
 fn has_close_blend(
   original: [Ingredient],
@@ -63,13 +72,13 @@ fn has_close_blend(
   basis: Basis,
   size: BatchGrams?,
 ) -> Bool {
-  (batch, barred) = (size else weight(original), hazards.barred_oxides(original))
+  batch = size else weight(original)
+  barred = materials.filter(each => brings_new_hazard(each, original))
   for a in 0..=batch {
     for b in 0..=batch - a {
       weights = [a, b, batch - a - b]
       tried = List.filled_by(3, at => Ingredient { material: materials[at], grams: weights[at] })
-      is_allowed =
-        tried.all(each => each.grams == 0 or hazards.allows(each.material, original, barred))
+      is_allowed = tried.all(each => each.grams == 0 or not barred.has(each.material))
       if is_allowed and closeness.is_close(original, tried, tolerance, basis) { return true }
     }
   }

@@ -1,8 +1,7 @@
 // What a fitted blend has to be, in the terms that claims use. The code calls none of this, so that
 // one slip can't change both.
-import ./chemistry { BatchGrams, Ingredient, Material }
-import ./hazards
-import ./iron
+import ./chemistry { BatchGrams, formulas, Ingredient, Material, oxide_count, supplied }
+import ./hazards { is_hazardous }
 
 pub spec fn batch_for(original: [Ingredient], size: BatchGrams?) -> Int {
   if size is some(grams) { grams } else { original.sum(each => Int(each.grams)) }
@@ -63,6 +62,45 @@ pub spec fn is_needless(material: Material, materials: [Material], original: [In
   }
 }
 
+// Neither rule below keeps the material out of a substitute, or from being the purchase.
 pub spec fn is_allowed(material: Material, original: [Ingredient]) -> Bool {
-  hazards.is_allowed(material, original) and iron.is_allowed(material, original)
+  keeps_hazard_rule(material, original) and keeps_iron_rule(material, original)
+}
+
+// The original uses the material, or has at least 0.5% of each hazardous oxide that it carries.
+pub spec fn keeps_hazard_rule(material: Material, original: [Ingredient]) -> Bool {
+  (any each in original { each.material.code == material.code }) or every oxide in 0..oxide_count {
+    if is_barred(oxide, original) { material.shares[oxide] == 0 }
+  }
+}
+
+pub spec fn are_barred(oxides: [Int], original: [Ingredient]) -> Bool {
+  every oxide: Int {
+    oxides.has(oxide) == (0 <= oxide < oxide_count and is_barred(oxide, original))
+  }
+}
+
+spec fn is_barred(oxide: Int, original: [Ingredient]) -> Bool {
+  require 0 <= oxide < oxide_count
+
+  is_hazardous(oxide) and supplied(original, oxide) < 50 * original.sum(each => Int(each.grams))
+}
+
+pub spec fn keeps_iron_rule(material: Material, original: [Ingredient]) -> Bool {
+  calls_for_iron(original) or not is_iron_stain(material)
+}
+
+// The places of Fe2O3 and FeO in `formulas`. These are for claims, and offers.stet has its own.
+pub const ferric: Int = formulas.find("Fe2O3") else panic("it's a known oxide")
+pub const ferrous: Int = formulas.find("FeO") else panic("it's a known oxide")
+
+pub spec fn calls_for_iron(original: [Ingredient]) -> Bool {
+  (any each in original { is_iron_stain(each.material) })
+    or supplied(original, ferric) + supplied(original, ferrous)
+      >= 50 * original.sum(each => Int(each.grams))
+}
+
+pub spec fn is_iron_stain(material: Material) -> Bool {
+  2 * (Int(material.shares[ferric]) + Int(material.shares[ferrous]))
+    > material.shares.sum(share => Int(share))
 }

@@ -4,12 +4,12 @@
 // What must never happen, and what stops it:
 // - A substitute needs a material that its reader lacks, misses the batch size, or is wrongly
 //   called close. `Studio.report` is proved to keep promises.stet, and nothing else makes a report.
-// - A substitute or a purchase brings in a hazardous oxide that the original lacks. hazards.stet
+// - A substitute or a purchase brings in a hazardous oxide that the original lacks. offers.stet
 //   keeps such materials out, and that's in promises.stet too.
 // - A note doesn't name a hazardous material that's offered, though the author didn't use it.
 //   That's in promises.stet too.
-// - An iron stain is offered for a recipe that has none, and only a trace of iron. iron.stet keeps
-//   them out, and that's in promises.stet too.
+// - An iron stain is offered for a recipe that has none, and only a trace of iron. offers.stet
+//   keeps them out, and that's in promises.stet too.
 // - A close substitute has a colorant or a hazardous oxide past its margin, or any substitute uses
 //   gum as filler. Those are in promises.stet, for both bases and every size.
 // - Gum rounds up until it's the whole substitute. That's in promises.stet too.

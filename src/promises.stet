@@ -1,10 +1,10 @@
 // What a reader is promised of a report, stated only in terms of what's saved and what's sent.
-// None of this shares any arithmetic with the code that makes a report.
+// This shares only types and the list of oxides with the code that makes a report. The functions
+// and other constants that it imports are for claims alone, so one slip can't change both.
 import ./chemistry { BatchGrams, oxide_count, share_in }
 import ./closeness { may_change }
-import ./fit_specs { rescaled }
+import ./fit_specs { ferric, ferrous, rescaled }
 import ./hazards { is_hazardous }
-import ./iron { ferric, ferrous }
 import ./report { Report, Substitute, warns_of }
 import ./state { Catalog, Line, Recipe, State, Stock }
 

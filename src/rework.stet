@@ -3,8 +3,7 @@ import ./chemistry { Basis, BatchGrams, Blend, Ingredient, Material, Percent, we
 import ./closeness { every_oxide_is_within }
 import ./fit { Fit, Obstacle }
 import ./fit_specs
-import ./hazards
-import ./iron
+import ./offers { Screen }
 
 // What a reader owns, in the order of the materials' codes, how close is close to them, and how
 // much they want to mix. With no `size`, that's each recipe's own batch.
@@ -137,18 +136,15 @@ fn find_purchase(
   // obstacle to every blend.
   lacks_one = original.count(each => not shelf.materials.has(each.material)) == 1
 
-  (oxides, barred) = (chemistry.oxides_in(original), hazards.barred_oxides(original))
-  admits_stains = iron.admits_stains(original)
-  steps += for_sale.size * fit.steps_per_material(original)
+  screen = Screen(original)
+  steps += for_sale.size * offers.steps_per_material(original)
   for at in shopping_order(original, for_sale) {
     if steps > max_steps { return Rework { ..now, was_cut_short: true, steps } }
     material = for_sale[at]
     steps += steps_per_obstacle * obstacles.size
     completes = lacks_one and material.is_in(original)
     if not completes and obstacles.any(obstacle => obstacle.rules_out(material)) { continue }
-    if not fit.is_useful(material, original, oxides) { continue }
-    if not hazards.allows(material, original, barred) { continue }
-    if not admits_stains and iron.is_stain(material) { continue }
+    if not screen.may_offer(material) { continue }
 
     then = from_shelf(original, shelf.plus(material))
     steps += then.steps
@@ -177,8 +173,10 @@ fn shopping_order(original: [Ingredient], for_sale: [Material]) -> List<Int> {
 }
 
 // A recipe is exact just when the reader has all of its materials. A substitute can be mixed from
-// their shelf, and is close just when every oxide is within their tolerance and any margin. Neither
-// it nor the purchase has a material that hazards.stet or iron.stet keeps out.
+// their shelf, weighs what they asked for, and is close just when every oxide is within their
+// tolerance and any margin. It has the recipe's gum in proportion, if they own it, but isn't all
+// gum. It has no twin of an author's material that they own. Neither it nor the purchase breaks the
+// rule on hazardous oxides or the one on iron stains.
 pub spec fn is_truthful(reworked: Rework, original: [Ingredient], shelf: Shelf) -> Bool {
   owns_everything = every each in original { shelf.materials.has(each.material) }
   batch = fit_specs.batch_for(original, shelf.size)

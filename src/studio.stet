@@ -3,8 +3,6 @@
 import ./chemistry { BatchGrams, Blend, Ingredient, Material, oxide_count, share_in }
 import ./closeness
 import ./fit_specs
-import ./hazards
-import ./iron
 import ./promises
 import ./recipes
 import ./report { Report }
@@ -245,20 +243,21 @@ proof fn same_lines(
 
 proof fn same_verdict(material: Material, original: [Ingredient], lines: [Line], saved: Catalog) {
   require is_as_saved(material, saved), is_weighed_from(original, lines, saved)
-  claim hazards.is_allowed(material, original) == promises.is_allowed(material.code, lines, saved)
-  claim iron.is_allowed(material, original)
+  claim fit_specs.keeps_hazard_rule(material, original)
+    == promises.is_allowed(material.code, lines, saved)
+  claim fit_specs.keeps_iron_rule(material, original)
     == (promises.calls_for_iron(lines, saved) or not promises.is_iron_stain(material.code, saved))
 
   same_totals(original, lines, saved)
   same_stain(material, saved)
   prove every at, line in lines {
-    iron.is_stain(original[at].material) == promises.is_iron_stain(line.material, saved)
+    fit_specs.is_iron_stain(original[at].material) == promises.is_iron_stain(line.material, saved)
   }
 }
 
 proof fn same_stain(material: Material, saved: Catalog) {
   require is_as_saved(material, saved)
-  claim iron.is_stain(material) == promises.is_iron_stain(material.code, saved)
+  claim fit_specs.is_iron_stain(material) == promises.is_iron_stain(material.code, saved)
 }
 
 proof fn same_warning(
