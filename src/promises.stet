@@ -34,7 +34,6 @@ pub spec fn are_kept(
     and adds_no_hazard(report, recipe.lines, catalog)
     and offers_only_what_is_allowed(report, recipe.lines, catalog)
     and names_new_hazards(report, recipe.lines, catalog)
-    and (calls_for_iron(recipe.lines, catalog) or offers_no_iron_stain(report, catalog))
     and match report.substitute {
       none => report.standing is not :close
       some(shown) => shown.untested
@@ -112,6 +111,17 @@ pub spec fn is_gum(code: Str, catalog: Catalog) -> Bool {
   every oxide in 0..oxide_count { share(code, oxide, catalog) == 0 }
 }
 
+// The codes of the substitute's materials, and of the purchase.
+pub spec fn offered(report: Report) -> List<Text> {
+  mixed: List<Text> = if report.substitute is some(shown) {
+    shown.ingredients.map(line => line.material)
+  } else {
+    []
+  }
+
+  if report.purchase is some(purchase) { mixed + [purchase.material] } else { mixed }
+}
+
 // A hazardous oxide that the original lacks is in neither the substitute nor the purchase.
 spec fn adds_no_hazard(report: Report, original: [Line], catalog: Catalog) -> Bool {
   every oxide in 0..oxide_count {
@@ -124,24 +134,41 @@ spec fn adds_no_hazard(report: Report, original: [Line], catalog: Catalog) -> Bo
 spec fn offers_none_of(report: Report, oxide: Int, catalog: Catalog) -> Bool {
   require 0 <= oxide < oxide_count
 
-  (if report.substitute is some(shown) { amount(shown.ingredients, oxide, catalog) == 0 })
-    and (if report.purchase is some(purchase) { share(purchase.material, oxide, catalog) == 0 })
+  every code in offered(report) { share(code, oxide, catalog) == 0 }
 }
 
 spec fn offers_only_what_is_allowed(report: Report, original: [Line], catalog: Catalog) -> Bool {
-  (if report.purchase is some(purchase) { is_allowed(purchase.material, original, catalog) })
-    and if report.substitute is some(shown) {
-      every line in shown.ingredients { is_allowed(line.material, original, catalog) }
-    }
+  every code in offered(report) { is_allowed(code, original, catalog) }
+}
+
+// Neither rule below keeps the material out of a substitute, or from being the purchase.
+pub spec fn is_allowed(code: Str, original: [Line], catalog: Catalog) -> Bool {
+  keeps_hazard_rule(code, original, catalog) and keeps_iron_rule(code, original, catalog)
 }
 
 // The original uses the material, or has at least 0.5% of each hazardous oxide that it carries.
-pub spec fn is_allowed(code: Str, original: [Line], catalog: Catalog) -> Bool {
+spec fn keeps_hazard_rule(code: Str, original: [Line], catalog: Catalog) -> Bool {
   (any line in original { line.material == code }) or every oxide in 0..oxide_count {
     if is_hazardous(oxide) and share(code, oxide, catalog) > 0 {
       amount(original, oxide, catalog) >= 50 * grams(original)
     }
   }
+}
+
+spec fn keeps_iron_rule(code: Str, original: [Line], catalog: Catalog) -> Bool {
+  calls_for_iron(original, catalog) or not is_iron_stain(code, catalog)
+}
+
+// The original uses an iron stain, or Fe2O3 and FeO together are at least 0.5% of its dry batch.
+spec fn calls_for_iron(original: [Line], catalog: Catalog) -> Bool {
+  (any line in original { is_iron_stain(line.material, catalog) })
+    or amount(original, ferric, catalog) + amount(original, ferrous, catalog)
+      >= 50 * grams(original)
+}
+
+pub spec fn is_iron_stain(code: Str, catalog: Catalog) -> Bool {
+  2 * (share(code, ferric, catalog) + share(code, ferrous, catalog))
+    > range_list(0, oxide_count).sum(oxide => share(code, oxide, catalog))
 }
 
 pub proof fn allowed_adds_no_hazard(report: Report, recipe: Recipe, catalog: Catalog) {
@@ -169,14 +196,7 @@ proof fn lacking_oxide_stays_out(report: Report, recipe: Recipe, oxide: Int, cat
 }
 
 pub spec fn names_new_hazards(report: Report, original: [Line], catalog: Catalog) -> Bool {
-  (if report.purchase is some(purchase) {
-    is_no_surprise(purchase.material, report.note, original, catalog)
-  })
-    and if report.substitute is some(shown) {
-      every line in shown.ingredients {
-        is_no_surprise(line.material, report.note, original, catalog)
-      }
-    }
+  every code in offered(report) { is_no_surprise(code, report.note, original, catalog) }
 }
 
 // The original uses the material, or it carries no hazardous oxide, or the note warns of it.
@@ -186,25 +206,6 @@ pub spec fn is_no_surprise(code: Str, note: Str, original: [Line], catalog: Cata
       if is_hazardous(oxide) { share(code, oxide, catalog) == 0 }
     })
     or (catalog.row(code) is some(analysis) and warns_of(note, analysis.name))
-}
-
-// The original uses an iron stain, or Fe2O3 and FeO together are at least 0.5% of its dry batch.
-pub spec fn calls_for_iron(original: [Line], catalog: Catalog) -> Bool {
-  (any line in original { is_iron_stain(line.material, catalog) })
-    or amount(original, ferric, catalog) + amount(original, ferrous, catalog)
-      >= 50 * grams(original)
-}
-
-spec fn offers_no_iron_stain(report: Report, catalog: Catalog) -> Bool {
-  (if report.purchase is some(purchase) { not is_iron_stain(purchase.material, catalog) })
-    and if report.substitute is some(shown) {
-      every line in shown.ingredients { not is_iron_stain(line.material, catalog) }
-    }
-}
-
-pub spec fn is_iron_stain(code: Str, catalog: Catalog) -> Bool {
-  2 * (share(code, ferric, catalog) + share(code, ferrous, catalog))
-    > range_list(0, oxide_count).sum(oxide => share(code, oxide, catalog))
 }
 
 pub spec fn is_close(original: [Line], substitute: [Line], stock: Stock, catalog: Catalog) -> Bool {

@@ -114,8 +114,6 @@ pub fn Studio.report(self, id: Str, recipe: Recipe, reworked: Rework) -> Report 
     prove every line in shown.ingredients { @stock.materials.has(line.material) }
     prove every at, line in shown.ingredients {
       promises.is_allowed(line.material, recipe.lines, @saved)
-        and (promises.calls_for_iron(recipe.lines, @saved)
-          or not promises.is_iron_stain(line.material, @saved))
     } by {
       same_verdict(blend[at].material, original, recipe.lines, @saved)
     }
@@ -243,10 +241,7 @@ proof fn same_lines(
 
 proof fn same_verdict(material: Material, original: [Ingredient], lines: [Line], saved: Catalog) {
   require is_as_saved(material, saved), is_weighed_from(original, lines, saved)
-  claim fit_specs.keeps_hazard_rule(material, original)
-    == promises.is_allowed(material.code, lines, saved)
-  claim fit_specs.keeps_iron_rule(material, original)
-    == (promises.calls_for_iron(lines, saved) or not promises.is_iron_stain(material.code, saved))
+  claim fit_specs.is_allowed(material, original) == promises.is_allowed(material.code, lines, saved)
 
   same_totals(original, lines, saved)
   same_stain(material, saved)
