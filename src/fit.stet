@@ -52,45 +52,47 @@ pub fn fit(
 
   screen = Screen(original)
   owned = original.filter(each => materials.has(each.material))
-  useful = materials.filter(material => {
+  minerals = materials.filter(material => {
     screen.may_offer(material)
       and material.has_oxides()
       and (not has_twin_in(material, owned) or material.is_in(original))
   })
 
   steps = steps_per_blend + materials.size * offers.steps_per_material(original)
-  if useful.is_empty() { return Fit { steps } }
+  if minerals.is_empty() { return Fit { steps } }
 
-  batch = size else weight(original)
-  gum = weigh_gum(original, materials, batch)
-  if weight(gum) >= batch { return Fit { has_no_room: true, steps } }
+  batch_grams = size else weight(original)
+  gum = weigh_gum(original, materials, batch_grams)
+  mineral_grams = batch_grams - weight(gum)
+  if mineral_grams <= 0 { return Fit { has_no_room: true, steps } }
 
-  found = fit_minerals(original, useful, gum, batch - weight(gum), tolerance, basis)
-  blend = found.blend.map(minerals => (minerals + gum).sorted_by(each => each.material.code[..]))
-  if blend is some(mixed) and found.blend is some(minerals) {
-    proof keeps_both(mixed, minerals, gum)
+  found = fit_minerals(original, minerals, gum, mineral_grams, tolerance, basis)
+  blend = found.blend.map(weighed => (weighed + gum).sorted_by(each => each.material.code[..]))
+  if blend is some(mixed) and found.blend is some(weighed) {
+    proof keeps_both(mixed, weighed, gum)
   }
 
   Fit { ..found, blend, steps: steps + found.steps }
 }
 
 // Gum keeps its posted proportion, or the fit would use it as filler.
-fn weigh_gum(original: [Ingredient], materials: [Material], batch: BatchGrams) -> Blend {
-  claim by_code(result) == gum_due(materials, original, batch)
+fn weigh_gum(original: [Ingredient], materials: [Material], batch_grams: BatchGrams) -> Blend {
+  claim by_code(result) == gum_due(materials, original, batch_grams)
   claim every each in result {
     not each.material.has_oxides()
       and materials.has(each.material)
       and each.material.is_in(original)
   }
 
-  posted = weight(original)
+  posted_grams = weight(original)
   owned = original.filter(each => not each.material.has_oxides() and materials.has(each.material))
   scaled = owned.map(each => Ingredient {
     material: each.material,
-    grams: each.grams.mul_div(batch, posted, :half_up) else panic("a recipe weighs something"),
+    grams: each.grams.mul_div(batch_grams, posted_grams, :half_up)
+      else panic("a recipe weighs something"),
   })
 
-  proof is_rescaled(owned, scaled, batch, posted)
+  proof is_rescaled(owned, scaled, batch_grams, posted_grams)
   scaled.filter(each => each.grams > 0)
 }
 
@@ -120,21 +122,23 @@ proof fn keeps_both(blend: [Ingredient], minerals: [Ingredient], gum: [Ingredien
   prove is_permutation(kept, gum)
 }
 
-// Shares out `grams`, which is what the gum leaves of the batch.
+// Shares out `mineral_grams`, which is what the gum leaves of the batch.
 fn fit_minerals(
   original: [Ingredient],
   materials: [Material],
   gum: [Ingredient],
-  grams: Grams,
+  mineral_grams: Grams,
   tolerance: Percent,
   basis: Basis,
 ) -> Fit {
-  claim if result.blend is some(blend) { is_made_of(blend, materials, grams) }
+  claim if result.blend is some(blend) { is_made_of(blend, materials, mineral_grams) }
+
+  batch_grams = mineral_grams + weight(gum)
+  var model = Model(original, materials, F64(mineral_grams), batch_grams, basis), steps = 0
 
   // With no tolerance there's always a solution, and even a stalled attempt rounds to a blend.
-  var model = Model(original, materials, F64(grams), grams + weight(gum), basis), steps = 0
   _ = model.program.solve(edit steps)
-  nearest = weigh_out(model.dry_weights(model.program), materials, grams)
+  nearest = weigh_out(model.dry_weights(model.program), materials, mineral_grams)
   if closeness.is_close(original, nearest + gum, tolerance, basis) {
     return Fit { blend: nearest, steps }
   }
@@ -144,7 +148,7 @@ fn fit_minerals(
     return Fit { blend: nearest, obstacle: model.obstacle(weights), steps }
   }
 
-  found = search(model, original, materials, gum, grams, tolerance)
+  found = search(model, original, materials, gum, mineral_grams, tolerance)
   Fit { ..found, blend: found.blend else nearest, steps: steps + found.steps }
 }
 
@@ -163,10 +167,10 @@ fn search(
   original: [Ingredient],
   materials: [Material],
   gum: [Ingredient],
-  grams: Grams,
+  mineral_grams: Grams,
   tolerance: Percent,
 ) -> Fit {
-  claim if result.blend is some(blend) { is_made_of(blend, materials, grams) }
+  claim if result.blend is some(blend) { is_made_of(blend, materials, mineral_grams) }
 
   var waiting = Deque<Program>(), steps = 0, has_stalled = false
   waiting.push_back(model.program)
@@ -178,7 +182,7 @@ fn search(
     if outcome is not :solved { continue }
 
     weights = model.dry_weights(program)
-    blend = weigh_out(weights, materials, grams)
+    blend = weigh_out(weights, materials, mineral_grams)
     if closeness.is_close(original, blend + gum, tolerance, model.basis) {
       return Fit { blend, steps }
     }
@@ -249,10 +253,10 @@ type Model {
   program: Program,
   basis: Basis,
   wholes: List<F64>,   // Each material's `whole`.
-  mineral_grams: F64,  // What the materials add up to.
-  grams: F64,          // The weight that's 100%.
+  mineral_grams: F64,  // What the gum leaves of the batch, which the materials add up to.
+  basis_grams: F64,    // The weight that's 100%: the dry batch, or the glaze as fired.
   slack: F64,          // How far past the tolerance a gap may go, in grams.
-  batch: Bounds,
+  sum_bounds: Bounds,  // The constraints that hold their sum to `mineral_grams`.
   balances: List<Balance>,
   ceilings: List<(Int, Int)> = [],  // A hazardous oxide, and the constraint that holds it down.
   cushion_used: Int,
@@ -278,24 +282,25 @@ fn Model.new(
   batch_grams: BatchGrams,
   basis: Basis,
 ) -> Model {
-  // `gram` is how much of one of the original's totals is a gram in the program.
-  (grams, gram) = match basis {
+  // An oxide's total in the original, over `units_per_gram`, is its grams in the program.
+  (basis_grams, units_per_gram) = match basis {
     :dry => (F64(batch_grams), F64(10_000 * weight(original)) / F64(batch_grams))
     :fired => (mineral_grams, F64(chemistry.fired_weight(original)) / mineral_grams)
   }
 
-  targets = List.filled_by(oxide_count, oxide => F64(chemistry.total(original, oxide)) / gram)
+  targets =
+    List.filled_by(oxide_count, oxide => F64(chemistry.total(original, oxide)) / units_per_gram)
   oxides = List
     .filled_by(oxide_count, oxide => Int(oxide))
     .filter(oxide => targets[oxide] > 0 or materials.any(material => material.shares[oxide] > 0))
 
   material_costs =
     List.filled_by(materials.size, at => cost_of_material(materials[at], at, original))
-  gap_costs = oxides.map(oxide => cost_of_gap(100 * targets[oxide] / grams))
+  gap_costs = oxides.map(oxide => cost_of_gap(100 * targets[oxide] / basis_grams))
   var program = Program(material_costs + gap_costs + [cost_of_cushion])
 
   everything: List<Term> = List.filled_by(materials.size, at => (Int(at), 1.0))
-  batch = Bounds {
+  sum_bounds = Bounds {
     low: program.at_least(everything, mineral_grams),
     high: program.at_most(everything, mineral_grams),
   }
@@ -318,13 +323,13 @@ fn Model.new(
     basis,
     wholes,
     mineral_grams,
-    grams,
+    basis_grams,
     slack: if basis is :dry {
       dry_slack(weight(original), batch_grams)
     } else {
-      slack_per_gram * grams
+      slack_per_gram * basis_grams
     },
-    batch,
+    sum_bounds,
     balances,
     cushion_used: materials.size + oxides.size,
   }
@@ -332,7 +337,7 @@ fn Model.new(
 
 // Holds each oxide to the tolerance, and to any margin that it has.
 fn Model.limit_gaps(edit self, materials: [Material], tolerance: Percent) {
-  tolerated = Limit { grams: F64(tolerance) / 100 * @grams, slack: @slack }
+  tolerated = Limit { grams: F64(tolerance) / 100 * @basis_grams, slack: @slack }
 
   // Margins pull hard against each other, and would use up a cushion at its usual price.
   has_margins = @balances.any(balance => @margin(balance, tolerated) is not none)
@@ -356,10 +361,13 @@ fn Model.limit_gaps(edit self, materials: [Material], tolerance: Percent) {
 
 // Returns the oxide's margin, if it has one that's tighter than the tolerance.
 fn Model.margin(self, balance: Balance, tolerated: Limit) -> Limit? {
-  least = F64(closeness.least_margin) / 100 * @grams
-  grams = max(balance.target / F64(closeness.margin_divisor), least)
-  if grams >= tolerated.grams or not closeness.has_margin(balance.oxide, :high) { return none }
-  Limit { grams, slack: slack_per_gram * @grams }
+  least = F64(closeness.least_margin) / 100 * @basis_grams
+  margin_grams = max(balance.target / F64(closeness.margin_divisor), least)
+  if margin_grams >= tolerated.grams or not closeness.has_margin(balance.oxide, :high) {
+    return none
+  }
+
+  Limit { grams: margin_grams, slack: slack_per_gram * @basis_grams }
 }
 
 // Rounding errors grow with the batch. This covers them, and very seldom lets in another blend.
@@ -367,10 +375,14 @@ const slack_per_gram = 5e-11
 
 // At the posted size, dry gaps are whole ten-thousandths of a gram, and at others they go in finer
 // steps. Half a step lets in no other blend, and keeps rounding errors from shutting one out.
-fn dry_slack(posted: Int, batch: Int) -> F64 {
-  max(0.00005 / F64(posted / posted.gcd(batch)), slack_per_gram * F64(batch))
+fn dry_slack(posted_grams: Int, batch_grams: Int) -> F64 {
+  max(
+    0.00005 / F64(posted_grams / posted_grams.gcd(batch_grams)),
+    slack_per_gram * F64(batch_grams),
+  )
 }
 
+// How large a gap may be, and how far past that a rounding error may take it.
 type Limit { grams: F64, slack: F64 }
 
 // Rounding would often spoil a solution that's just at a limit, so the program pays for coming this
@@ -392,7 +404,7 @@ pub type Obstacle { basis: Basis, base_score: F64, oxide_scores: List<(Int, F64)
 fn Model.obstacle(self, weights: [F64]) -> Obstacle {
   Obstacle {
     basis: @basis,
-    base_score: @batch.net(weights),
+    base_score: @sum_bounds.net(weights),
     oxide_scores: @balances.map(balance => (balance.oxide, balance.bounds.net(weights)))
       + @ceilings.map(((oxide, ceiling)) => (oxide, -weights[ceiling])),
   }
@@ -423,12 +435,12 @@ fn supply(materials: [Material], wholes: [F64], oxide: Int) -> List<Term> {
 
 // Rounds the proposed weights down, and gives each gram that's left to the material that's furthest
 // short. The sum is right whatever is proposed.
-fn weigh_out(proposed: [F64], materials: [Material], batch: Grams) -> Blend {
+fn weigh_out(proposed: [F64], materials: [Material], total_grams: Grams) -> Blend {
   require not materials.is_empty()
-  claim result.sum(each => Int(each.grams)) == batch
+  claim result.sum(each => Int(each.grams)) == total_grams
   claim every each in result { materials.has(each.material) }
 
-  var weights = List<Grams>(), left = batch
+  var weights = List<Grams>(), left = total_grams
   for at in 0..materials.size {
     grams = proposed[at].to_int_clamped(0, left)
     weights.push(grams)
@@ -437,7 +449,7 @@ fn weigh_out(proposed: [F64], materials: [Material], batch: Grams) -> Blend {
 
   var shortfalls = List.filled_by(weights.size, at => proposed[at] - F64(weights[at]))
   while left > 0 {
-    invariant left >= 0 and weights.sum() + left == batch
+    invariant left >= 0 and weights.sum() + left == total_grams
 
     at = shortfalls.find_max_by(shortfall => shortfall) else panic("there's a material")
     weights[at] += 1
