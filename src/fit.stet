@@ -6,12 +6,11 @@ import ./chemistry {
   Basis, BatchGrams, Blend, Grams, Ingredient, Material, oxide_count, Percent, weight,
 }
 import ./closeness
-import ./fit_specs {
-  batch_for, by_code, gum_due, has_minerals, in_proportion, is_allowed, is_made_of, is_needless,
-  keeps_gum, rescaled,
-}
+import ./fit_specs { batch_for, has_minerals, is_allowed, is_made_of, is_needless, keeps_gum }
+import ./gums
 import ./linear { Program, Term }
 import ./offers { Screen }
+import ./rounding { weigh_out }
 
 // A cost isn't enough to keep out the twin of an author's material: the search would turn to it as
 // soon as it had capped the other's weight.
@@ -62,64 +61,17 @@ pub fn fit(
   if minerals.is_empty() { return Fit { steps } }
 
   batch_grams = size else weight(original)
-  gum = weigh_gum(original, materials, batch_grams)
+  gum = gums.weigh(original, materials, batch_grams)
   mineral_grams = batch_grams - weight(gum)
   if mineral_grams <= 0 { return Fit { has_no_room: true, steps } }
 
   found = fit_minerals(original, minerals, gum, mineral_grams, tolerance, basis)
   blend = found.blend.map(weighed => (weighed + gum).sorted_by(each => each.material.code[..]))
   if blend is some(mixed) and found.blend is some(weighed) {
-    proof keeps_both(mixed, weighed, gum)
+    proof gums.mixing_keeps_both(mixed, weighed, gum)
   }
 
   Fit { ..found, blend, steps: steps + found.steps }
-}
-
-// Gum keeps its posted proportion, or the fit would use it as filler.
-fn weigh_gum(original: [Ingredient], materials: [Material], batch_grams: BatchGrams) -> Blend {
-  claim by_code(result) == gum_due(materials, original, batch_grams)
-  claim every each in result {
-    not each.material.has_oxides()
-      and materials.has(each.material)
-      and each.material.is_in(original)
-  }
-
-  posted_grams = weight(original)
-  owned = original.filter(each => not each.material.has_oxides() and materials.has(each.material))
-  scaled = owned.map(each => Ingredient {
-    material: each.material,
-    grams: each.grams.mul_div(batch_grams, posted_grams, :half_up)
-      else panic("a recipe weighs something"),
-  })
-
-  proof is_rescaled(owned, scaled, batch_grams, posted_grams)
-  scaled.filter(each => each.grams > 0)
-}
-
-proof fn is_rescaled(before: [Ingredient], after: [Ingredient], batch: Int, posted: Int) {
-  require before.size == after.size
-  require every at, each in after {
-    each.material.code == before[at].material.code
-      and each.grams == in_proportion(before[at].grams, batch, posted)
-  }
-
-  claim by_code(after.filter(each => each.grams > 0)) == rescaled(by_code(before), batch, posted)
-
-  if before.size > 0 {
-    is_rescaled(before[..before.size - 1], after[..after.size - 1], batch, posted)
-  }
-}
-
-// Mixing minerals with gum loses neither.
-proof fn keeps_both(blend: [Ingredient], minerals: [Ingredient], gum: [Ingredient]) {
-  require is_permutation(blend, minerals + gum), minerals.sum(each => Int(each.grams)) > 0
-  require every each in minerals { each.material.has_oxides() }
-  require every each in gum { not each.material.has_oxides() }
-  claim is_permutation(by_code(blend.filter(each => not each.material.has_oxides())), by_code(gum))
-  claim has_minerals(blend)
-
-  kept = blend.filter(each => not each.material.has_oxides())
-  prove is_permutation(kept, gum)
 }
 
 // Shares out `mineral_grams`, which is what the gum leaves of the batch.
@@ -431,36 +383,4 @@ fn whole(material: Material, basis: Basis) -> F64 {
 
 fn supply(materials: [Material], wholes: [F64], oxide: Int) -> List<Term> {
   List.filled_by(materials.size, at => (Int(at), F64(materials[at].shares[oxide]) / wholes[at]))
-}
-
-// Rounds the proposed weights down, and gives each gram that's left to the material that's furthest
-// short. The sum is right whatever is proposed.
-fn weigh_out(proposed: [F64], materials: [Material], total_grams: Grams) -> Blend {
-  require not materials.is_empty()
-  claim result.sum(each => Int(each.grams)) == total_grams
-  claim every each in result { materials.has(each.material) }
-
-  var weights = List<Grams>(), left = total_grams
-  for at in 0..materials.size {
-    grams = proposed[at].to_int_clamped(0, left)
-    weights.push(grams)
-    left -= grams
-  }
-
-  var shortfalls = List.filled_by(weights.size, at => proposed[at] - F64(weights[at]))
-  while left > 0 {
-    invariant left >= 0 and weights.sum() + left == total_grams
-
-    at = shortfalls.find_max_by(shortfall => shortfall) else panic("there's a material")
-    weights[at] += 1
-    shortfalls[at] -= 1
-    left -= 1
-  }
-
-  var blend = Blend()
-  for at, grams in weights {
-    if grams > 0 { blend.push(Ingredient { material: materials[at], grams }) }
-  }
-
-  blend
 }
