@@ -1,8 +1,9 @@
 // Decides where a recipe stands for one reader, and what they could mix in its place.
 import ./chemistry { Basis, BatchGrams, Blend, Ingredient, Material, Percent, weight }
 import ./closeness { every_oxide_is_within }
-import ./fit { Fit, Obstacle }
+import ./fit { Fit }
 import ./fit_specs
+import ./model { Obstacle }
 import ./offers { Screen }
 
 // What a reader owns, in the order of the materials' codes, how close is close to them, and how
