@@ -137,7 +137,11 @@ spec fn offers_none_of(report: Report, oxide: Int, catalog: Catalog) -> Bool {
   every code in offered(report) { share(code, oxide, catalog) == 0 }
 }
 
-spec fn offers_only_what_is_allowed(report: Report, original: [Line], catalog: Catalog) -> Bool {
+pub spec fn offers_only_what_is_allowed(
+  report: Report,
+  original: [Line],
+  catalog: Catalog,
+) -> Bool {
   every code in offered(report) { is_allowed(code, original, catalog) }
 }
 

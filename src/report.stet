@@ -154,7 +154,9 @@ fn note(original: [Ingredient], reworked: Rework, shelf: Shelf) -> Text {
   if reworked.substitute is some(blend) {
     oxides = closeness.compare(original, blend, shelf.basis)
     as_fired = if shelf.basis is :fired { " as fired" } else { "" }
-    sentences.push("This substitute is untested, and {verdict(oxides, shelf.tolerance)}{as_fired}.")
+    sentences.push(
+      "This substitute is untested, and {how_close(oxides, shelf.tolerance)}{as_fired}."
+    )
     sentences.append(differences(oxides))
     sentences.append(blend.filter_map(each => warning(each.material, original)))
   } else if reworked.has_no_room {
@@ -190,7 +192,7 @@ fn warning(material: Material, original: [Ingredient]) -> Text? {
   "Take care: {material.name} carries {carried.join(", ")}, and the author didn't use it."
 }
 
-fn verdict(oxides: [Shares], tolerance: Percent) -> Text {
+fn how_close(oxides: [Shares], tolerance: Percent) -> Text {
   if not oxides.all(each => each.meets(tolerance)) {
     "is outside your tolerance of {tolerance} points"
   } else if oxides.any(each => each.is_past_margin()) {

@@ -57,6 +57,13 @@ spec fn is_weighed_from(blend: [Ingredient], lines: [Line], saved: Catalog) -> B
   }
 }
 
+// Each of the blend's materials is on the studio's shelf just when it's on the saved one.
+spec fn is_owned_as_saved(blend: [Ingredient], mine: Studio) -> Bool {
+  every each in blend {
+    mine.shelf.materials.has(each.material) == mine.stock.materials.has(each.material.code)
+  }
+}
+
 pub fn Studio.new(state: State, stock: Stock, size: BatchGrams? = none) -> Studio {
   claim identical(result.saved, state.materials) and identical(result.stock, stock)
   claim result.shelf.size == size
@@ -83,9 +90,7 @@ fn read_materials(saved: Catalog) -> List<Material> {
 
 pub fn Studio.ingredients(self, recipe: Recipe) -> Blend {
   claim is_weighed_from(result, recipe.lines, @saved)
-  claim every each in result {
-    @shelf.materials.has(each.material) == @stock.materials.has(each.material.code)
-  }
+  claim is_owned_as_saved(result, self)
 
   recipe.lines.map(line => Ingredient {
     material: @catalog.get(line.material) else panic("a recipe's materials are in the catalog"),
@@ -105,40 +110,6 @@ pub fn Studio.report(self, id: Str, recipe: Recipe, reworked: Rework) -> Report 
 
   original = @ingredients(recipe)
   made = Report(recipes.view(id, recipe), original, reworked, @shelf)
-  prove (every each in original { @shelf.materials.has(each.material) })
-    == (every line in recipe.lines { @stock.materials.has(line.material) })
-  proof same_totals(original, recipe.lines, @saved)
-  if reworked.substitute is some(blend) and made.substitute is some(shown) {
-    proof same_totals(blend, shown.ingredients, @saved)
-    proof same_closeness(original, blend, recipe.lines, shown.ingredients, @stock, @saved)
-    proof same_gum(original, blend, recipe.lines, shown.ingredients, self)
-    proof same_minerals(blend, shown.ingredients, @saved)
-    prove every line in shown.ingredients { @stock.materials.has(line.material) }
-    prove every at, line in shown.ingredients {
-      promises.is_allowed(line.material, recipe.lines, @saved)
-    } by {
-      same_verdict(blend[at].material, original, recipe.lines, @saved)
-    }
-
-    prove every at, line in shown.ingredients {
-      promises.is_no_surprise(line.material, made.note, recipe.lines, @saved)
-    } by {
-      same_warning(blend[at].material, made.note, original, recipe.lines, @saved)
-    }
-
-    prove every at, line in shown.ingredients {
-      not promises.is_needless(line.material, recipe.lines, @stock, @saved)
-    } by {
-      same_need(blend[at].material, original, recipe.lines, self)
-    }
-  }
-
-  if reworked.purchase is some(purchase) {
-    // The purchase is held to the same rules as the substitute's materials.
-    proof same_verdict(purchase.material, original, recipe.lines, @saved)
-    proof same_warning(purchase.material, made.note, original, recipe.lines, @saved)
-  }
-
-  proof promises.allowed_adds_no_hazard(made, recipe, @saved)
+  proof report_keeps_promises(made, id, recipe, original, reworked, self)
   made
 }
