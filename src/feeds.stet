@@ -25,6 +25,13 @@ pub data Wanted is http.Query { from: Cursor?, limit: PageSize = 20, since: Mome
 data Batch { grams: BatchGrams? }
 Batch is http.Query { null_is_none = false }
 
+fn studio_for(state: State, viewer: Viewer, size: BatchGrams?) -> Studio {
+  claim identical(result.saved, state.materials) and result.shelf.size == size
+  claim identical(result.stock, access.stock(state, viewer))
+
+  Studio(state, access.stock(state, viewer), size)
+}
+
 fn show_feed(caller: SignedIn<Text>, request: Request, wanted: Wanted, batch: Batch) -> Page {
   database.read(request, state => feed(state, access.viewer_for(caller), wanted, batch.grams))
 }
@@ -38,13 +45,13 @@ pub fn feed(state: State, viewer: Viewer, wanted: Wanted, size: BatchGrams?) -> 
   claim every entry in result.entries {
     is_followed(state, viewer.id(), wanted.since else Moment.epoch(), entry.original.id)
       and ranking.is_between(wanted.from, ranking.place(entry), result.next)
-      and ranking.is_fully_reworked(entry, state, Studio(state, access.stock(state, viewer), size))
+      and ranking.is_fully_reworked(entry, state, studio_for(state, viewer, size))
   }
 
   claim every at: Cursor {
     if is_followed(state, viewer.id(), wanted.since else Moment.epoch(), at.id)
         and ranking.is_between(wanted.from, at, result.next) {
-      ranking.is_filled(at, result.entries, state, Studio(state, access.stock(state, viewer), size))
+      ranking.is_filled(at, result.entries, state, studio_for(state, viewer, size))
     }
   }
 
@@ -53,7 +60,7 @@ pub fn feed(state: State, viewer: Viewer, wanted: Wanted, size: BatchGrams?) -> 
     ranking.precedes(first, next)
   }
 
-  mine = Studio(state, access.stock(state, viewer), size)
+  mine = studio_for(state, viewer, size)
   ids = followed_recipes(state, viewer.id(), wanted.since else Moment.epoch())
   ranking.page(state, mine, ids, wanted.from, wanted.limit, max_page_steps)
 }
@@ -119,10 +126,10 @@ pub fn one_rework(state: State, viewer: Viewer, id: Str, size: BatchGrams?) -> R
   claim if succeeds {
     result.original.id == id
       and promises.is_true_to(result, state, access.stock(state, viewer), size)
-      and ranking.is_fully_reworked(result, state, Studio(state, access.stock(state, viewer), size))
+      and ranking.is_fully_reworked(result, state, studio_for(state, viewer, size))
   }
 
   recipe = error.found(state.recipes.get(id))
-  mine = Studio(state, access.stock(state, viewer), size)
+  mine = studio_for(state, viewer, size)
   mine.report(id, recipe, mine.reworked(recipe))
 }
