@@ -2,35 +2,40 @@
 // owns.
 //
 // What must never happen, and what stops it:
-// - A substitute needs a material that its reader lacks, misses the batch size, or is wrongly
-//   called close. `Studio.report` is proved to keep promises.stet, and nothing else makes a report.
-// - A substitute or a purchase brings in a hazardous oxide that the original lacks. offers.stet
-//   keeps such materials out, and that's in promises.stet too.
-// - A note doesn't name a hazardous material that's offered, though the author didn't use it.
-//   That's in promises.stet too.
-// - An iron stain is offered for a recipe that has none, and only a trace of iron. offers.stet
-//   keeps them out, and that's in promises.stet too.
-// - A close substitute has a colorant or a hazardous oxide past its margin, or any substitute uses
-//   gum as filler. Those are in promises.stet, for both bases and every size.
-// - Gum rounds up until it's the whole substitute. That's in promises.stet too.
-// - A substitute has a material that the author didn't use, though the reader owns one with the
-//   same makeup that they did. That's in promises.stet too.
-// - Asking for a size saves something. Both routes are `router.read`, which can't save.
+//
+// In a reworked recipe. `Studio.report` is proved to keep promises.stet, which rules out all of
+// these, and nothing else makes a report.
+// - A substitute needs a material that its reader lacks, or misses the batch size.
+// - It's wrongly called close, as with a colorant or a hazardous oxide past its margin.
+// - It's shown without its label or its original.
+// - It uses gum as filler, or gum rounds up until it's the whole substitute.
+// - It has a material that the author didn't use, though the reader owns a twin that they did.
+// - A substitute or a purchase brings in a hazardous oxide that the original lacks.
+// - An iron stain is offered for a recipe that has none, and only a trace of iron.
+// - The note doesn't name a hazardous material that's offered, though the author didn't use it.
+//
+// In the rest of a rework or a feed.
+// - A suggested purchase doesn't help. `studio.purchase_works` claims that it does.
+// - A feed is out of order, or misses or repeats a recipe. `feeds.feed` claims that it doesn't.
 // - A note doesn't name an oxide that's past its margin, or say that the posted size would be
 //   close. report.tests works out each drawn note.
-// - A substitute is shown without its label or its original. `Report` can't be made that way.
-// - A feed is out of order, or misses or repeats a recipe. `feeds.feed` claims that it doesn't.
-// - A suggested purchase doesn't help. `studio.purchase_works` claims that it does.
-// - A customer changes a material. Every route is proved to keep `State.rules`, which forbids it.
-// - A makeup adds up to more than 100%. `State.rules` forbids that too.
+// - Asking for a size saves something. Both routes are `router.read`, which can't save.
+//
+// In the saved data. Every route is proved to keep `State.rules`, which forbids these.
+// - A customer changes a material.
+// - A makeup adds up to more than 100%.
+// - Someone changes another member's shelf, recipes or follows.
+//
+// To a shelf's privacy.
 // - Someone reads another member's shelf. The claims below and in access.stet rule that out, and
 //   privacy.stet proves that no feed or rework gives one away.
 // - The log says what's on a shelf. main.tests tries each route that reads or edits one.
-// - Someone changes another member's shelf, recipes or follows. `State.rules` refuses that.
+//
+// To an account.
 // - An admin deletes their own account. The claims below rule that out.
+// - A start sets the password of someone who isn't an admin. They rule that out too.
 // - An admin's earlier password, or a token from it, still works. Each start that names them resets
-//   both before it serves, and main.tests draws sequences of starts.
-// - A start sets the password of someone who isn't an admin. The claims below rule that out.
+//   both before it serves, and scenes/admin_password.tests draws sequences of starts.
 
 import cores
 import settings
