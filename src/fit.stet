@@ -11,12 +11,6 @@ import ./model { Model, Obstacle }
 import ./offers { Screen }
 import ./rounding { weigh_out }
 
-// A cost isn't enough to keep out the twin of an author's material: the search would turn to it as
-// soon as it had capped the other's weight.
-fn has_twin_in(material: Material, blend: [Ingredient]) -> Bool {
-  blend.any(each => each.material.shares == material.shares)
-}
-
 pub data Fit {
   blend: Blend? = none,         // It's none if nothing that has oxides may be offered.
   has_no_room: Bool = false,    // It's also none if gum would fill the batch.
@@ -71,6 +65,12 @@ pub fn fit(
   }
 
   Fit { ..found, blend, steps: steps + found.steps }
+}
+
+// A cost isn't enough to keep out the twin of an author's material: the search would turn to it as
+// soon as it had capped the other's weight.
+fn has_twin_in(material: Material, blend: [Ingredient]) -> Bool {
+  blend.any(each => each.material.shares == material.shares)
 }
 
 // Shares out `mineral_grams`, which is what the gum leaves of the batch.

@@ -8,8 +8,8 @@ pub spec fn batch_for(original: [Ingredient], size: BatchGrams?) -> Int {
 }
 
 // The blend uses only these materials, and weighs just this much.
-pub spec fn is_made_of(blend: [Ingredient], materials: [Material], grams: Int) -> Bool {
-  blend.sum(each => Int(each.grams)) == grams
+pub spec fn is_made_of(blend: [Ingredient], materials: [Material], total_grams: Int) -> Bool {
+  blend.sum(each => Int(each.grams)) == total_grams
     and every each in blend { materials.has(each.material) }
 }
 

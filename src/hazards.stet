@@ -1,5 +1,5 @@
 // The oxides that can poison someone who eats from a pot.
-import ./chemistry { formulas, Ingredient, Material, oxide_count, Percent }
+import ./chemistry { formulas, Material, oxide_count }
 
 const hazardous_formulas: List<Text> = ["PbO", "BaO", "CdO", "BeO", "As2O3", "Sb2O3", "U3O8"]
 

@@ -112,7 +112,7 @@ pub spec fn is_gum(code: Str, catalog: Catalog) -> Bool {
 }
 
 // The codes of the substitute's materials, and of the purchase.
-pub spec fn offered(report: Report) -> List<Text> {
+spec fn offered(report: Report) -> List<Text> {
   mixed: List<Text> = if report.substitute is some(shown) {
     shown.ingredients.map(line => line.material)
   } else {

@@ -1,7 +1,7 @@
 import tasks
 import ./chemistry { Basis, BatchGrams, Makeup }
 import ./samples
-import ./state { Analysis, Line, Recipe, Stock }
+import ./state { Analysis, Line, Stock }
 
 type Sample = Int where 0 <= it < 12
 type Part = Int where 1 <= it <= 500

@@ -3,7 +3,7 @@
 import random
 import ./chemistry { BatchGrams, formulas, Makeup }
 import ./samples
-import ./state { Analysis, Recipe, State, Stock }
+import ./state { Analysis, State, Stock }
 import ./studio { Studio }
 
 data Sent is Json {
