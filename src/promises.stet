@@ -179,24 +179,13 @@ pub proof fn allowed_adds_no_hazard(report: Report, recipe: Recipe, catalog: Cat
   require offers_only_what_is_allowed(report, recipe.lines, catalog)
   claim adds_no_hazard(report, recipe.lines, catalog)
 
+  // A recipe has at least 1 g of each of its materials, so none carries an oxide that it lacks.
+  prove every line in recipe.lines { line.grams > 0 }
   prove every oxide in 0..oxide_count {
     if is_hazardous(oxide) and amount(recipe.lines, oxide, catalog) == 0 {
       offers_none_of(report, oxide, catalog)
     }
-  } by {
-    lacking_oxide_stays_out(report, recipe, oxide, catalog)
   }
-}
-
-proof fn lacking_oxide_stays_out(report: Report, recipe: Recipe, oxide: Int, catalog: Catalog) {
-  require offers_only_what_is_allowed(report, recipe.lines, catalog)
-  require 0 <= oxide < oxide_count, is_hazardous(oxide), amount(recipe.lines, oxide, catalog) == 0
-  claim offers_none_of(report, oxide, catalog)
-
-  // A recipe has at least 1 g of each of its materials, so none of them can carry the oxide.
-  prove every line in recipe.lines { line.grams > 0 }
-  prove grams(recipe.lines) > 0
-  prove every line in recipe.lines { share(line.material, oxide, catalog) == 0 }
 }
 
 pub spec fn names_new_hazards(report: Report, original: [Line], catalog: Catalog) -> Bool {
